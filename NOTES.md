@@ -1,0 +1,33 @@
+# Notes
+
+## Open questions
+- **Is the bare fact that a pair didn't pass a "failure detail"?** We took it not to be, since live standings by successful partners give it away. Outsiders see "Passed" or "No pass". They don't see how many steps passed, since "2 of 5" would name the step that failed.
+- **May a referee rule on a result that the other side never answers?** Yes, once the side that signed it has called the referee. Otherwise silence could keep a failure off the board for good.
+- **Who is "everyone else"?** Anyone with an account, and anyone can make one. Visitors see nothing. For a closed event, set `anyone_may_join` to false in share/joining.stet.
+- **Does a published round give anything away?** It has no reasons in it, but its pairs were chosen with the failures in mind. We took that to be what the brief asks for.
+
+## Rules that must always hold
+| Who | Sees | Does |
+|-|-|-|
+| An observer, who is on no team | The grid, the counts, the standings, the teams and the rounds | Asks to join a team |
+| An engineer, who is on one team | Also everything about their team's pairings, the faults that follow its machines, and its record | Submits, confirms and disputes results, calls the referee, asks for retests, and says whether a machine is ready |
+| A referee | Everything | Rules on results, and invites or disables participants |
+| An organizer | Everything | All that a referee does. Also enters teams and machines, puts people on teams, gives roles, publishes rounds and closes the event |
+
+1. A result scores only when both sides have signed the same version, or a referee has ruled.
+2. Nobody signs in someone else's name, or for a team that they aren't on.
+3. Nobody signs for both sides of a result, even after changing teams.
+4. A referee rules only on a result that's disputed or that they've been called to, and never on a pairing of their own team or one that they've signed for a team.
+5. A confirmed retest replaces the pairing's score. Until then the earlier score stands.
+6. Nothing in a pairing's history is ever changed or removed.
+7. Failure details reach only the two teams involved and the officials. Those are the steps, the notes, disputes, rulings and fixes.
+8. A fault that follows a machine is shown only to its own team and the officials, since it tells of several partners' failures.
+9. Only an organizer enters teams and machines, decides who is on a team, publishes a round or closes the event.
+10. A machine never changes teams, and a team never changes sides.
+11. No machine is in two places in one round.
+12. Nothing is signed while the event is closed.
+
+The sample event is the one exception to 2 and 6. It comes with the signatures of made-up people, can only be loaded while there are no teams, and can be cleared as a whole. A real event can't be cleared.
+
+## Other rules
+- A team brings vehicles or chargers. A company that brings both enters two teams.
