@@ -1,0 +1,6 @@
+// The two sides of every test.
+
+pub table Side | label: Str | plural: Str {
+  vehicle      | "Vehicle"  | "Vehicles"
+  charger      | "Charger"  | "Chargers"
+}

@@ -1,0 +1,68 @@
+// The entry list: every team, on its side of the yard.
+import calls
+import icons { Icon }
+import widgets/dialog
+import widgets/menus
+import ../../share/sides { Side }
+import ../../src/account { Me }
+import ../../src/teams { ListedTeam }
+import ./layout { Shell }
+import ./team_forms { NewTeamDialog, RenameTeamDialog }
+
+view TeamsScreen() at "/teams" in Shell {
+  live me = await Server.account.me()
+  live entered = await Server.teams.list()
+  var adding: Side? = none
+
+  <title>"Teams"</title>
+  <h1>"Teams and machines"</h1>
+  <div class="columns halves">
+    for side in Side.all {
+      on_side = @entered.filter(team => team.side == side)
+      <section id="teams-{side.name}" class="stack">
+        <header class="row">
+          <h2>"{side.label} teams"</h2>
+          if @me.is_organizer {
+            <button class="small end" on.click={@adding = side}>"Add a {side.name} team"</button>
+          }
+        </header>
+        if on_side.is_empty() {
+          <p class="empty">"No {side.name} teams have been entered yet."</p>
+        }
+        for team in on_side { <TeamCard team={team} me={@me}/> }
+      </section>
+    }
+  </div>
+  if @adding is some(side) { <NewTeamDialog side={side} on.close={@adding = none}/> }
+}
+
+view TeamCard(team: ListedTeam, me: Me) {
+  <article class="card team">
+    <header class="row">
+      <h3>{team.name}</h3>
+      if me.is_organizer { <TeamMenu team={team}/> }
+    </header>
+  </article>
+}
+
+view TeamMenu(team: ListedTeam) {
+  live decision = calls.deciding_on(team)
+  var is_renaming = false
+
+  action remove() {
+    skip if running
+
+    if await dialog.confirm("Remove {team.name}?", accept: "Remove team", is_destructive: true) {
+      await Server.teams.remove(@decision.seen)
+    }
+  }
+
+  <menus.Menu class="ghost icon small" aria-label="Change {team.name}">
+    view label() { <Icon name={icons.ellipsis}/> }
+    <menus.MenuItem on.click={@is_renaming = true}>"Rename"</menus.MenuItem>
+    <menus.MenuItem on.click={remove()}>"Remove"</menus.MenuItem>
+  </menus.Menu>
+  if @is_renaming {
+    <RenameTeamDialog team={team} on.close={@is_renaming = false}/>
+  }
+}

@@ -1,0 +1,53 @@
+// The teams that have been entered in the event.
+import calls { Edit, Seen }
+import unicode
+import server/backend { Tx, User }
+import ../share/sides { Side }
+import ./access
+import ./state { Name, State, Team }
+
+pub data ListedTeam { key id: Text, name: Name, side: Side }
+
+fn listed(id: Str, team: Team) -> ListedTeam { ListedTeam { id, name: team.name, side: team.side } }
+
+pub fn find(db: State, id: Str) -> Team {
+  db.teams.get(id) else fail calls.not_found("That team isn't in the event.")
+}
+
+export query list(_: User, db: State) -> List<ListedTeam> {
+  db.teams.all()
+    .map(row => listed(row.key(), row.value()))
+    .sorted_by(team => unicode.name_key(team.name))
+}
+
+export mutation add(edit db: State, edit tx: Tx, side: Side, name: Name) -> Text {
+  access.check_organizer(tx)
+  id = tx.new_id()
+  check_name_is_free(db, id, name)
+  db.teams.insert(id, Team { name, side })
+  id
+}
+
+export mutation rename(edit db: State, edit tx: Tx, id: Text, name: Edit<Name>) -> Name {
+  access.check_organizer(tx)
+  var team = find(db, id)
+  team.name = name.over(team.name)
+  check_name_is_free(db, id, team.name)
+  db.teams.put(id, team)
+  team.name
+}
+
+export mutation remove(edit db: State, edit tx: Tx, seen: Seen<ListedTeam>) {
+  access.check_organizer(tx)
+  id = seen.value.id
+  seen.check_unchanged(listed(id, find(db, id)))
+  db.teams.remove(id)
+}
+
+fn check_name_is_free(db: State, id: Str, name: Str) {
+  for row in db.teams.all() {
+    if row.key() != id and unicode.name_key(row.value().name) == unicode.name_key(name) {
+      fail calls.invalid("Another team has that name.", field: "name")
+    }
+  }
+}
