@@ -11,6 +11,15 @@
 .halves { --column-width: 24rem; align-items: start }
 .short-form { max-width: 32rem }
 
+/* A machine's code, like the number on its windshield */
+.code {
+  display: inline-block; flex: none; min-width: 2.4em; padding: .1em .35em; border: 1.5px solid; border-radius: 4px;
+  font-size: .8em; font-weight: 700; line-height: 1.35; text-align: center; font-variant-numeric: tabular-nums;
+}
+.team > header h3 { flex: 1 }
+.team > header { --gap: .25rem }
+.machine > div { flex: 1 }
+
 /* Signing in */
 .lobby { padding-top: 12vh }
 .sign-in { width: 100%; max-width: 24rem; margin-inline: auto; border-top: 4px solid var(--primary) }

@@ -13,12 +13,23 @@ pub type UserName = Text
 pub type Name = Text
   where not it.is_blank() and it.char_count() <= 40, "Enter a name of up to 40 characters."
 
+pub type Caption = Text where it.char_count() <= 40, "Keep this to 40 characters."
+
 pub data Team { name: Name, side: Side }
+
+// Only a charger has a bay, since the vehicles drive from one to the next.
+pub data Nameplate { name: Name, rating: Caption = "", bay: Caption = "" }
+
+// A machine that isn't ready, as when it's being repaired, is left out of new rounds.
+pub data Machine { team_id: Text, plate: Nameplate, is_ready: Bool = true }
 
 pub type State {
   // By user id. Show these to others, and not email addresses.
   pub names: store.Table<Text, UserName> = store.Table(),
-  pub teams: store.Table<Text, Team> = store.Table(),  // by id
+  pub teams: store.Table<Text, Team> = store.Table(),        // by id
+  pub machines: store.Table<Text, Machine> = store.Table(),  // by code
+  pub vehicles_entered: Int = 0,
+  pub chargers_entered: Int = 0,
 }
 
 pub State is store.Tables
@@ -44,7 +55,7 @@ pub State is saved_state.Stored {
   // This runs after every change, whichever mutation made it. If a rule is broken, nothing is
   // saved. Each `proved require` has the prover show that no mutation can break that rule.
   fn rules(before: State, after: State, edit tx: saved_state.Tx) {
-    State { names, teams } = after
+    State { names, teams, machines, vehicles_entered: _, chargers_entered: _ } = after
     is_organizer = roles.is_organizer(tx.role)
 
     only_own_name = names.all_changes(before.names, (member_id, _, _) => member_id == tx.user_id)
@@ -63,5 +74,31 @@ pub State is saved_state.Stored {
 
     kept_sides = tx.keeps_rule("a team never changes sides", same_sides)
     proved require kept_sides
+
+    same_machines = machines.all_changes(before.machines, (_, _, _) => false)
+    kept_machines =
+      tx.keeps_rule("only an organizer changes the machines", is_organizer or same_machines)
+    proved require kept_machines
+
+    same_owners = machines.all_changes(before.machines, (_, was, now) => {
+      was is none or now is none or was?.team_id == now?.team_id
+    })
+
+    kept_owners = tx.keeps_rule("a machine never changes teams", same_owners)
+    proved require kept_owners
   }
+
+  fn invariants(before: State, after: State, edit checks: saved_state.Checks) {
+    State { teams, machines, .. } = after
+    has_team = machines.all_new_values(before.machines, it => it.team_id, id => teams.has(id))
+    checks.guard_rule("a machine's team exists", has_team)
+
+    left_nothing =
+      teams.all_changes(before.teams, (id, _, _) => teams.has(id) or not after.has_machines(id))
+    checks.guard_rule("a team that has machines isn't removed", left_nothing)
+  }
+}
+
+pub fn State.has_machines(self, team_id: Str) -> Bool {
+  @machines.all().values().any(machine => machine.team_id == team_id)
 }

@@ -5,7 +5,13 @@ fn small_event() -> State {
   var db = State {}
   db.teams.insert("alder", Team { name: "Alder", side: :vehicle })
   db.teams.insert("cobalt", Team { name: "Cobalt", side: :charger })
+  db.machines.insert("V1", machine_of("alder"))
+  db.machines.insert("C1", machine_of("cobalt"))
   db
+}
+
+fn machine_of(team_id: Str, is_ready: Bool = true) -> Machine {
+  Machine { team_id, plate: Nameplate { name: "Mule" }, is_ready }
 }
 
 fn is_allowed(
@@ -40,4 +46,16 @@ test "only an organizer changes the teams" {
 test "a team never changes sides" {
   turned = Team { name: "Alder", side: :charger }
   expect not is_allowed("olga", :organizer, db => db.teams.put("alder", turned))
+}
+
+test "only an organizer changes the machines" {
+  expect is_only_for_organizers(db => db.machines.put("V2", machine_of("alder")))
+  renamed = Machine { team_id: "alder", plate: Nameplate { name: "Pony" } }
+  expect is_only_for_organizers(db => db.machines.put("V1", renamed))
+}
+
+test "a machine always has the team that it was entered with" {
+  expect not is_allowed("olga", :organizer, db => db.machines.put("V1", machine_of("cobalt")))
+  expect not is_allowed("olga", :organizer, db => db.machines.put("V2", machine_of("nobody")))
+  expect not is_allowed("olga", :organizer, db => db.teams.remove("alder"))
 }

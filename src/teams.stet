@@ -41,6 +41,7 @@ export mutation remove(edit db: State, edit tx: Tx, seen: Seen<ListedTeam>) {
   access.check_organizer(tx)
   id = seen.value.id
   seen.check_unchanged(listed(id, find(db, id)))
+  if db.has_machines(id) { fail calls.invalid("Remove the team's machines first.") }
   db.teams.remove(id)
 }
 

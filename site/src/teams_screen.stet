@@ -5,13 +5,16 @@ import widgets/dialog
 import widgets/menus
 import ../../share/sides { Side }
 import ../../src/account { Me }
+import ../../src/machines { ListedMachine }
 import ../../src/teams { ListedTeam }
 import ./layout { Shell }
+import ./machine_row { MachineRow, NewMachineDialog }
 import ./team_forms { NewTeamDialog, RenameTeamDialog }
 
 view TeamsScreen() at "/teams" in Shell {
   live me = await Server.account.me()
   live entered = await Server.teams.list()
+  live yard = await Server.machines.list()
   var adding: Side? = none
 
   <title>"Teams"</title>
@@ -29,25 +32,34 @@ view TeamsScreen() at "/teams" in Shell {
         if on_side.is_empty() {
           <p class="empty">"No {side.name} teams have been entered yet."</p>
         }
-        for team in on_side { <TeamCard team={team} me={@me}/> }
+        for team in on_side {
+          <TeamCard team={team} fleet={@yard.filter(it => it.team_id == team.id)} me={@me}/>
+        }
       </section>
     }
   </div>
   if @adding is some(side) { <NewTeamDialog side={side} on.close={@adding = none}/> }
 }
 
-view TeamCard(team: ListedTeam, me: Me) {
+view TeamCard(team: ListedTeam, fleet: List<ListedMachine>, me: Me) {
   <article class="card team">
     <header class="row">
       <h3>{team.name}</h3>
       if me.is_organizer { <TeamMenu team={team}/> }
     </header>
+    if fleet.is_empty() { <p class="muted">"No {team.side.name}s yet."</p> }
+    <ul class="list">
+      for machine in fleet {
+        <MachineRow machine={machine} may_set_ready={me.is_organizer} may_edit={me.is_organizer}/>
+      }
+    </ul>
   </article>
 }
 
 view TeamMenu(team: ListedTeam) {
   live decision = calls.deciding_on(team)
   var is_renaming = false
+  var is_adding = false
 
   action remove() {
     skip if running
@@ -57,11 +69,21 @@ view TeamMenu(team: ListedTeam) {
     }
   }
 
+  <button
+    class="ghost small"
+    aria-label="Add a {team.side.name} to {team.name}"
+    on.click={@is_adding = true}
+  >
+    <Icon name={icons.plus}/>{team.side.label}
+  </button>
   <menus.Menu class="ghost icon small" aria-label="Change {team.name}">
     view label() { <Icon name={icons.ellipsis}/> }
     <menus.MenuItem on.click={@is_renaming = true}>"Rename"</menus.MenuItem>
     <menus.MenuItem on.click={remove()}>"Remove"</menus.MenuItem>
   </menus.Menu>
+  if @is_adding {
+    <NewMachineDialog team={team} on.close={@is_adding = false}/>
+  }
   if @is_renaming {
     <RenameTeamDialog team={team} on.close={@is_renaming = false}/>
   }

@@ -1,0 +1,81 @@
+// The vehicles and chargers in the yard. Each is known by a code such as V3 or C1, which is never
+// given to another.
+import calls { Edit, Seen }
+import server/backend { Tx, User }
+import ../share/sides { Side }
+import ./access
+import ./state { Machine, State }
+import ./teams
+
+pub type Nameplate = state.Nameplate
+
+pub data ListedMachine {
+  key code: Text,
+  side: Side,
+  team_id: Text,
+  team: Text,
+  plate: Nameplate,
+  is_ready: Bool,
+}
+
+pub fn find(db: State, code: Str) -> Machine {
+  db.machines.get(code) else fail calls.not_found("That machine isn't in the event.")
+}
+
+pub fn listed(db: State, code: Str) -> ListedMachine {
+  Machine { team_id, plate, is_ready } = find(db, code)
+  team = teams.find(db, team_id)
+  ListedMachine { code, side: team.side, team_id, team: team.name, plate, is_ready }
+}
+
+// Shorter codes come first, so that V10 follows V9.
+pub fn all(db: State) -> List<ListedMachine> {
+  db.machines.all().keys().sorted_by(code => code.size).map(code => listed(db, code))
+}
+
+export query list(_: User, db: State) -> List<ListedMachine> { all(db) }
+
+export mutation add(edit db: State, edit tx: Tx, team_id: Text, plate: Nameplate) -> Text {
+  access.check_organizer(tx)
+  side = teams.find(db, team_id).side
+  code = next_code(edit db, side)
+  db.machines.insert(code, Machine { team_id, plate })
+  code
+}
+
+fn next_code(edit db: State, side: Side) -> Text {
+  if side is :vehicle {
+    db.vehicles_entered += 1
+    "V{db.vehicles_entered}"
+  } else {
+    db.chargers_entered += 1
+    "C{db.chargers_entered}"
+  }
+}
+
+export mutation describe(
+  edit db: State,
+  edit tx: Tx,
+  code: Text,
+  plate: Edit<Nameplate>,
+) -> Nameplate {
+  access.check_organizer(tx)
+  var machine = find(db, code)
+  machine.plate = plate.over(machine.plate)
+  db.machines.put(code, machine)
+  machine.plate
+}
+
+export mutation set_ready(edit db: State, edit tx: Tx, code: Text, is_ready: Bool) {
+  var machine = find(db, code)
+  access.check_organizer(tx)
+  machine.is_ready = is_ready
+  db.machines.put(code, machine)
+}
+
+export mutation remove(edit db: State, edit tx: Tx, seen: Seen<ListedMachine>) {
+  access.check_organizer(tx)
+  code = seen.value.code
+  seen.check_unchanged(listed(db, code))
+  db.machines.remove(code)
+}
