@@ -16,6 +16,7 @@
   display: inline-block; flex: none; min-width: 2.4em; padding: .1em .35em; border: 1.5px solid; border-radius: 4px;
   font-size: .8em; font-weight: 700; line-height: 1.35; text-align: center; font-variant-numeric: tabular-nums;
 }
+.named small { display: block; color: var(--muted-foreground); font-weight: 400 }
 .team > header h3 { flex: 1 }
 .team > header { --gap: .25rem }
 .machine > div { flex: 1 }

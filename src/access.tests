@@ -4,6 +4,8 @@ import server/two_worlds
 import ./account { joined, signed_in }
 import ./main { play }
 import ./people { invited }
+import ./yard
+import ./machines
 
 // This fails if a user can see or change what's another's, or use what's only for staff. It finds
 // each export by itself, and what everyone is meant to see is listed here.
@@ -13,6 +15,7 @@ test "each route keeps users apart" with scenarios {
     :shared("/_calls/account/join"),
     :shared("/_calls/reset/*"),
     :shared("/_calls/teams/list"),
+    :shared("/_calls/crew/apply"),
     :shared("/_calls/machines/list"),
   ])
 }
@@ -41,7 +44,10 @@ const only_for_admins = """
 // This is called for each of two users, on one server. If the test can't make an export work, it
 // prints a line to add here, and a release waits for that.
 fn set_up_users(name: Str) -> Customer {
-  (user, signed_out, admin) = (joined(name), joined("old-{name}"), signed_in("admin"))
+  (signed_out, admin) = (joined("old-{name}"), signed_in("admin"))
+  user = yard.engineer(admin, name, :vehicle, "{name} motors", "{name} mule")
+  vehicle = yard.machine_of(user)
+  user.send(Server.machines.set_ready(vehicle, true))
   expect signed_out.post("/_calls/sign_out", "").status() == 204
   ((clerk, _), (leaver, leaver_id)) =
     (invited("clerk-{name}", :referee), invited("left-{name}", :referee))
@@ -50,8 +56,9 @@ fn set_up_users(name: Str) -> Customer {
     staff: [copy admin, copy clerk],  // They may see every user's data.
     staff_only: [
       "/_calls/people/*",
+      "/_calls/crew/* except /_calls/crew/apply",
       "/_calls/teams/* except /_calls/teams/list",
-      "/_calls/machines/* except /_calls/machines/list",
+      "/_calls/machines/* except /_calls/machines/list /_calls/machines/set_ready",
     ],
     refused: [(signed_out, "/_calls/account/me"), (clerk, only_for_admins)],
     leavers: [(leaver, admin.new_call(Server.people.set_disabled(leaver_id, true)))],

@@ -5,12 +5,20 @@ import ../share/joining { anyone_may_join }
 import ./account_mail
 import ./roles { Role }
 import ./state { database, State }
+import ./teams { ListedTeam }
 
 pub type UserName = state.UserName
 
 pub fn name_of(db: State, user_id: Str) -> Text { db.names.get(user_id) else "" }
 
-pub data Me { name: Text, role: Role, is_official: Bool, is_organizer: Bool }
+pub data Me {
+  name: Text,
+  role: Role,
+  is_official: Bool,
+  is_organizer: Bool,
+  team: ListedTeam?,
+  applied_to: Text?,
+}
 
 export query me(user: User, db: State) -> Me {
   Me {
@@ -18,6 +26,8 @@ export query me(user: User, db: State) -> Me {
     role: roles.with_rank(user.role),
     is_official: roles.is_official(user.role),
     is_organizer: roles.is_organizer(user.role),
+    team: db.crew.get(user.id).map(id => teams.listed(db, id)),
+    applied_to: db.applications.get(user.id),
   }
 }
 

@@ -68,7 +68,7 @@ export mutation describe(
 
 export mutation set_ready(edit db: State, edit tx: Tx, code: Text, is_ready: Bool) {
   var machine = find(db, code)
-  access.check_organizer(tx)
+  access.check_keeper(db, tx, code)
   machine.is_ready = is_ready
   db.machines.put(code, machine)
 }

@@ -26,8 +26,10 @@ pub data Machine { team_id: Text, plate: Nameplate, is_ready: Bool = true }
 pub type State {
   // By user id. Show these to others, and not email addresses.
   pub names: store.Table<Text, UserName> = store.Table(),
-  pub teams: store.Table<Text, Team> = store.Table(),        // by id
-  pub machines: store.Table<Text, Machine> = store.Table(),  // by code
+  pub teams: store.Table<Text, Team> = store.Table(),         // by id
+  pub machines: store.Table<Text, Machine> = store.Table(),   // by code
+  pub crew: store.Table<Text, Text> = store.Table(),          // a team's id, by user id
+  pub applications: store.Table<Text, Text> = store.Table(),  // the same, for those who've asked
   pub vehicles_entered: Int = 0,
   pub chargers_entered: Int = 0,
 }
@@ -55,7 +57,8 @@ pub State is saved_state.Stored {
   // This runs after every change, whichever mutation made it. If a rule is broken, nothing is
   // saved. Each `proved require` has the prover show that no mutation can break that rule.
   fn rules(before: State, after: State, edit tx: saved_state.Tx) {
-    State { names, teams, machines, vehicles_entered: _, chargers_entered: _ } = after
+    State { names, teams, machines, crew, applications, vehicles_entered: _, chargers_entered: _ } =
+      after
     is_organizer = roles.is_organizer(tx.role)
 
     only_own_name = names.all_changes(before.names, (member_id, _, _) => member_id == tx.user_id)
@@ -75,9 +78,14 @@ pub State is saved_state.Stored {
     kept_sides = tx.keeps_rule("a team never changes sides", same_sides)
     proved require kept_sides
 
-    same_machines = machines.all_changes(before.machines, (_, _, _) => false)
-    kept_machines =
-      tx.keeps_rule("only an organizer changes the machines", is_organizer or same_machines)
+    only_readiness = machines.all_changes(before.machines, (code, was, now) => {
+      was?.plate == now?.plate and before.works_on(tx.user_id, code)
+    })
+
+    kept_machines = tx.keeps_rule(
+      "a team changes only whether its own machines are ready",
+      is_organizer or only_readiness,
+    )
     proved require kept_machines
 
     same_owners = machines.all_changes(before.machines, (_, was, now) => {
@@ -86,6 +94,16 @@ pub State is saved_state.Stored {
 
     kept_owners = tx.keeps_rule("a machine never changes teams", same_owners)
     proved require kept_owners
+
+    // A referee may withdraw an invitation, which removes the person altogether.
+    only_leavers = crew.all_changes(before.crew, (id, _, now) => now is none and not names.has(id))
+    kept_crew =
+      tx.keeps_rule("only an organizer decides who is on a team", is_organizer or only_leavers)
+    proved require kept_crew
+
+    own_application =
+      applications.all_changes(before.applications, (id, _, now) => now is none or id == tx.user_id)
+    tx.guard_rule("nobody applies for someone else", own_application)
   }
 
   fn invariants(before: State, after: State, edit checks: saved_state.Checks) {
@@ -101,4 +119,9 @@ pub State is saved_state.Stored {
 
 pub fn State.has_machines(self, team_id: Str) -> Bool {
   @machines.all().values().any(machine => machine.team_id == team_id)
+}
+
+// Whether this person is on the team that has this machine.
+pub fn State.works_on(self, person: Str, code: Str) -> Bool {
+  @machines.get(code) is some(machine) and @crew.get(person) == machine.team_id
 }

@@ -7,6 +7,11 @@ fn small_event() -> State {
   db.teams.insert("cobalt", Team { name: "Cobalt", side: :charger })
   db.machines.insert("V1", machine_of("alder"))
   db.machines.insert("C1", machine_of("cobalt"))
+  for (person, team_id) in [("ann", "alder"), ("cy", "cobalt")] {
+    db.names.insert(person, person)
+    db.crew.insert(person, team_id)
+  }
+
   db
 }
 
@@ -58,4 +63,20 @@ test "a machine always has the team that it was entered with" {
   expect not is_allowed("olga", :organizer, db => db.machines.put("V1", machine_of("cobalt")))
   expect not is_allowed("olga", :organizer, db => db.machines.put("V2", machine_of("nobody")))
   expect not is_allowed("olga", :organizer, db => db.teams.remove("alder"))
+}
+
+test "a team changes only whether its own machines are ready" {
+  stood_down = machine_of("alder", is_ready: false)
+  expect is_allowed("ann", db => db.machines.put("V1", stood_down))
+  expect not is_allowed("cy", db => db.machines.put("V1", stood_down))
+}
+
+test "only an organizer decides who is on a team" {
+  expect is_only_for_organizers(db => db.crew.put("ann", "cobalt"))
+  expect is_only_for_organizers(db => db.crew.remove("cy"))
+}
+
+test "nobody applies for someone else" {
+  expect is_allowed("obi", db => db.applications.put("obi", "alder"))
+  expect not is_allowed("ann", db => db.applications.put("obi", "alder"))
 }

@@ -4,20 +4,24 @@ import unicode
 import server/backend { Tx, User }
 import ../share/sides { Side }
 import ./access
+import ./account
+import ./crew
 import ./state { Name, State, Team }
 
-pub data ListedTeam { key id: Text, name: Name, side: Side }
+pub data ListedTeam { key id: Text, name: Name, side: Side, engineers: List<Text> }
 
-fn listed(id: Str, team: Team) -> ListedTeam { ListedTeam { id, name: team.name, side: team.side } }
+pub fn listed(db: State, id: Str) -> ListedTeam {
+  Team { name, side } = find(db, id)
+  people = db.crew.all().keys().filter(person => db.crew.get(person) == id)
+  ListedTeam { id, name, side, engineers: people.map(it => account.name_of(db, it)).sorted() }
+}
 
 pub fn find(db: State, id: Str) -> Team {
   db.teams.get(id) else fail calls.not_found("That team isn't in the event.")
 }
 
 export query list(_: User, db: State) -> List<ListedTeam> {
-  db.teams.all()
-    .map(row => listed(row.key(), row.value()))
-    .sorted_by(team => unicode.name_key(team.name))
+  db.teams.all().keys().map(id => listed(db, id)).sorted_by(team => unicode.name_key(team.name))
 }
 
 export mutation add(edit db: State, edit tx: Tx, side: Side, name: Name) -> Text {
@@ -40,8 +44,9 @@ export mutation rename(edit db: State, edit tx: Tx, id: Text, name: Edit<Name>) 
 export mutation remove(edit db: State, edit tx: Tx, seen: Seen<ListedTeam>) {
   access.check_organizer(tx)
   id = seen.value.id
-  seen.check_unchanged(listed(id, find(db, id)))
+  seen.check_unchanged(listed(db, id))
   if db.has_machines(id) { fail calls.invalid("Remove the team's machines first.") }
+  crew.disband(edit db, id)
   db.teams.remove(id)
 }
 

@@ -53,7 +53,7 @@ view AccountMenu(me: Me) {
   <menus.Menu class="ghost account" aria-label="Your account">
     view label() {
       <Avatar name={me.name}/>
-      <span class="wide-only">{me.name}<small>{me.role.name}</small></span>
+      <span class="wide-only">{me.name}<small>{me.team?.name else me.role.name}</small></span>
     }
     if me.is_official { <menus.MenuLink href="/people">"People"</menus.MenuLink> }
     <menus.MenuLink href="/account">"Your password"</menus.MenuLink>

@@ -5,6 +5,7 @@ import widgets/dialog
 import widgets/menus
 import ../../share/sides { Side }
 import ../../src/account { Me }
+import ../../src/crew
 import ../../src/machines { ListedMachine }
 import ../../src/teams { ListedTeam }
 import ./layout { Shell }
@@ -42,17 +43,39 @@ view TeamsScreen() at "/teams" in Shell {
 }
 
 view TeamCard(team: ListedTeam, fleet: List<ListedMachine>, me: Me) {
+  live is_mine = me.team?.id == team.id
+
   <article class="card team">
     <header class="row">
       <h3>{team.name}</h3>
+      if @is_mine {
+        <span class="badge primary">"Your team"</span>
+      } else if me.applied_to == team.id {
+        <span class="badge">"You've asked to join"</span>
+      } else if me.team is none and not me.is_official {
+        <button
+          class="small"
+          aria-label="Ask to join {team.name}"
+          on.click={await Server.crew.apply(team.id)}
+        >
+          "Ask to join"
+        </button>
+      }
       if me.is_organizer { <TeamMenu team={team}/> }
     </header>
     if fleet.is_empty() { <p class="muted">"No {team.side.name}s yet."</p> }
     <ul class="list">
       for machine in fleet {
-        <MachineRow machine={machine} may_set_ready={me.is_organizer} may_edit={me.is_organizer}/>
+        <MachineRow
+          machine={machine}
+          may_set_ready={me.is_organizer or @is_mine}
+          may_edit={me.is_organizer}
+        />
       }
     </ul>
+    if not team.engineers.is_empty() {
+      <small class="muted">"Signing for it: {team.engineers.join(", ")}"</small>
+    }
   </article>
 }
 

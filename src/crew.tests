@@ -1,0 +1,69 @@
+import test_tabs { css }
+import server/scenarios
+import ./main { play }
+import ./people { id_of }
+import ./yard
+import ./account
+import ./machines
+
+with scenarios
+
+test "someone asks to join a team, and is on it only once an organizer accepts" with test_tabs {
+  play(() => {
+    cast = yard.set_up()
+    (tab, office) = (cast.observer.open_tab("/teams"), cast.organizer.open_tab("/people"))
+    tab.click("Ask to join Birch")
+    office.reload()
+    office.click("Decline obi@example.com")
+    tab.click("Ask to join Alder")
+    expect tab.is_visible("You've asked to join") and not tab.is_visible("V1 is ready")
+
+    office.reload()
+    expect office.has_text(css("main"), "obi asks to join Alder")
+    office.click("Accept obi@example.com")
+    tab.reload()
+    expect tab.is_visible("Your team") and tab.is_visible("Signing for it: ann, obi")
+    expect tab.is_visible("V1 is ready") and not tab.is_visible("V2 is ready")
+
+    office.click("Change obi@example.com")
+    office.click("Put on a team")
+    office.click("No team")
+    expect cast.observer.send(Server.account.me()).team is none
+  })
+}
+
+test "nobody but an organizer puts someone on a team" {
+  play(() => {
+    cast = yard.set_up()
+    assigning = Server.crew.assign(id_of(cast.organizer, "obi"), yard.team_id(cast.ann))
+    for person in [cast.observer, cast.ann, cast.referee] {
+      expect person.send(assigning) fails e and e.kind is :forbidden
+    }
+  })
+}
+
+test "only its own team or an organizer says whether a machine is ready" {
+  play(() => {
+    cast = yard.set_up()
+    standing_down = Server.machines.set_ready("V1", false)
+    for person in [cast.bo, cast.cy, cast.observer, cast.referee] {
+      expect person.send(standing_down) fails e and e.kind is :forbidden
+    }
+
+    cast.ann.send(standing_down)
+  })
+}
+
+test "removing a team makes observers of its people" {
+  play(() => {
+    cast = yard.set_up()
+    elm = cast.organizer.send(Server.teams.add(:vehicle, "Elm"))
+    cast.organizer.send(Server.crew.assign(id_of(cast.organizer, "ann"), elm))
+    cast.observer.send(Server.crew.apply(elm))
+    cast.organizer.send(
+      Server.teams.remove(calls.Seen.of(cast.ann.send(Server.account.me()).team else never))
+    )
+    expect cast.observer.send(Server.account.me()).applied_to is none
+    cast.ann.send(Server.crew.apply(yard.team_id(cast.bo)))
+  })
+}

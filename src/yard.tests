@@ -1,0 +1,48 @@
+// The small event that most scenes begin with.
+import server/scenarios { TestClient }
+import ../share/sides { Side }
+import ./account { joined, signed_in }
+import ./crew
+import ./machines { Nameplate }
+import ./people { id_of, invited }
+import ./teams
+
+pub data Cast {
+  organizer: TestClient,
+  referee: TestClient,
+  observer: TestClient,
+  ann: TestClient,  // of Alder, which has V1
+  bo: TestClient,   // of Birch, which has V2
+  cy: TestClient,   // of Cobalt, which has C1
+  di: TestClient,   // of Dynamo, which has C2
+}
+
+pub fn set_up() -> Cast {
+  organizer = signed_in("admin")
+  Cast {
+    referee: invited("rita", :referee).0,
+    observer: joined("obi"),
+    ann: engineer(organizer, "ann", :vehicle, "Alder", "Arrow"),
+    bo: engineer(organizer, "bo", :vehicle, "Birch", "Bus"),
+    cy: engineer(organizer, "cy", :charger, "Cobalt", "Cube"),
+    di: engineer(organizer, "di", :charger, "Dynamo", "Dock"),
+    organizer,
+  }
+}
+
+// Enters a team that has one machine, and returns its engineer.
+pub fn engineer(organizer: TestClient, name: Str, side: Side, team: Str, model: Str) -> TestClient {
+  (person, id) = (joined(name), organizer.send(Server.teams.add(side, team)))
+  _ = organizer.send(Server.machines.add(id, Nameplate { name: model }))
+  organizer.send(Server.crew.assign(id_of(organizer, name), id))
+  person
+}
+
+pub fn team_id(person: TestClient) -> Text {
+  person.send(Server.account.me()).team?.id else panic("they're on no team")
+}
+
+pub fn machine_of(person: TestClient) -> Text {
+  (id, listed) = (team_id(person), person.send(Server.machines.list()))
+  listed.first_where(it => it.team_id == id)?.code else panic("their team has no machine")
+}
