@@ -4,3 +4,8 @@ pub table Side | label: Str | plural: Str {
   vehicle      | "Vehicle"  | "Vehicles"
   charger      | "Charger"  | "Chargers"
 }
+
+pub table Side.other(self) -> Side {
+  :vehicle => :charger
+  :charger => :vehicle
+}

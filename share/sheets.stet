@@ -1,0 +1,105 @@
+// A test sheet: how each of the five steps of a charging session went.
+
+// `verb` follows "failed to".
+pub table Step | label: Str          | verb: Str {
+  connected    | "Connected"         | "connect"
+  authorized   | "Authorized"        | "authorize"
+  powered      | "Delivered power"   | "deliver power"
+  stopped      | "Stopped cleanly"   | "stop cleanly"
+  released     | "Released the plug" | "release the plug"
+}
+
+pub table Mark | label: Str {
+  passed       | "Passed"
+  failed       | "Failed"
+  not_reached  | "Not reached"
+}
+
+pub type Notes = Text where it.char_count() <= 2_000, "Keep this to 2,000 characters."
+
+pub data Sheet {
+  connected: Mark,
+  authorized: Mark,
+  powered: Mark,
+  stopped: Mark,
+  released: Mark,
+  notes: Notes = "",
+}
+
+pub const clean_pass = Sheet {
+  connected: :passed,
+  authorized: :passed,
+  powered: :passed,
+  stopped: :passed,
+  released: :passed,
+}
+
+// A session that got as far as `failed`, and no further.
+pub fn ended_at(failed: Step, notes: Notes) -> Sheet {
+  marks = Step.all.map(step => {
+    if step == failed {
+      Mark.failed
+    } else if Int(step) < Int(failed) {
+      Mark.passed
+    } else {
+      Mark.not_reached
+    }
+  })
+
+  Sheet {
+    connected: marks[0],
+    authorized: marks[1],
+    powered: marks[2],
+    stopped: marks[3],
+    released: marks[4],
+    notes,
+  }
+}
+
+pub fn Sheet.mark(self, step: Step) -> Mark {
+  match step {
+    :connected => @connected
+    :authorized => @authorized
+    :powered => @powered
+    :stopped => @stopped
+    :released => @released
+  }
+}
+
+pub fn Sheet.is_pass(self) -> Bool {
+  claim result == (Sheet { ..self, notes: "" } == clean_pass)
+
+  Step.all.all(step => @mark(step) is :passed)
+}
+
+pub fn Sheet.failed_steps(self) -> List<Step> { Step.all.filter(step => @mark(step) is :failed) }
+
+pub fn Sheet.summary(self) -> Text {
+  if @is_pass() { return "Passed all five steps" }
+  "Failed to {@failed_steps().map(step => Text(step.verb)).join(" and to ")}"
+}
+
+// Returns why this sheet can't be signed, if it can't.
+pub fn Sheet.flaw(self) -> Text? {
+  first_trouble = try Step.all.first_where(step => @mark(step) is not :passed)
+  if @mark(first_trouble) is :not_reached {
+    return "“{first_trouble.label}” can only be not reached if an earlier step failed."
+  }
+
+  if @connected is :failed and @powered is :passed {
+    return "A pair that didn't connect can't have delivered power."
+  }
+
+  if @notes.is_blank() { "Say in the notes what went wrong." } else { none }
+}
+
+expect clean_pass.flaw() is none and ended_at(:powered, "Tripped").flaw() is none
+expect ended_at(:powered, " ").flaw() == "Say in the notes what went wrong."
+
+expect Sheet { ..clean_pass, stopped: :not_reached, released: :failed, notes: "?" }.flaw()
+  is not none
+
+expect Sheet { ..clean_pass, connected: :failed, notes: "?" }.flaw() is not none
+
+expect Sheet { ..clean_pass, authorized: :failed, released: :failed }.summary()
+  == "Failed to authorize and to release the plug"
