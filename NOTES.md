@@ -31,3 +31,8 @@ The sample event is the one exception to 2 and 6. It comes with the signatures o
 
 ## Other rules
 - A team brings vehicles or chargers. A company that brings both enters two teams.
+- Each step is passed, failed or not reached. A step can only be not reached after a failure, a pair that didn't connect can't have delivered power, and a failure needs notes.
+- A dispute is the other side's own version, with a reason. Until it's settled, either side may correct or withdraw its version, or accept the other's.
+- A referee may rule any outcome, or void the test. Voiding leaves any earlier score as it was.
+- A settled pairing takes a new result only after either team has asked for a retest. The retest replaces the score even if it's worse.
+- A person has one part in a pairing for good: its vehicle's side, its charger's, or referee.

@@ -1,0 +1,86 @@
+import ../share/sheets { clean_pass }
+import ./history { by_charger, by_referee, by_vehicle, tripped }
+
+// The moves of the vehicle's engineer, the charger's and a referee.
+fn offered(entries: [Entry]) -> Text {
+  everyone = [
+    open_to(entries, "ann", :vehicle),
+    open_to(entries, "cy", :charger),
+    open_to(entries, "rita", none),
+  ]
+  everyone.map(own => own.map(move => Text(move.name)).join(" ")).join(" / ")
+}
+
+test "each person has the right moves at each stage" {
+  var entries = List<Entry>()
+  expect offered(entries) == "submit / submit / "
+  entries.push(by_vehicle(:submitted(clean_pass)))
+  expect offered(entries) == "submit withdraw call_referee / dispute confirm / "
+  entries.push(by_vehicle(:called_referee))
+  expect offered(entries) == "submit withdraw / dispute confirm / rule void"
+  entries.push(by_charger(:disputed(tripped)))
+  expect offered(entries) == "submit confirm withdraw / submit confirm withdraw / rule void"
+  expect offered(entries + [by_referee(:voided("Wrong bay"))]) == "submit / submit / "
+  expect offered(entries + [by_vehicle(:withdrew)])
+    == "dispute confirm / submit withdraw call_referee / "
+  entries.push(by_referee(:ruled(tripped)))
+  expect offered(entries) == "ask_for_retest / ask_for_retest / "
+  entries.push(by_charger(:asked_for_retest("New fuse")))
+  expect offered(entries) == "submit / submit cancel_retest / "
+  entries.push(by_charger(:canceled_retest))
+  expect offered(entries) == "ask_for_retest / ask_for_retest / "
+}
+
+test "someone who has signed for one side has no other part in the pairing" {
+  dispute = [by_vehicle(:submitted(clean_pass)), by_charger(:disputed(tripped))]
+  expect open_to(dispute, "ann", :charger).is_empty() and open_to(dispute, "ann", none).is_empty()
+}
+
+test "a dispute, a ruling and a retest each need a reason" {
+  var entries: List<Entry> = [by_vehicle(:submitted(tripped)), by_vehicle(:called_referee)]
+  expect refusal(entries, by_charger(:disputed(clean_pass)))
+    == "Say in the notes what you saw differently."
+  expect refusal(entries, by_charger(:disputed(tripped)))
+    == "That's the same as their version. Confirm it instead."
+  expect refusal(entries, by_referee(:ruled(clean_pass)))
+    == "Give the reason for your ruling in the notes."
+  expect refusal(entries, by_referee(:voided(" "))) == "Say why the test is void."
+  entries.push(by_charger(:confirmed(0)))
+  expect refusal(entries, by_vehicle(:asked_for_retest("")))
+    == "Say what has been fixed or changed."
+}
+
+test "no pairing gets stuck, and an accepted confirmation always scores" (
+  tries: List<(Side?, Move)>,
+) {
+  var entries = List<Entry>()
+  for (side, move) in tries {
+    before = history.status_of(entries)
+    theirs = before.open.version((side else :vehicle).other())
+    acts: List<Act> = [
+      :submitted(clean_pass),
+      :disputed(tripped),
+      :confirmed(theirs?.position else 0),
+      :withdrew,
+      :called_referee,
+      :asked_for_retest("Fixed"),
+      :canceled_retest,
+      :ruled(tripped),
+      :voided("Rerun"),
+    ]
+    entry = Entry {
+      person: side?.name else "referee",
+      side,
+      at: Moment.epoch(),
+      act: acts[Int(move)],
+    }
+
+    if refusal(entries, entry) is not none { continue }
+    entries.push(entry)
+    if move is :confirm {
+      expect history.status_of(entries).score?.position == entries.size - 1
+    }
+
+    expect Side.all.all(own => not open_to(entries, own.name, own).is_empty())
+  }
+}
