@@ -1,4 +1,5 @@
 // The two sides of every test.
+import json { Json }
 
 pub table Side | label: Str | plural: Str {
   vehicle      | "Vehicle"  | "Vehicles"
@@ -9,3 +10,11 @@ pub table Side.other(self) -> Side {
   :vehicle => :charger
   :charger => :vehicle
 }
+
+// The codes of two machines that meet in a test.
+pub data Pair { vehicle: Text, charger: Text }
+
+pub Pair is Ordered
+pub Pair is Json
+
+pub fn Pair.has(self, code: Str) -> Bool { @vehicle == code or @charger == code }

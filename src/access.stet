@@ -1,8 +1,23 @@
 // Who may see and do what. Queries and mutations ask here, and don't test the user themselves.
 import calls
-import server/backend { Tx }
+import server/backend { Tx, User }
+import server/private_rows
+import ../share/progress { Progress }
+import ../share/sides { Pair }
+import ./history { Entry }
 import ./roles
 import ./state { State }
+
+// Whoever is asking. Only this module can make one, so no query can ask as someone else.
+pub check Viewer { pub readonly id: Text, is_official: Bool }
+
+pub fn viewer(user: User) -> Viewer {
+  Viewer { id: user.id, is_official: roles.is_official(user.role) }
+}
+
+pub fn signer(tx: Tx) -> Viewer {
+  Viewer { id: tx.user_id, is_official: roles.is_official(tx.role) }
+}
 
 pub fn check_organizer(tx: Tx) {
   if not roles.is_organizer(tx.role) { fail calls.forbidden("Only an organizer can do that.") }
@@ -12,4 +27,24 @@ pub fn check_keeper(db: State, tx: Tx, code: Str) {
   if not (roles.is_organizer(tx.role) or db.works_on(tx.user_id, code)) {
     fail calls.forbidden("That isn't your team's machine.")
   }
+}
+
+// Returns none if the pairing's details aren't this person's to see.
+pub fn history_of(db: State, asker: Viewer, pair: Pair) -> List<Entry>? {
+  // The details reach the officials and the two teams, and nobody else.
+  claim (result is not none)
+    == (asker.is_official
+      or (db.crew.get(asker.id) is some(team_id)
+        and (db.machines.get(pair.vehicle)?.team_id == team_id
+          or db.machines.get(pair.charger)?.team_id == team_id)))
+
+  if not asker.is_official and db.side_of(asker.id, pair) is none { return none }
+  stored = db.histories.get(pair) else return List<Entry>()
+  stored.read(private_rows.read_as(stored.owner))
+}
+
+// Anyone who has signed in may see this much.
+pub fn progress_of(db: State, pair: Pair) -> Progress {
+  stored = db.histories.get(pair) else return Progress {}
+  history.progress_of(stored.read(private_rows.read_as(stored.owner)) else never)
 }

@@ -1,11 +1,14 @@
 import server/access_test { Customer }
 import server/scenarios { anonymous }
 import server/two_worlds
+import ../share/sheets
+import ../share/sides { Pair }
 import ./account { joined, signed_in }
 import ./main { play }
 import ./people { invited }
 import ./yard
 import ./machines
+import ./teams
 
 // This fails if a user can see or change what's another's, or use what's only for staff. It finds
 // each export by itself, and what everyone is meant to see is listed here.
@@ -17,6 +20,7 @@ test "each route keeps users apart" with scenarios {
     :shared("/_calls/teams/list"),
     :shared("/_calls/crew/apply"),
     :shared("/_calls/machines/list"),
+    :shared("/_calls/pairings/get"),
   ])
 }
 
@@ -48,6 +52,17 @@ fn set_up_users(name: Str) -> Customer {
   user = yard.engineer(admin, name, :vehicle, "{name} motors", "{name} mule")
   vehicle = yard.machine_of(user)
   user.send(Server.machines.set_ready(vehicle, true))
+  partner = admin.send(Server.teams.add(:charger, "{name} power"))
+  charger = admin.send(Server.machines.add(partner, machines.Nameplate {
+    name: "{name} post",
+    bay: "Bay 1",
+  }))
+
+  yard.sign(user, :submitted(sheets.ended_at(:powered, "{name} tripped")), pair: Pair {
+    vehicle,
+    charger,
+  })
+
   expect signed_out.post("/_calls/sign_out", "").status() == 204
   ((clerk, _), (leaver, leaver_id)) =
     (invited("clerk-{name}", :referee), invited("left-{name}", :referee))

@@ -1,5 +1,6 @@
 // A pairing's history, and the score that follows from it. A score is never saved, so it can't
 // disagree with the signatures.
+import ../share/progress { Progress }
 import ../share/sheets { Notes, Sheet }
 import ../share/sides { Side }
 
@@ -66,6 +67,25 @@ pub fn status_of(entries: [Entry]) -> Status {
   }
 
   status
+}
+
+pub fn progress_of(entries: [Entry]) -> Progress {
+  // What the grid and the standings count is backed by the signatures.
+  claim if result.outcome is not :untried {
+    status_of(entries).score is some(counted)
+      and (is_agreed(entries, counted) or is_ruled(entries, counted))
+      and (result.outcome is :passed) == counted.sheet.is_pass()
+  }
+
+  status = status_of(entries)
+  is_unsettled = status.open.has_begun()
+  score = status.score else return Progress { is_unsettled }
+  Progress {
+    outcome: if score.sheet.is_pass() { :passed } else { :no_pass },
+    settled_at: entries[score.position].at,
+    is_unsettled,
+    is_retest_due: status.retest_for is not none and not is_unsettled,
+  }
 }
 
 fn Status.apply(edit self, position: Int, entry: Entry) {

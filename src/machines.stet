@@ -77,5 +77,9 @@ export mutation remove(edit db: State, edit tx: Tx, seen: Seen<ListedMachine>) {
   access.check_organizer(tx)
   code = seen.value.code
   seen.check_unchanged(listed(db, code))
+  if db.is_on_record(code) {
+    fail calls.invalid("{code} is part of the event's record. Mark it as not ready instead.")
+  }
+
   db.machines.remove(code)
 }

@@ -5,6 +5,7 @@ import ./account
 import ./account_mail
 import ./crew
 import ./machines
+import ./pairings
 import ./teams
 import ./people
 import ./reset
@@ -22,6 +23,7 @@ pub fn add(edit router: backend.Router) {
   account.add_routes(edit router)
   crew.add_routes(edit router)
   machines.add_routes(edit router)
+  pairings.add_routes(edit router)
   people.add_routes(edit router)
   reset.add_routes(edit router)
   teams.add_routes(edit router)

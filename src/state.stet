@@ -1,9 +1,12 @@
 // What the server saves, and the rules that it follows. Rows are held in memory, and each change is
 // synced to a log on disk before the reply is sent.
 import server/members
+import server/private_rows { Private }
 import server/saved_state
 import server/store
-import ../share/sides { Side }
+import ../share/sides { Pair, Side }
+import ./history { Entry }
+import ./moves
 import ./roles { Role }
 
 // A form shows the message that follows each `where`.
@@ -32,6 +35,9 @@ pub type State {
   pub applications: store.Table<Text, Text> = store.Table(),  // the same, for those who've asked
   pub vehicles_entered: Int = 0,
   pub chargers_entered: Int = 0,
+
+  // These hold every failure's details, so only access.stet and the rules can look inside them.
+  pub histories: store.Table<Pair, Private<List<Entry>>> = store.Table(),
 }
 
 pub State is store.Tables
@@ -57,8 +63,17 @@ pub State is saved_state.Stored {
   // This runs after every change, whichever mutation made it. If a rule is broken, nothing is
   // saved. Each `proved require` has the prover show that no mutation can break that rule.
   fn rules(before: State, after: State, edit tx: saved_state.Tx) {
-    State { names, teams, machines, crew, applications, vehicles_entered: _, chargers_entered: _ } =
-      after
+    State {
+      names,
+      teams,
+      machines,
+      crew,
+      applications,
+      histories,
+      vehicles_entered: _,
+      chargers_entered: _,
+    } = after
+
     is_organizer = roles.is_organizer(tx.role)
 
     only_own_name = names.all_changes(before.names, (member_id, _, _) => member_id == tx.user_id)
@@ -104,16 +119,60 @@ pub State is saved_state.Stored {
     own_application =
       applications.all_changes(before.applications, (id, _, now) => now is none or id == tx.user_id)
     tx.guard_rule("nobody applies for someone else", own_application)
+
+    only_grows = histories.all_changes(before.histories, (_, was, now) => {
+      (earlier, later) = (was else return true, now else return false)
+      old_entries = earlier.read(private_rows.read_as(earlier.owner)) else return true
+      later.read(private_rows.read_as(later.owner)) is some(entries)
+        and continues(entries, old_entries)
+    })
+
+    kept_histories = tx.keeps_rule("nothing in a history is changed or removed", only_grows)
+    proved require kept_histories
+
+    is_genuine = histories.all_changes(before.histories, (pair, was, now) => {
+      later = now else return true
+      entries = later.read(private_rows.read_as(later.owner)) else return false
+      old_count = if was is some(earlier) {
+        earlier.read(private_rows.read_as(earlier.owner))?.size else 0
+      } else {
+        0
+      }
+
+      entries.size == old_count + 1 and before.may_sign(tx, pair, entries[old_count])
+    })
+
+    kept_signatures =
+      tx.keeps_rule("people sign only as themselves, for their own team", is_genuine)
+    proved require kept_signatures
+
+    is_in_turn = histories.all_changes(before.histories, (_, _, now) => {
+      later = now else return true
+      entries = later.read(private_rows.read_as(later.owner)) else return false
+      entries.last() is some(entry) and moves.refusal(entries[..entries.size - 1], entry) is none
+    })
+
+    tx.guard_rule("nobody signs out of turn", is_in_turn)
   }
 
   fn invariants(before: State, after: State, edit checks: saved_state.Checks) {
-    State { teams, machines, .. } = after
+    State { teams, machines, histories, .. } = after
     has_team = machines.all_new_values(before.machines, it => it.team_id, id => teams.has(id))
     checks.guard_rule("a machine's team exists", has_team)
 
     left_nothing =
       teams.all_changes(before.teams, (id, _, _) => teams.has(id) or not after.has_machines(id))
     checks.guard_rule("a team that has machines isn't removed", left_nothing)
+
+    has_machines =
+      histories.all_changes(before.histories, (pair, _, now) => now is none or after.has_pair(pair))
+    checks.guard_rule("a history is that of a vehicle and a charger", has_machines)
+
+    left_no_record = machines.all_changes(
+      before.machines,
+      (code, _, _) => machines.has(code) or not after.is_on_record(code),
+    )
+    checks.guard_rule("a machine that's on record isn't removed", left_no_record)
   }
 }
 
@@ -124,4 +183,43 @@ pub fn State.has_machines(self, team_id: Str) -> Bool {
 // Whether this person is on the team that has this machine.
 pub fn State.works_on(self, person: Str, code: Str) -> Bool {
   @machines.get(code) is some(machine) and @crew.get(person) == machine.team_id
+}
+
+// The side that this person's team is on in a pairing, if it's one of the two.
+pub fn State.side_of(self, person: Str, pair: Pair) -> Side? {
+  if @works_on(person, pair.vehicle) { return :vehicle }
+  if @works_on(person, pair.charger) { :charger } else { none }
+}
+
+pub fn State.has_pair(self, pair: Pair) -> Bool {
+  @side_of_machine(pair.vehicle) == :vehicle and @side_of_machine(pair.charger) == :charger
+}
+
+fn State.side_of_machine(self, code: Str) -> Side? {
+  @teams.get((try @machines.get(code)).team_id)?.side
+}
+
+pub fn State.is_on_record(self, code: Str) -> Bool {
+  @histories.all().keys().any(pair => pair.has(code))
+}
+
+// A history has two teams, so its owner is the pairing, and access.stet says who belongs to that.
+pub fn State.put_history(edit self, pair: Pair, take entries: List<Entry>) {
+  @histories.put(pair, Private("{pair.vehicle}/{pair.charger}", entries))
+}
+
+fn State.may_sign(self, tx: saved_state.Tx, pair: Pair, entry: Entry) -> Bool {
+  (has_vehicle, has_charger) =
+    (@works_on(tx.user_id, pair.vehicle), @works_on(tx.user_id, pair.charger))
+  has_standing = match entry.side {
+    some(:vehicle) => has_vehicle
+    some(:charger) => has_charger
+    none => roles.is_official(tx.role) and not has_vehicle and not has_charger
+  }
+
+  has_standing and entry.person == tx.user_id and entry.at == tx.now
+}
+
+fn continues(entries: [Entry], earlier: [Entry]) -> Bool {
+  entries.size >= earlier.size and entries[..earlier.size] == earlier
 }

@@ -1,6 +1,10 @@
 // These tests break each rule in `State.rules` on purpose. The mutations never do, so nothing else
 // would notice if a rule were weakened or removed.
 
+import ../share/sheets { clean_pass }
+import ./history { by_charger, by_referee, by_vehicle, tripped }
+import ./yard { v1_c1 }
+
 fn small_event() -> State {
   var db = State {}
   db.teams.insert("alder", Team { name: "Alder", side: :vehicle })
@@ -79,4 +83,42 @@ test "only an organizer decides who is on a team" {
 test "nobody applies for someone else" {
   expect is_allowed("obi", db => db.applications.put("obi", "alder"))
   expect not is_allowed("ann", db => db.applications.put("obi", "alder"))
+}
+
+fn event_with(entries: List<Entry>) -> State {
+  var db = small_event()
+  db.put_history(v1_c1, entries)
+  db
+}
+
+const dispute: List<Entry> = [by_vehicle(:submitted(clean_pass)), by_charger(:disputed(tripped))]
+
+fn may_add(user_id: Str, role: Role, entry: Entry) -> Bool {
+  is_allowed(user_id, role, event_with(dispute), db => db.put_history(v1_c1, dispute + [entry]))
+}
+
+test "people sign only as themselves, for their own team, and at the real time" {
+  expect may_add("cy", :participant, by_charger(:confirmed(0)))
+  expect not may_add("olga", :organizer, by_charger(:confirmed(0)))
+  expect not may_add("cy", :participant, by_charger(:confirmed(0), person: "cat"))
+  expect not may_add("obi", :participant, by_charger(:confirmed(0), person: "obi"))
+  expect not may_add("cy", :participant, Entry {
+    ..by_charger(:confirmed(0)),
+    at: Moment.epoch() + 1h,
+  })
+
+  expect may_add("rita", :referee, by_referee(:ruled(tripped)))
+  expect not may_add("rita", :participant, by_referee(:ruled(tripped)))
+}
+
+test "nobody signs out of turn" {
+  expect not may_add("cy", :participant, by_charger(:asked_for_retest("Fixed")))
+}
+
+test "nothing in a history is changed or removed" {
+  rewritten: List<Entry> = [by_vehicle(:submitted(tripped)), dispute[1], by_charger(:confirmed(0))]
+  before = event_with(dispute)
+  expect not is_allowed("cy", :participant, before, db => db.put_history(v1_c1, rewritten))
+  expect not is_allowed("olga", :organizer, before, db => db.histories.remove(v1_c1))
+  expect not is_allowed("olga", :organizer, before, db => db.machines.remove("V1"))
 }

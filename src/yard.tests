@@ -1,9 +1,12 @@
 // The small event that most scenes begin with.
+import calls { ExportCall, Seen }
 import server/scenarios { TestClient }
-import ../share/sides { Side }
+import ../share/progress { Outcome }
+import ../share/sides { Pair, Side }
 import ./account { joined, signed_in }
 import ./crew
 import ./machines { Nameplate }
+import ./pairings { Act }
 import ./people { id_of, invited }
 import ./teams
 
@@ -45,4 +48,20 @@ pub fn team_id(person: TestClient) -> Text {
 pub fn machine_of(person: TestClient) -> Text {
   (id, listed) = (team_id(person), person.send(Server.machines.list()))
   listed.first_where(it => it.team_id == id)?.code else panic("their team has no machine")
+}
+
+pub const v1_c1 = Pair { vehicle: "V1", charger: "C1" }
+
+// The call that this person's screen would make now.
+pub fn signing(person: TestClient, act: Act, pair: Pair = v1_c1) -> ExportCall<()> {
+  details = person.send(Server.pairings.get(pair)).details else panic("they're an outsider")
+  Server.pairings.sign(Seen.of(details.place), act)
+}
+
+pub fn sign(person: TestClient, act: Act, pair: Pair = v1_c1) {
+  person.send(signing(person, act, pair: pair))
+}
+
+pub fn outcome(person: TestClient) -> Outcome {
+  person.send(Server.pairings.get(v1_c1)).progress.outcome
 }

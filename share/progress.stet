@@ -1,0 +1,11 @@
+// All that outsiders may know about a pairing. Nothing here says how a test failed, or that it was
+// disputed.
+
+pub type Outcome = untried | passed | no_pass
+
+pub data Progress {
+  outcome: Outcome = :untried,
+  settled_at: Moment? = none,
+  is_unsettled: Bool = false,  // A result has been submitted, and doesn't score yet.
+  is_retest_due: Bool = false,
+}

@@ -1,0 +1,112 @@
+// These call the server directly, as anyone could.
+import tasks
+import server/scenarios { anonymous, kill, start }
+import ../share/sheets { clean_pass }
+import ./history { tripped }
+import ./main { play }
+import ./people { id_of }
+import ./yard { outcome, signing, v1_c1 }
+import ./crew
+
+with scenarios
+
+test "a team can't confirm its own result, and outsiders can't sign at all" {
+  play(() => {
+    cast = yard.set_up()
+    yard.sign(cast.ann, :submitted(clean_pass))
+    confirming = signing(cast.cy, :confirmed(0))
+    expect cast.ann.send(confirming) fails e
+      and e.message == "The other side has no result waiting for you."
+    expect cast.referee.send(confirming) fails e and e.message == "Only the two teams can do that."
+    expect anonymous().send(confirming) fails e and e.kind is :signed_out
+    for outsider in [cast.bo, cast.di, cast.observer] {
+      expect outsider.send(confirming) fails e and e.kind is :forbidden
+      expect outsider.send(Server.pairings.get(v1_c1)).details is none
+    }
+
+    expect outcome(cast.observer) is :untried
+    cast.cy.send(confirming)
+    expect outcome(cast.observer) is :passed
+  })
+}
+
+test "a confirmation from a screen that's behind signs nothing" {
+  play(() => {
+    cast = yard.set_up()
+    yard.sign(cast.ann, :submitted(clean_pass))
+    stale = signing(cast.cy, :confirmed(0))
+    yard.sign(cast.ann, :submitted(tripped))
+    expect cast.cy.send(stale) fails e and e.message.contains("Look at it again")
+    expect yard.sign(cast.cy, :confirmed(0)) fails e
+      and e.message == "That version has been replaced."
+    expect outcome(cast.cy) is :untried
+  })
+}
+
+test "someone who changes teams can't confirm what they submitted" {
+  play(() => {
+    cast = yard.set_up()
+    yard.sign(cast.ann, :submitted(clean_pass))
+    cast.organizer.send(Server.crew.assign(id_of(cast.organizer, "ann"), yard.team_id(cast.cy)))
+    expect yard.sign(cast.ann, :confirmed(0)) fails e and e.message.contains("in another role")
+  })
+}
+
+test "only a referee who is on neither team rules, and only when there's a dispute" {
+  play(() => {
+    cast = yard.set_up()
+    yard.sign(cast.ann, :submitted(clean_pass))
+    expect yard.sign(cast.referee, :ruled(tripped)) fails e and e.message.contains("no dispute")
+    yard.sign(cast.cy, :disputed(tripped))
+    cast.organizer.send(Server.crew.assign(id_of(cast.organizer, "rita"), yard.team_id(cast.cy)))
+    ruling = signing(cast.cy, :ruled(tripped))
+    for person in [cast.cy, cast.referee] {
+      expect person.send(ruling) fails e and e.message.contains("on neither team")
+    }
+
+    expect cast.observer.send(ruling) fails e and e.kind is :forbidden
+    cast.organizer.send(ruling)
+    expect outcome(cast.observer) is :no_pass
+  })
+}
+
+test "a pairing is one vehicle and one charger, and neither is removed once it has a history" {
+  play(() => {
+    cast = yard.set_up()
+    for (vehicle, charger) in [("V1", "V2"), ("C1", "V1"), ("V1", "C9")] {
+      seen = Seen.of(Place { pair: Pair { vehicle, charger }, entry_count: 0 })
+      expect cast.ann.send(Server.pairings.sign(seen, :submitted(clean_pass))) fails e
+        and e.kind is :not_found
+    }
+
+    yard.sign(cast.ann, :submitted(clean_pass))
+    removing = Server.machines.remove(Seen.of(cast.ann.send(Server.pairings.get(v1_c1)).charger))
+    expect cast.organizer.send(removing) fails e and e.message.contains("Mark it as not ready")
+  })
+}
+
+test "if one side withdraws as the other confirms, exactly one of them succeeds" {
+  play(() => {
+    cast = yard.set_up()
+    yard.sign(cast.ann, :submitted(clean_pass))
+    racing = [(cast.ann, signing(cast.ann, :withdrew)), (cast.cy, signing(cast.cy, :confirmed(0)))]
+    simulate(only: [], () => {
+      won = tasks.map_index(2, i => racing[i].0.post_call(racing[i].1).status() == 200)
+      expect won[0] != won[1]
+      expect (outcome(cast.observer) is :passed) == won[1]
+    })
+  })
+}
+
+test "a signature is saved once, even if it's sent again after the server is killed" {
+  play(() => {
+    cast = yard.set_up()
+    (ann, submitting) =
+      (cast.ann.with_header("idempotency-key", "k1"), signing(cast.ann, :submitted(tripped)))
+    ann.send(submitting)
+    kill()
+    start([])
+    ann.send(submitting)
+    expect cast.cy.send(Server.pairings.get(v1_c1)).details?.lines.size == 1
+  })
+}
