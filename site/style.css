@@ -2,7 +2,15 @@
 
 @palette { color: #1d4e89; gray: cool }
 
-:root { --radius: 6px }
+:root {
+  --radius: 6px;
+  --pass: light-dark(#14603a, #7fdca8);
+  --pass-fill: light-dark(#dcf0e3, #14352a);
+  --fail: light-dark(#a02219, #ffa69e);
+  --fail-fill: light-dark(#fbe3e0, #45201f);
+  --open: light-dark(#775000, #f3cd77);
+  --open-fill: light-dark(#fdf0cc, #3b3015);
+}
 
 /* The frame */
 .account { height: auto; text-align: start; line-height: 1.2 }
@@ -20,6 +28,50 @@
 .team > header h3 { flex: 1 }
 .team > header { --gap: .25rem }
 .machine > div { flex: 1 }
+
+/* A pairing */
+.reading { width: 100%; max-width: 48rem; margin-inline: auto }
+.badges { --gap: .35rem }
+.contestants { display: grid; grid-template-columns: 1fr auto 1fr; gap: 1rem; align-items: center; padding-block: 1rem; border-block: 1px solid var(--border) }
+.contestants b { display: block; margin-bottom: .25rem; font-size: 1.1rem }
+.contestants > :last-child { text-align: end }
+.contestants > svg { width: 1.75rem; height: 1.75rem; color: var(--muted-foreground) }
+.score { border-top: 4px solid var(--fail) }
+.score.is-pass { border-top-color: var(--pass) }
+
+/* A sheet's five steps */
+.mark-passed { --ink: var(--pass); --fill: var(--pass-fill) }
+.mark-failed { --ink: var(--fail); --fill: var(--fail-fill) }
+.mark-not_reached { --ink: var(--muted-foreground); --fill: var(--muted) }
+.marks { display: grid; grid-template-columns: repeat(5, 1fr); gap: 4px; margin: 0; padding: 0; list-style: none }
+.marks li { display: grid; gap: 2px; margin: 0; padding: .5rem .6rem; border-radius: 4px; background: var(--fill); font-size: .85rem }
+.marks b { display: flex; gap: .25rem; align-items: center; color: var(--ink) }
+.marks .differs { outline: 2px solid var(--foreground); outline-offset: -2px }
+.notes { padding-inline-start: .75rem; border-inline-start: 3px solid var(--border); white-space: pre-wrap; overflow-wrap: anywhere }
+.signatures { display: grid; grid-template-columns: 1fr 1fr; gap: 1.5rem }
+.signature b { display: block; border-bottom: 1px solid var(--muted-foreground); font: italic 1.25rem/1.6 Georgia, serif }
+.signature small { color: var(--muted-foreground) }
+
+.history { display: grid; gap: 1rem; margin: 0; padding-inline-start: 1.75rem }
+.history > li { margin: 0 }
+.history > li > small { display: block; color: var(--muted-foreground) }
+.history :is(.marks, .notes) { margin-top: .4rem }
+.history .marks li { padding: .2rem .5rem; font-size: .75rem; gap: 0 }
+
+.step-choice { display: grid; grid-template-columns: 1.4fr repeat(3, 1fr); gap: .375rem; align-items: center; padding-block: .3rem }
+.step-choice > span { font-weight: 600 }
+.step-choice label { position: relative; display: flex; gap: .25rem; align-items: center; justify-content: center; width: auto; min-height: 2.75rem; border: 1px solid var(--border); border-radius: var(--radius); font-size: .875rem; white-space: nowrap }
+.step-choice input { position: absolute; inset: 0; width: 100%; height: 100%; margin: 0; opacity: 0; cursor: pointer }
+.step-choice label:has(:checked) { border-color: var(--ink); background: var(--fill); color: var(--ink); font-weight: 600 }
+.step-choice label:has(:focus-visible) { outline: 2px solid var(--ring); outline-offset: 1px }
+
+@media screen and (max-width: 40rem) {
+  .marks { grid-template-columns: 1fr; gap: 2px }
+  .marks li { grid-template-columns: 1fr auto }
+  .step-choice { grid-template-columns: 1fr 1fr 1.25fr }
+  .step-choice > span { grid-column: 1 / -1 }
+  .moves button { flex: 1 1 auto }
+}
 
 /* Signing in */
 .lobby { padding-top: 12vh }

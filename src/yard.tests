@@ -2,6 +2,7 @@
 import calls { ExportCall, Seen }
 import server/scenarios { TestClient }
 import ../share/progress { Outcome }
+import ../share/sheets { Sheet }
 import ../share/sides { Pair, Side }
 import ./account { joined, signed_in }
 import ./crew
@@ -64,4 +65,12 @@ pub fn sign(person: TestClient, act: Act, pair: Pair = v1_c1) {
 
 pub fn outcome(person: TestClient) -> Outcome {
   person.send(Server.pairings.get(v1_c1)).progress.outcome
+}
+
+// Has a vehicle's engineer submit a result, and a charger's confirm it.
+pub fn agree(driver: TestClient, operator: TestClient, sheet: Sheet) {
+  pair = Pair { vehicle: machine_of(driver), charger: machine_of(operator) }
+  sign(driver, :submitted(sheet), pair: pair)
+  details = operator.send(Server.pairings.get(pair)).details else panic("they're an outsider")
+  sign(operator, :confirmed(details.lines.size - 1), pair: pair)
 }

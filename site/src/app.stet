@@ -4,6 +4,7 @@ import calls { CallError }
 import site
 import ./layout { Lobby }
 import ./account_screen
+import ./pairing_screen
 import ./scoreboard_screen
 import ./teams_screen
 import ./people_screen

@@ -10,8 +10,6 @@ import ../../src/teams { ListedTeam }
 import ./forms { Field, FormButtons, FormDialog }
 
 pub view MachineRow(machine: ListedMachine, may_set_ready: Bool, may_edit: Bool = false) {
-  live plate = machine.plate
-
   // The switch shows what's being saved until the server replies.
   live is_ready =
     Server.machines.set_ready.pending_for(machine.code)?.is_ready else machine.is_ready
@@ -19,8 +17,8 @@ pub view MachineRow(machine: ListedMachine, may_set_ready: Bool, may_edit: Bool 
   <li class="machine">
     <span class="code">{machine.code}</span>
     <div>
-      {@plate.name}
-      <small>{[@plate.bay, @plate.rating].filter(part => not part.is_blank()).join(" · ")}</small>
+      {machine.plate.name}
+      <small>{caption(machine.plate)}</small>
     </div>
     if may_set_ready {
       <label>
@@ -38,6 +36,10 @@ pub view MachineRow(machine: ListedMachine, may_set_ready: Bool, may_edit: Bool 
     }
     if may_edit { <MachineMenu machine={machine}/> }
   </li>
+}
+
+pub fn caption(plate: Nameplate) -> Text {
+  [plate.bay, plate.rating].filter(part => not part.is_blank()).join(" · ")
 }
 
 view MachineMenu(machine: ListedMachine) {

@@ -1,0 +1,96 @@
+// The buttons under a pairing, and the forms that they open. The server says which to offer.
+import calls
+import widgets/toasts
+import ../../share/sheets { Sheet }
+import ../../src/pairings { Act, Details, Move }
+import ./sheet_form { ReasonForm, SheetForm }
+
+pub view Moves(details: Details) {
+  live decision = calls.deciding_on(details.place)
+  live ours = details.offered.first_where(it => it.signature.side == details.own_side)
+  live theirs = details.offered.first_where(it => it.signature.side != details.own_side)
+  var writing: Move? = none
+
+  fn sign(act: Act) {
+    await Server.pairings.sign(@decision.seen, act)
+    @writing = none
+    toasts.show("Signed and added to the history.", kind: :success)
+  }
+
+  fn choose(move: Move) {
+    match move {
+      :confirm => await sign(:confirmed(@theirs?.signature.position else return))
+      :withdraw => await sign(:withdrew)
+      :call_referee => await sign(:called_referee)
+      :cancel_retest => await sign(:canceled_retest)
+      else => @writing = move
+    }
+  }
+
+  // A form stays open if the other side moves first, so that what's been typed isn't lost.
+  match @writing {
+    some(:submit) => <SheetForm
+      title="Your result"
+      hint="What happened? A failure needs a note."
+      submit="Sign and submit"
+      start={@ours?.sheet}
+      on.sign={await sign(:submitted(value))}
+      on.cancel={@writing = none}
+    />
+    some(:dispute) => <SheetForm
+      title="Your version"
+      hint="What did you see differently?"
+      submit="Sign and dispute"
+      start={@theirs.map(it => Sheet { ..it.sheet, notes: "" })}
+      on.sign={await sign(:disputed(value))}
+      on.cancel={@writing = none}
+    />
+    some(:rule) => <SheetForm
+      title="Your ruling"
+      hint="What is the ruling based on?"
+      submit="Sign the ruling"
+      start={none}
+      on.sign={await sign(:ruled(value))}
+      on.cancel={@writing = none}
+    />
+    some(:ask_for_retest) => <ReasonForm
+      question="What has been fixed or changed?"
+      submit="Request the retest"
+      on.sign={await sign(:asked_for_retest(value))}
+      on.cancel={@writing = none}
+    />
+    some(:void) => <ReasonForm
+      question="Why is this test void?"
+      submit="Void it"
+      on.sign={await sign(:voided(value))}
+      on.cancel={@writing = none}
+    />
+    else => <div class="row moves">
+      for move in button_order.filter(it => details.moves.has(it)) {
+        is_main = move is :confirm | :rule or (move is :submit and @ours is none)
+        <button class.primary={is_main} on.click={await choose(move)}>
+          {button_label(move, has_signed: @ours is not none)}
+        </button>
+      }
+    </div>
+  }
+}
+
+const button_order: List<Move> = [
+  :confirm, :dispute, :submit, :ask_for_retest, :call_referee, :withdraw, :cancel_retest, :rule,
+  :void,
+]
+
+table button_label(move: Move, has_signed: Bool) -> Str {
+  :submit         | false => "Record the result"
+  :submit         | true  => "Correct our version"
+  :confirm        | false => "Confirm and sign"
+  :confirm        | true  => "Accept their version"
+  :dispute        | _     => "Dispute"
+  :withdraw       | _     => "Withdraw our version"
+  :call_referee   | _     => "Call a referee"
+  :ask_for_retest | _     => "Ask for a retest"
+  :cancel_retest  | _     => "Cancel the retest"
+  :rule           | _     => "Give a ruling"
+  :void           | _     => "Void the test"
+}

@@ -1,0 +1,116 @@
+// Signing results through the page, with a tab for each person.
+import test_tabs { BrowserTab, css }
+import server/scenarios { becomes_true, wait }
+import ../share/sheets { clean_pass }
+import ./history { tripped }
+import ./main { play }
+import ./yard
+
+with scenarios
+
+const address = "/pairings/V1/C1"
+
+fn soon_shows(tab: BrowserTab, text: Str) -> Bool { becomes_true(15s, () => tab.is_visible(text)) }
+
+test "one side submits a failure, and the other confirms it" with test_tabs {
+  play(() => {
+    cast = yard.set_up()
+    (ann, cy) = (cast.ann.open_tab(address), cast.cy.open_tab(address))
+    ann.click("Record the result")
+    ann.click("Sign and submit")
+    expect ann.is_visible("Mark each of the five steps.")
+    ann.click("All five passed")
+    ann.click("Stopped cleanly: Failed")
+    ann.click("Released the plug: Not reached")
+    ann.click("Sign and submit")
+    expect ann.is_visible("Say in the notes what went wrong.")
+    ann.type("Notes", "Contactor welded")
+    ann.click("Sign and submit")
+    expect ann.is_visible("This doesn't score until the charger team has signed it too.")
+    expect ann.texts(css(".moves button"))
+      == ["Correct our version", "Call a referee", "Withdraw our version"]
+
+    expect soon_shows(cy, "Contactor welded")
+    cy.click("Confirm and sign")
+    expect soon_shows(ann, "Failed to stop cleanly")
+    expect ann.texts(css(".score .marks b"))
+      == ["Passed", "Passed", "Passed", "Failed", "Not reached"]
+    expect ann.texts(css(".score .signature b")) == ["ann", "cy"]
+
+    outsider = cast.bo.open_tab(address)
+    expect outsider.is_visible("No pass") and not outsider.screen().contains("cleanly")
+  })
+}
+
+test "a referee settles a dispute" with test_tabs {
+  play(() => {
+    cast = yard.set_up()
+    yard.sign(cast.ann, :submitted(clean_pass))
+    cy = cast.cy.open_tab(address)
+    cy.click("Dispute")
+    cy.click("Released the plug: Failed")
+    cy.type("Notes", "We had to pull the cord")
+    cy.click("Sign and dispute")
+
+    rita = cast.referee.open_tab(address)
+    expect rita.texts(css(".version h2"))
+      == ["The vehicle team's version", "The charger team's version"]
+    expect rita.texts(css(".differs b")) == ["Passed", "Failed"]
+    rita.click("Give a ruling")
+    rita.click("All five passed")
+    rita.type("Notes", "The video shows it opening")
+    rita.click("Sign the ruling")
+    expect soon_shows(cy, "Ruled by a referee.") and cy.is_visible("Passed all five steps")
+  })
+}
+
+test "a confirmed retest replaces the score, and the history keeps both" with test_tabs {
+  play(() => {
+    cast = yard.set_up()
+    yard.agree(cast.ann, cast.cy, tripped)
+    cy = cast.cy.open_tab(address)
+    cy.click("Ask for a retest")
+    cy.type("What has been fixed or changed?", "New fuse")
+    cy.click("Request the retest")
+    yard.sign(cast.ann, :submitted(clean_pass))
+    expect soon_shows(cy, "Confirm and sign")
+    expect cy.texts(css(".badges .badge")) == ["No pass", "Being signed"]
+
+    cy.click("Confirm and sign")
+    expect cy.texts(css(".badges .badge")) == ["Passed"]
+    expect cy.texts(css(".history .notes")) == ["Tripped at 90 kW", "New fuse"]
+    expect cy.texts(css(".history > li > b")) == [
+      "Submitted a result",
+      "Confirmed the result in entry 1",
+      "Asked for a retest",
+      "Submitted a result",
+      "Confirmed the result in entry 4",
+    ]
+  })
+}
+
+test "a version that changes under someone's finger isn't signed by that press" with test_tabs {
+  play(() => {
+    cast = yard.set_up()
+    yard.sign(cast.ann, :submitted(clean_pass))
+    cy = cast.cy.open_tab(address)
+    yard.sign(cast.ann, :submitted(tripped))
+    expect soon_shows(cy, "Tripped at 90 kW")
+    cy.click("Confirm and sign")
+    expect yard.outcome(cast.cy) is :untried and cy.screen().contains("has changed since")
+    cy.click("Confirm and sign")
+    expect yard.outcome(cast.cy) is :no_pass
+  })
+}
+
+test "a result is submitted once, though the reply is lost" with test_tabs {
+  play(() => {
+    ann = yard.set_up().ann.open_tab(address)
+    ann.click("Record the result")
+    ann.click("All five passed")
+    ann.set_network(:lost_reply(1))
+    ann.click("Sign and submit")
+    wait(45s)
+    expect ann.count(css(".history > li")) == 1 and ann.is_visible("Correct our version")
+  })
+}
