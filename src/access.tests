@@ -20,6 +20,7 @@ test "each route keeps users apart" with scenarios {
     :shared("/_calls/teams/list"),
     :shared("/_calls/crew/apply"),
     :shared("/_calls/machines/list"),
+    :shared("/_calls/event/about"),
     :shared("/_calls/pairings/get"),
   ])
 }
@@ -71,6 +72,7 @@ fn set_up_users(name: Str) -> Customer {
     staff: [copy admin, copy clerk],  // They may see every user's data.
     staff_only: [
       "/_calls/people/*",
+      "/_calls/event/* except /_calls/event/about",
       "/_calls/crew/* except /_calls/crew/apply",
       "/_calls/teams/* except /_calls/teams/list",
       "/_calls/machines/* except /_calls/machines/list /_calls/machines/set_ready",

@@ -6,6 +6,7 @@ import ../share/sheets { Sheet }
 import ../share/sides { Pair, Side }
 import ./access { Viewer }
 import ./account
+import ./event
 import ./history { Entry }
 import ./machines { ListedMachine }
 import ./moves
@@ -56,6 +57,7 @@ export mutation sign(edit db: State, edit tx: Tx, seen: Seen<Place>, act: Act) {
   var entries = access.history_of(db, access.signer(tx), pair)
     else fail calls.forbidden("Only the two teams and the referees can sign for a pairing.")
 
+  event.check_open(db)
   seen.check_unchanged(
     Place { pair, entry_count: entries.size },
     message: "Someone has just added to this pairing. Look at it again before you sign.",
@@ -91,7 +93,7 @@ fn details(db: State, viewer: Viewer, pair: Pair, entries: [Entry]) -> Details {
     needs_referee: status.open.needs_referee(),
     lines,
     own_side,
-    moves: moves.open_to(entries, viewer.id, own_side),
+    moves: if db.is_closed { [] } else { moves.open_to(entries, viewer.id, own_side) },
   }
 }
 

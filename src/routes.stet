@@ -4,6 +4,7 @@ import server/http
 import ./account
 import ./account_mail
 import ./crew
+import ./event
 import ./machines
 import ./pairings
 import ./teams
@@ -22,6 +23,7 @@ pub fn config() -> http.Config {
 pub fn add(edit router: backend.Router) {
   account.add_routes(edit router)
   crew.add_routes(edit router)
+  event.add_routes(edit router)
   machines.add_routes(edit router)
   pairings.add_routes(edit router)
   people.add_routes(edit router)

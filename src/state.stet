@@ -1,5 +1,6 @@
 // What the server saves, and the rules that it follows. Rows are held in memory, and each change is
 // synced to a log on disk before the reply is sent.
+import json { Json }
 import server/members
 import server/private_rows { Private }
 import server/saved_state
@@ -18,6 +19,11 @@ pub type Name = Text
 
 pub type Caption = Text where it.char_count() <= 40, "Keep this to 40 characters."
 
+// What heads the scoreboard and each team's record.
+pub data Billing { name: Name = "Charging Test Day", venue: Caption = "", dates: Caption = "" }
+
+pub Billing is Json
+
 pub data Team { name: Name, side: Side }
 
 // Only a charger has a bay, since the vehicles drive from one to the next.
@@ -27,6 +33,9 @@ pub data Nameplate { name: Name, rating: Caption = "", bay: Caption = "" }
 pub data Machine { team_id: Text, plate: Nameplate, is_ready: Bool = true }
 
 pub type State {
+  pub billing: Billing = Billing {},
+  pub is_closed: Bool = false,
+
   // By user id. Show these to others, and not email addresses.
   pub names: store.Table<Text, UserName> = store.Table(),
   pub teams: store.Table<Text, Team> = store.Table(),         // by id
@@ -64,6 +73,8 @@ pub State is saved_state.Stored {
   // saved. Each `proved require` has the prover show that no mutation can break that rule.
   fn rules(before: State, after: State, edit tx: saved_state.Tx) {
     State {
+      billing,
+      is_closed,
       names,
       teams,
       machines,
@@ -81,6 +92,10 @@ pub State is saved_state.Stored {
       "only an official can set someone else's name",
       only_own_name or roles.is_official(tx.role),
     )
+
+    same_event = billing == before.billing and is_closed == before.is_closed
+    kept_event = tx.keeps_rule("only an organizer changes the event", is_organizer or same_event)
+    proved require kept_event
 
     same_teams = teams.all_changes(before.teams, (_, _, _) => false)
     kept_teams = tx.keeps_rule("only an organizer changes the teams", is_organizer or same_teams)
@@ -145,6 +160,13 @@ pub State is saved_state.Stored {
     kept_signatures =
       tx.keeps_rule("people sign only as themselves, for their own team", is_genuine)
     proved require kept_signatures
+
+    same_histories = histories.all_changes(before.histories, (_, _, _) => false)
+    kept_closed = tx.keeps_rule(
+      "nothing is signed while the event is closed",
+      not before.is_closed or same_histories,
+    )
+    proved require kept_closed
 
     is_in_turn = histories.all_changes(before.histories, (_, _, now) => {
       later = now else return true

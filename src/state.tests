@@ -122,3 +122,16 @@ test "nothing in a history is changed or removed" {
   expect not is_allowed("olga", :organizer, before, db => db.histories.remove(v1_c1))
   expect not is_allowed("olga", :organizer, before, db => db.machines.remove("V1"))
 }
+
+test "only an organizer closes the event, and then nothing is signed" {
+  expect is_only_for_organizers(db => { db.is_closed = true })
+  expect is_only_for_organizers(db => { db.billing.venue = "Elsewhere" })
+
+  closed = State { ..event_with(dispute), is_closed: true }
+  expect not is_allowed(
+    "cy",
+    :participant,
+    closed,
+    db => db.put_history(v1_c1, dispute + [by_charger(:confirmed(0))]),
+  )
+}

@@ -6,6 +6,7 @@ import widgets/dialog
 import widgets/menus
 import widgets/toasts
 import ../../src/account { Me }
+import ../../src/event
 import ./sign_in { SignInAgain }
 
 // Goes around every screen.
@@ -30,6 +31,7 @@ pub view Lobby(children: view()) in Layout {
 // Goes around the screens for people who have signed in.
 pub view Shell(children: view()) in Layout {
   live me = await Server.account.me()
+  live about = await Server.event.about()
 
   task live { await Server.follow_changes() }
 
@@ -41,7 +43,12 @@ pub view Shell(children: view()) in Layout {
       </nav>
       <AccountMenu me={@me}/>
     </header>
-    <main class="flow">children()</main>
+    <main class="flow">
+      if @about.is_closed {
+        <p class="alert banner">"The event has closed. These results are final."</p>
+      }
+      children()
+    </main>
   </div>
 }
 
@@ -54,6 +61,9 @@ view AccountMenu(me: Me) {
     view label() {
       <Avatar name={me.name}/>
       <span class="wide-only">{me.name}<small>{me.team?.name else me.role.name}</small></span>
+    }
+    if me.is_organizer {
+      <menus.MenuLink href="/event">"Event settings"</menus.MenuLink>
     }
     if me.is_official { <menus.MenuLink href="/people">"People"</menus.MenuLink> }
     <menus.MenuLink href="/account">"Your password"</menus.MenuLink>

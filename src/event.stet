@@ -1,0 +1,31 @@
+// The event as a whole: what it's called, and whether it's still open.
+import calls { Edit }
+import server/backend { Tx, User }
+import ./access
+import ./state { State }
+
+pub type Billing = state.Billing
+
+pub data About { billing: Billing, is_closed: Bool }
+
+export query about(_: User, db: State) -> About {
+  About { billing: db.billing, is_closed: db.is_closed }
+}
+
+// allow(mass-assignment): The organizer is meant to set every part of the billing.
+export mutation describe(edit db: State, edit tx: Tx, billing: Edit<Billing>) -> Billing {
+  access.check_organizer(tx)
+  db.billing = billing.over(db.billing)
+  db.billing
+}
+
+export mutation set_closed(edit db: State, edit tx: Tx, is_closed: Bool) {
+  access.check_organizer(tx)
+  db.is_closed = is_closed
+}
+
+pub fn check_open(db: State) {
+  if db.is_closed {
+    fail calls.invalid("The event has closed, so its results are final.")
+  }
+}
