@@ -1,12 +1,12 @@
 // A test sheet: how each of the five steps of a charging session went.
 
-// `verb` follows "failed to".
-pub table Step | label: Str          | verb: Str {
-  connected    | "Connected"         | "connect"
-  authorized   | "Authorized"        | "authorize"
-  powered      | "Delivered power"   | "deliver power"
-  stopped      | "Stopped cleanly"   | "stop cleanly"
-  released     | "Released the plug" | "release the plug"
+// `verb` follows "failed to", and `noun` fits in a square of the grid.
+pub table Step | label: Str          | verb: Str          | noun: Str {
+  connected    | "Connected"         | "connect"          | "Connect"
+  authorized   | "Authorized"        | "authorize"        | "Authorize"
+  powered      | "Delivered power"   | "deliver power"    | "Power"
+  stopped      | "Stopped cleanly"   | "stop cleanly"     | "Stop"
+  released     | "Released the plug" | "release the plug" | "Release"
 }
 
 pub table Mark | label: Str {

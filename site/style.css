@@ -29,6 +29,29 @@
 .team > header { --gap: .25rem }
 .machine > div { flex: 1 }
 
+.code.ours { border-color: var(--primary); background: var(--primary); color: var(--primary-foreground) }
+.machine-name { display: flex; gap: .6rem; align-items: center; line-height: 1.25; color: var(--foreground) }
+.machine-name b { font-weight: 600 }
+
+/* The scoreboard */
+.masthead { padding-bottom: .75rem; border-bottom: 3px double var(--foreground) }
+.matrix table { width: 100% }
+.matrix :is(th, td) { padding: 2px; border: 0; vertical-align: middle }
+.matrix th { padding-block: .5rem; vertical-align: top; white-space: normal }
+.matrix th .machine-name { flex-direction: column; gap: .3rem; text-align: center }
+.matrix th.corner { width: 13rem; vertical-align: bottom; font-size: .75rem }
+.matrix td:first-child { padding-inline-end: .75rem }
+.square { display: grid; place-content: center; justify-items: center; min-width: 6.25rem; height: 3.1rem; border: 1px solid var(--border); border-radius: 3px; line-height: 1.25; color: var(--muted-foreground); text-decoration: none }
+.square:hover { outline: 2px solid var(--primary); outline-offset: -1px }
+.square b { display: flex; gap: .2rem; align-items: center; font-size: .85rem; font-weight: 600 }
+.square small { font-size: .75rem }
+.square.unsettled { border-color: transparent; background: var(--open-fill) }
+.square.unsettled small { color: var(--open); font-weight: 600 }
+.square.outcome-passed { border-color: transparent; background: var(--pass-fill); color: var(--pass) }
+.square.outcome-no_pass { border-color: transparent; background: var(--fail-fill); color: var(--fail) }
+.standings th:first-child { width: 3rem }
+.points { font-size: 1.15rem }
+
 /* A pairing */
 .reading { width: 100%; max-width: 48rem; margin-inline: auto }
 .badges { --gap: .35rem }

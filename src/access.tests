@@ -1,9 +1,10 @@
 import server/access_test { Customer }
-import server/scenarios { anonymous }
+import server/scenarios { Reply, anonymous }
 import server/two_worlds
 import ../share/sheets
 import ../share/sides { Pair }
 import ./account { joined, signed_in }
+import ./history { tripped }
 import ./main { play }
 import ./people { invited }
 import ./yard
@@ -22,6 +23,7 @@ test "each route keeps users apart" with scenarios {
     :shared("/_calls/machines/list"),
     :shared("/_calls/event/about"),
     :shared("/_calls/pairings/get"),
+    :shared("/_calls/scoreboard/board"),
   ])
 }
 
@@ -38,6 +40,33 @@ test "only staff can tell what a member's email address is" with scenarios {
       () => admin.post_call(Server.people.invite("Ann", "amy@example.com", :participant)),
     )
   })
+}
+
+// Di's own charger has seen V1 fail to draw power, so in one world a fault follows V1, and in the
+// other it doesn't. She mustn't be able to tell which.
+test "no outsider can tell how a test failed, or what was said about it" with scenarios {
+  set_time_limit(5m)
+  two_worlds.run(play, worlds => {
+    cast = yard.set_up()
+    yard.agree(cast.ann, cast.di, tripped)
+    _ = worlds.secretly_either(
+      owner: cast.ann,
+      outsiders: [cast.bo, cast.di, cast.observer, anonymous()],
+      () => quarrel(cast, tripped, :disputed(sheets.ended_at(:stopped, "It was the stop"))),
+      () => quarrel(cast, sheets.ended_at(:connected, "No pilot signal"), :called_referee),
+    )
+  })
+}
+
+// Takes V1 and C1 through a ruling and a retest, and leaves that with the referee too.
+fn quarrel(cast: yard.Cast, sheet: sheets.Sheet, objection: history.Act) -> Reply {
+  objector = if objection is :disputed(_) { cast.cy } else { cast.ann }
+  yard.sign(cast.ann, :submitted(sheet))
+  yard.sign(objector, objection)
+  yard.sign(cast.referee, :ruled(sheet))
+  yard.sign(cast.ann, :asked_for_retest("Fixed: {sheet.notes}"))
+  yard.sign(cast.ann, :submitted(sheet))
+  objector.post_call(yard.signing(objector, objection))
 }
 
 // List what a lower role may use after `except`, so that a route that's added later is refused too.

@@ -33,6 +33,10 @@ pub fn all(db: State) -> List<ListedMachine> {
   db.machines.all().keys().sorted_by(code => code.size).map(code => listed(db, code))
 }
 
+pub fn on_side(db: State, side: Side) -> List<ListedMachine> {
+  all(db).filter(it => it.side == side)
+}
+
 export query list(_: User, db: State) -> List<ListedMachine> { all(db) }
 
 export mutation add(edit db: State, edit tx: Tx, team_id: Text, plate: Nameplate) -> Text {

@@ -39,6 +39,7 @@ pub view Shell(children: view()) in Layout {
     <header>
       <a class="brand" href="/"><Icon name={icons.plug_zap}/>"Charging Test Day"</a>
       <nav>
+        <a href="/" aria-current={current("")}><Icon name={icons.layout_grid}/>"Scoreboard"</a>
         <a href="/teams" aria-current={current("teams")}><Icon name={icons.car_front}/>"Teams"</a>
       </nav>
       <AccountMenu me={@me}/>

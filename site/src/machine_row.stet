@@ -8,6 +8,7 @@ import ../../share/sides { Side }
 import ../../src/machines { ListedMachine, Nameplate }
 import ../../src/teams { ListedTeam }
 import ./forms { Field, FormButtons, FormDialog }
+import ./status_view
 
 pub view MachineRow(machine: ListedMachine, may_set_ready: Bool, may_edit: Bool = false) {
   // The switch shows what's being saved until the server replies.
@@ -38,9 +39,7 @@ pub view MachineRow(machine: ListedMachine, may_set_ready: Bool, may_edit: Bool 
   </li>
 }
 
-pub fn caption(plate: Nameplate) -> Text {
-  [plate.bay, plate.rating].filter(part => not part.is_blank()).join(" · ")
-}
+pub fn caption(plate: Nameplate) -> Text { status_view.dotted([plate.bay, plate.rating]) }
 
 view MachineMenu(machine: ListedMachine) {
   live decision = calls.deciding_on(machine)

@@ -1,7 +1,91 @@
-// The first screen.
+// The first screen: the counts, the grid and the standings.
+import extra/data_table
+import ../../share/sides { Side }
+import ../../src/account
+import ../../src/event
+import ../../src/scoreboard { Counts, Standing }
+import ./grid { Grid }
 import ./layout { Shell }
+import ./status_view { MachineName }
 
 view ScoreboardScreen() at "/" in Shell {
-  <h1>"Charging Test Day"</h1>
-  <p class="empty"><a href="/teams">"See who has been entered"</a></p>
+  live board = await Server.scoreboard.board()
+  live about = await Server.event.about()
+  live me = await Server.account.me()
+
+  <title>{@about.billing.name}</title>
+  <hgroup class="masthead">
+    <h1>{@about.billing.name}</h1>
+    <p>{status_view.dotted(["Official scoreboard", @about.billing.venue, @about.billing.dates])}</p>
+  </hgroup>
+  if @board.counts.possible == 0 {
+    <EmptyYard is_organizer={@me.is_organizer}/>
+  } else {
+    <Totals counts={@board.counts}/>
+    <Grid board={@board} own_team={@me.team?.id}/>
+    <small class="muted">
+      "Open a square to record or read its result. It scores once both sides have signed it, or a referee has ruled. Only the two teams and the officials see which step failed."
+    </small>
+    <div class="columns halves">
+      for side in Side.all {
+        partners = if side is :vehicle { @board.chargers.size } else { @board.rows.size }
+        <Standings
+          side={side}
+          rows={@board.standings.filter(it => it.machine.side == side)}
+          partners={partners}
+          own_team={@me.team?.id}
+        />
+      }
+    </div>
+    <small class="muted">
+      "A machine gets a point for each partner with which it passed all five steps. A tie goes to the one that has tested with more."
+    </small>
+  }
+}
+
+view EmptyYard(is_organizer: Bool) {
+  <div class="empty">
+    <p>"The grid appears once a vehicle and a charger have been entered."</p>
+    if is_organizer {
+      <div class="row">
+        <a class="button primary" href="/teams">"Enter the teams"</a>
+      </div>
+    }
+  </div>
+}
+
+view Totals(counts: Counts) {
+  <dl class="stats">
+    <div><dt>"Pairings tested"</dt><dd>"{counts.tested} of {counts.possible}"</dd></div>
+    <div><dt>"Passed"</dt><dd>"{counts.passed}"</dd></div>
+    <div><dt>"Being signed"</dt><dd>"{counts.unsettled}"</dd></div>
+    <div><dt>"Retests due"</dt><dd>"{counts.retests_due}"</dd></div>
+  </dl>
+}
+
+view Standings(side: Side, rows: List<Standing>, partners: Int, own_team: Text?) {
+  live columns = [
+    data_table.column("rank", "Rank", sortable: false),
+    data_table.column("machine.code", side.label, sortable: false),
+    data_table.column("tested", "Tested"),
+    data_table.column("passed", "Points"),
+  ]
+  live table = data_table.table(rows, row => row.machine.code, @columns, is_paged: false)
+
+  <section id="standings-{side.name}" class="standings">
+    <h2>"{side.label} standings"</h2>
+    <data_table.Table table={@table} label="{side.label} standings" cards={false}>
+      view cell(row, field) {
+        match field {
+          "machine.code" => <MachineName
+            machine={row.machine}
+            is_ours={own_team == row.machine.team_id}
+          />
+          "tested" => "{row.tested} of {partners}"
+          "passed" => <b class="points">"{row.passed}"</b>
+          else => "{row.rank}"
+        }
+      }
+    </data_table.Table>
+  </section>
 }

@@ -1,5 +1,6 @@
-// The words and colors for how far a pairing has got.
+// How a machine and the progress of a pairing are shown, on every screen.
 import ../../share/progress { Progress }
+import ../../src/machines { ListedMachine }
 
 pub view ProgressBadges(progress: Progress) {
   <span class="row badges">
@@ -12,3 +13,13 @@ pub view ProgressBadges(progress: Progress) {
     if progress.is_retest_due { <span class="badge primary">"Retest due"</span> }
   </span>
 }
+
+pub view MachineName(machine: ListedMachine, is_ours: Bool = false) {
+  <span class="machine-name">
+    <span class="code" class.ours={is_ours}>{machine.code}</span>
+    <span class="named"><b>{machine.plate.name}</b><small>{machine.team}</small></span>
+  </span>
+}
+
+// Joins the parts that aren't blank.
+pub fn dotted(parts: [Str]) -> Text { parts.filter(part => not part.is_blank()).join(" · ") }
