@@ -18,3 +18,7 @@ pub Pair is Ordered
 pub Pair is Json
 
 pub fn Pair.has(self, code: Str) -> Bool { @vehicle == code or @charger == code }
+
+pub fn Pair.machine(self, side: Side) -> Text {
+  if side is :vehicle { @vehicle } else { @charger }
+}

@@ -16,6 +16,7 @@
 .account { height: auto; text-align: start; line-height: 1.2 }
 .account small { display: block; color: var(--muted-foreground); font-weight: 400 }
 .account small::first-letter { text-transform: uppercase }
+.banner { padding: .35rem .75rem; border-radius: var(--radius); background: var(--muted); font-size: .875rem; text-align: center }
 .halves { --column-width: 24rem; align-items: start }
 .short-form { max-width: 32rem }
 

@@ -101,6 +101,7 @@ fn set_up_users(name: Str) -> Customer {
     staff: [copy admin, copy clerk],  // They may see every user's data.
     staff_only: [
       "/_calls/people/*",
+      "/_calls/sample/*",
       "/_calls/event/* except /_calls/event/about",
       "/_calls/crew/* except /_calls/crew/apply",
       "/_calls/teams/* except /_calls/teams/list",

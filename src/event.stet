@@ -6,10 +6,10 @@ import ./state { State }
 
 pub type Billing = state.Billing
 
-pub data About { billing: Billing, is_closed: Bool }
+pub data About { billing: Billing, is_closed: Bool, is_sample: Bool }
 
 export query about(_: User, db: State) -> About {
-  About { billing: db.billing, is_closed: db.is_closed }
+  About { billing: db.billing, is_closed: db.is_closed, is_sample: db.is_sample }
 }
 
 // allow(mass-assignment): The organizer is meant to set every part of the billing.

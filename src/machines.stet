@@ -47,7 +47,7 @@ export mutation add(edit db: State, edit tx: Tx, team_id: Text, plate: Nameplate
   code
 }
 
-fn next_code(edit db: State, side: Side) -> Text {
+pub fn next_code(edit db: State, side: Side) -> Text {
   if side is :vehicle {
     db.vehicles_entered += 1
     "V{db.vehicles_entered}"

@@ -7,6 +7,7 @@ import ./crew
 import ./event
 import ./machines
 import ./pairings
+import ./sample
 import ./scoreboard
 import ./teams
 import ./people
@@ -29,6 +30,7 @@ pub fn add(edit router: backend.Router) {
   pairings.add_routes(edit router)
   people.add_routes(edit router)
   reset.add_routes(edit router)
+  sample.add_routes(edit router)
   scoreboard.add_routes(edit router)
   teams.add_routes(edit router)
   backend.add_sign_out(edit router, database)

@@ -35,6 +35,7 @@ pub data Machine { team_id: Text, plate: Nameplate, is_ready: Bool = true }
 pub type State {
   pub billing: Billing = Billing {},
   pub is_closed: Bool = false,
+  pub is_sample: Bool = false,
 
   // By user id. Show these to others, and not email addresses.
   pub names: store.Table<Text, UserName> = store.Table(),
@@ -75,6 +76,7 @@ pub State is saved_state.Stored {
     State {
       billing,
       is_closed,
+      is_sample,
       names,
       teams,
       machines,
@@ -135,6 +137,13 @@ pub State is saved_state.Stored {
       applications.all_changes(before.applications, (id, _, now) => now is none or id == tx.user_id)
     tx.guard_rule("nobody applies for someone else", own_application)
 
+    // Loading the sample brings made-up signatures, and clearing it removes them.
+    swaps_sample = is_sample != before.is_sample
+    is_clean_swap = is_organizer and if is_sample { before.is_empty() } else { after.is_empty() }
+    kept_apart =
+      tx.keeps_rule("the sample never mixes with a real event", not swaps_sample or is_clean_swap)
+    proved require kept_apart
+
     only_grows = histories.all_changes(before.histories, (_, was, now) => {
       (earlier, later) = (was else return true, now else return false)
       old_entries = earlier.read(private_rows.read_as(earlier.owner)) else return true
@@ -142,7 +151,8 @@ pub State is saved_state.Stored {
         and continues(entries, old_entries)
     })
 
-    kept_histories = tx.keeps_rule("nothing in a history is changed or removed", only_grows)
+    kept_histories =
+      tx.keeps_rule("nothing in a history is changed or removed", swaps_sample or only_grows)
     proved require kept_histories
 
     is_genuine = histories.all_changes(before.histories, (pair, was, now) => {
@@ -157,14 +167,16 @@ pub State is saved_state.Stored {
       entries.size == old_count + 1 and before.may_sign(tx, pair, entries[old_count])
     })
 
-    kept_signatures =
-      tx.keeps_rule("people sign only as themselves, for their own team", is_genuine)
+    kept_signatures = tx.keeps_rule(
+      "people sign only as themselves, for their own team",
+      swaps_sample or is_genuine,
+    )
     proved require kept_signatures
 
     same_histories = histories.all_changes(before.histories, (_, _, _) => false)
     kept_closed = tx.keeps_rule(
       "nothing is signed while the event is closed",
-      not before.is_closed or same_histories,
+      swaps_sample or not before.is_closed or same_histories,
     )
     proved require kept_closed
 
@@ -174,7 +186,7 @@ pub State is saved_state.Stored {
       entries.last() is some(entry) and moves.refusal(entries[..entries.size - 1], entry) is none
     })
 
-    tx.guard_rule("nobody signs out of turn", is_in_turn)
+    tx.guard_rule("nobody signs out of turn", swaps_sample or is_in_turn)
   }
 
   fn invariants(before: State, after: State, edit checks: saved_state.Checks) {
@@ -197,6 +209,8 @@ pub State is saved_state.Stored {
     checks.guard_rule("a machine that's on record isn't removed", left_no_record)
   }
 }
+
+pub fn State.is_empty(self) -> Bool { @teams.size() == 0 and @histories.size() == 0 }
 
 pub fn State.has_machines(self, team_id: Str) -> Bool {
   @machines.all().values().any(machine => machine.team_id == team_id)

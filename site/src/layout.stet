@@ -7,6 +7,7 @@ import widgets/menus
 import widgets/toasts
 import ../../src/account { Me }
 import ../../src/event
+import ../../src/sample
 import ./sign_in { SignInAgain }
 
 // Goes around every screen.
@@ -45,8 +46,9 @@ pub view Shell(children: view()) in Layout {
       <AccountMenu me={@me}/>
     </header>
     <main class="flow">
+      if @about.is_sample { <SampleBanner may_clear={@me.is_organizer}/> }
       if @about.is_closed {
-        <p class="alert banner">"The event has closed. These results are final."</p>
+        <p class="banner">"The event has closed. These results are final."</p>
       }
       children()
     </main>
@@ -70,4 +72,26 @@ view AccountMenu(me: Me) {
     <menus.MenuLink href="/account">"Your password"</menus.MenuLink>
     <menus.MenuItem on.click={Server.sign_out("/")}>"Sign out"</menus.MenuItem>
   </menus.Menu>
+}
+
+view SampleBanner(may_clear: Bool) {
+  fn clear() {
+    detail = "Every team, machine and result goes, including any added since. Accounts stay."
+    if await dialog.confirm(
+      "Clear the sample event?",
+      detail: detail,
+      accept: "Clear everything",
+      is_destructive: true,
+    ) {
+      await Server.sample.clear()
+      router.push("/")
+    }
+  }
+
+  <p class="banner">
+    "This is a sample event, with made-up teams. "
+    if may_clear {
+      <button class="link" on.click={await clear()}>"Clear the sample"</button>
+    }
+  </p>
 }

@@ -3,6 +3,7 @@ import extra/data_table
 import ../../share/sides { Side }
 import ../../src/account
 import ../../src/event
+import ../../src/sample
 import ../../src/scoreboard { Counts, Standing }
 import ./grid { Grid }
 import ./layout { Shell }
@@ -49,6 +50,7 @@ view EmptyYard(is_organizer: Bool) {
     if is_organizer {
       <div class="row">
         <a class="button primary" href="/teams">"Enter the teams"</a>
+        <button on.click={await Server.sample.load()}>"Load a sample event"</button>
       </div>
     }
   </div>

@@ -1,0 +1,39 @@
+import test_tabs { css }
+import server/saved_state
+import server/scenarios
+import ./account { signed_in }
+import ./main { play }
+import ./moves
+import ./roles { Role }
+import ./yard
+
+test "the sample's people sign only what real ones could" {
+  var db = State {}, tx = saved_state.fake_tx("olga", Moment.epoch() + 24h, Role.organizer.rank())
+  load(edit db, edit tx)
+  for pair in db.histories.all().keys() {
+    entries = access.history_of(db, access.signer(tx), pair) else never
+    for position, entry in entries {
+      expect moves.refusal(entries[..position], entry) is none and entry.at < tx.now
+    }
+  }
+}
+
+test "an organizer loads the sample, clears it and loads it again" with scenarios, test_tabs {
+  play(() => {
+    tab = signed_in("admin").open_tab("/")
+    for _ in 0..2 {
+      tab.click("Load a sample event")
+      expect tab.texts(css(".stats dd")) == ["23 of 48", "15", "2", "1"]
+      tab.click("Clear the sample")
+      tab.click("Clear everything")
+    }
+  })
+}
+
+test "a real event is never cleared, or mixed with the sample" with scenarios {
+  play(() => {
+    organizer = yard.set_up().organizer
+    expect organizer.send(Server.sample.load()) fails e and e.message.contains("an empty event")
+    expect organizer.send(Server.sample.clear()) fails e and e.message.contains("can't be cleared")
+  })
+}
