@@ -16,6 +16,7 @@
 .account { height: auto; text-align: start; line-height: 1.2 }
 .account small { display: block; color: var(--muted-foreground); font-weight: 400 }
 .account small::first-letter { text-transform: uppercase }
+.banner, .alert { max-width: none }
 .banner { padding: .35rem .75rem; border-radius: var(--radius); background: var(--muted); font-size: .875rem; text-align: center }
 .halves { --column-width: 24rem; align-items: start }
 .short-form { max-width: 32rem }
@@ -28,7 +29,10 @@
 .named small { display: block; color: var(--muted-foreground); font-weight: 400 }
 .team > header h3 { flex: 1 }
 .team > header { --gap: .25rem }
+.team > header { margin-bottom: 0 }
+.team > .list { margin-block: .25rem 0 }
 .machine > div { flex: 1 }
+.machine > label { flex: none }
 
 .code.ours { border-color: var(--primary); background: var(--primary); color: var(--primary-foreground) }
 .machine-name { display: flex; gap: .6rem; align-items: center; line-height: 1.25; color: var(--foreground) }
@@ -36,11 +40,12 @@
 
 /* The scoreboard */
 .masthead { padding-bottom: .75rem; border-bottom: 3px double var(--foreground) }
+.masthead + .stats > div { padding-top: 0; border-top: 0 }
 .matrix table { width: 100% }
 .matrix :is(th, td) { padding: 2px; border: 0; vertical-align: middle }
 .matrix th { padding-block: .5rem; vertical-align: top; white-space: normal }
 .matrix th .machine-name { flex-direction: column; gap: .3rem; text-align: center }
-.matrix th.corner { width: 13rem; vertical-align: bottom; font-size: .75rem }
+.matrix th.corner { vertical-align: bottom; font-size: .75rem }
 .matrix td:first-child { padding-inline-end: .75rem }
 .square { display: grid; place-content: center; justify-items: center; min-width: 6.25rem; height: 3.1rem; border: 1px solid var(--border); border-radius: 3px; line-height: 1.25; color: var(--muted-foreground); text-decoration: none }
 .square:hover { outline: 2px solid var(--primary); outline-offset: -1px }
@@ -50,7 +55,6 @@
 .square.unsettled small { color: var(--open); font-weight: 600 }
 .square.outcome-passed { border-color: transparent; background: var(--pass-fill); color: var(--pass) }
 .square.outcome-no_pass { border-color: transparent; background: var(--fail-fill); color: var(--fail) }
-.standings th:first-child { width: 3rem }
 .points { font-size: 1.15rem }
 
 /* A pairing */

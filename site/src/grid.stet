@@ -6,8 +6,8 @@ import ../../src/scoreboard { Board, Cell }
 import ./status_view { MachineName }
 
 pub view Grid(board: Board, own_team: Text?) {
-  live columns = [data_table.column("vehicle", "Vehicle", has_data: false)]
-    + board.chargers.map(it => data_table.column(it.code, it.code, has_data: false))
+  live columns = [data_table.column("vehicle", "Vehicle", width: 170, has_data: false)]
+    + board.chargers.map(it => data_table.column(it.code, it.code, width: 112, has_data: false))
   live table = data_table.table(board.rows, row => row.vehicle.code, @columns, is_paged: false)
 
   <data_table.Table

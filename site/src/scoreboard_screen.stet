@@ -67,10 +67,10 @@ view Totals(counts: Counts) {
 
 view Standings(side: Side, rows: List<Standing>, partners: Int, own_team: Text?) {
   live columns = [
-    data_table.column("rank", "Rank", sortable: false),
+    data_table.column("rank", "Rank", sortable: false, width: 48),
     data_table.column("machine.code", side.label, sortable: false),
-    data_table.column("tested", "Tested"),
-    data_table.column("passed", "Points"),
+    data_table.column("tested", "Tested", sortable: false, width: 80),
+    data_table.column("passed", "Points", sortable: false, width: 64),
   ]
   live table = data_table.table(rows, row => row.machine.code, @columns, is_paged: false)
 
