@@ -36,3 +36,4 @@ The sample event is the one exception to 2 and 6. It comes with the signatures o
 - A referee may rule any outcome, or void the test. Voiding leaves any earlier score as it was.
 - A settled pairing takes a new result only after either team has asked for a retest. The retest replaces the score even if it's worse.
 - A person has one part in a pairing for good: its vehicle's side, its charger's, or referee.
+- A fault follows a machine once the same step has failed with two partners, in results that score now.

@@ -22,3 +22,7 @@ pub fn Pair.has(self, code: Str) -> Bool { @vehicle == code or @charger == code 
 pub fn Pair.machine(self, side: Side) -> Text {
   if side is :vehicle { @vehicle } else { @charger }
 }
+
+pub fn Pair.partner_of(self, code: Str) -> Text {
+  if @vehicle == code { @charger } else { @vehicle }
+}

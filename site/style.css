@@ -57,6 +57,14 @@
 .square.outcome-no_pass { border-color: transparent; background: var(--fail-fill); color: var(--fail) }
 .points { font-size: 1.15rem }
 
+/* Faults */
+.cards { display: grid; grid-template-columns: repeat(auto-fill, minmax(min(26rem, 100%), 1fr)); gap: 1.25rem; align-items: start }
+.fault { border-top: 4px solid var(--fail) }
+.fault-alert { display: flex; flex-wrap: wrap; gap: .25rem .6rem; align-items: center; padding: .6rem .8rem; border: 1px solid var(--border); border-inline-start: 4px solid var(--fail); border-radius: 3px; background: var(--card); color: inherit; text-decoration: none }
+.fault-alert svg { color: var(--fail) }
+.fault-alert span { flex: 1 1 16rem }
+.fault-alert b { color: var(--primary-text); font-weight: 600 }
+
 /* A pairing */
 .reading { width: 100%; max-width: 48rem; margin-inline: auto }
 .badges { --gap: .35rem }

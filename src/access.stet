@@ -29,6 +29,11 @@ pub fn check_keeper(db: State, tx: Tx, code: Str) {
   }
 }
 
+// Whether this person may see all of a team's results together.
+pub fn may_see_team(db: State, asker: Viewer, team_id: Str) -> Bool {
+  asker.is_official or db.crew.get(asker.id) == team_id
+}
+
 // Returns none if the pairing's details aren't this person's to see.
 pub fn history_of(db: State, asker: Viewer, pair: Pair) -> List<Entry>? {
   // The details reach the officials and the two teams, and nobody else.

@@ -23,6 +23,7 @@ test "each route keeps users apart" with scenarios {
     :shared("/_calls/machines/list"),
     :shared("/_calls/event/about"),
     :shared("/_calls/pairings/get"),
+    :shared_input("POST /_calls/pairings/sign", "charger"),  // A vehicle may try any charger.
     :shared("/_calls/scoreboard/board"),
   ])
 }
@@ -82,17 +83,7 @@ fn set_up_users(name: Str) -> Customer {
   user = yard.engineer(admin, name, :vehicle, "{name} motors", "{name} mule")
   vehicle = yard.machine_of(user)
   user.send(Server.machines.set_ready(vehicle, true))
-  partner = admin.send(Server.teams.add(:charger, "{name} power"))
-  charger = admin.send(Server.machines.add(partner, machines.Nameplate {
-    name: "{name} post",
-    bay: "Bay 1",
-  }))
-
-  yard.sign(user, :submitted(sheets.ended_at(:powered, "{name} tripped")), pair: Pair {
-    vehicle,
-    charger,
-  })
-
+  fail_twice(admin, user, name)
   expect signed_out.post("/_calls/sign_out", "").status() == 204
   ((clerk, _), (leaver, leaver_id)) =
     (invited("clerk-{name}", :referee), invited("left-{name}", :referee))
@@ -109,5 +100,19 @@ fn set_up_users(name: Str) -> Customer {
     ],
     refused: [(signed_out, "/_calls/account/me"), (clerk, only_for_admins)],
     leavers: [(leaver, admin.new_call(Server.people.set_disabled(leaver_id, true)))],
+  }
+}
+
+// Gives a user's vehicle a fault, so that there's something of theirs to leak.
+fn fail_twice(admin: scenarios.TestClient, user: scenarios.TestClient, name: Str) {
+  partner = admin.send(Server.teams.add(:charger, "{name} power"))
+  sheet = sheets.ended_at(:powered, "{name} tripped")
+  for bay in ["Bay 1", "Bay 2"] {
+    charger =
+      admin.send(Server.machines.add(partner, machines.Nameplate { name: "{name} post", bay }))
+    pair = Pair { vehicle: yard.machine_of(user), charger }
+    yard.sign(user, :submitted(sheet), pair: pair)
+    yard.sign(user, :called_referee, pair: pair)
+    yard.sign(admin, :ruled(sheet), pair: pair)
   }
 }

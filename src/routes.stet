@@ -5,6 +5,7 @@ import ./account
 import ./account_mail
 import ./crew
 import ./event
+import ./faults
 import ./machines
 import ./pairings
 import ./sample
@@ -26,6 +27,7 @@ pub fn add(edit router: backend.Router) {
   account.add_routes(edit router)
   crew.add_routes(edit router)
   event.add_routes(edit router)
+  faults.add_routes(edit router)
   machines.add_routes(edit router)
   pairings.add_routes(edit router)
   people.add_routes(edit router)

@@ -3,6 +3,7 @@
 import calls { CallError }
 import site
 import ./event_screen
+import ./faults_screen
 import ./layout { Lobby }
 import ./account_screen
 import ./pairing_screen

@@ -3,14 +3,17 @@ import extra/data_table
 import ../../share/sides { Side }
 import ../../src/account
 import ../../src/event
+import ../../src/faults
 import ../../src/sample
 import ../../src/scoreboard { Counts, Standing }
+import ./faults_screen { FaultAlert }
 import ./grid { Grid }
 import ./layout { Shell }
 import ./status_view { MachineName }
 
 view ScoreboardScreen() at "/" in Shell {
   live board = await Server.scoreboard.board()
+  live found = await Server.faults.list()
   live about = await Server.event.about()
   live me = await Server.account.me()
 
@@ -23,6 +26,7 @@ view ScoreboardScreen() at "/" in Shell {
     <EmptyYard is_organizer={@me.is_organizer}/>
   } else {
     <Totals counts={@board.counts}/>
+    <FaultAlert found={@found}/>
     <Grid board={@board} own_team={@me.team?.id}/>
     <small class="muted">
       "Open a square to record or read its result. It scores once both sides have signed it, or a referee has ruled. Only the two teams and the officials see which step failed."

@@ -1,0 +1,79 @@
+// The failures that follow one machine, with the evidence for each.
+import icons { Icon }
+import ../../src/account
+import ../../src/faults { Fault }
+import ./layout { Shell }
+import ./status_view { MachineName }
+
+view FaultsScreen() at "/faults" in Shell {
+  live found = await Server.faults.list()
+  live me = await Server.account.me()
+
+  <title>"Faults"</title>
+  <hgroup>
+    <h1>"Faults that follow a machine"</h1>
+    <p>
+      "A machine is listed when the same step fails with two or more partners. Only its own team and the officials see this."
+    </p>
+  </hgroup>
+  if @found.is_empty() {
+    <p class="empty">
+      if @me.is_official {
+        "No failure follows any machine so far."
+      } else if @me.team is none {
+        "You aren't on a team, so there's nothing here for you."
+      } else {
+        "No failure follows any of your machines so far."
+      }
+    </p>
+  }
+  <div class="cards">
+    for fault in @found key "{fault.machine.code} {fault.step.name}" { <FaultCard fault={fault}/> }
+  </div>
+}
+
+fn headline(fault: Fault) -> Text {
+  tried = fault.witnesses.size + fault.passed_with.size
+  "{fault.machine.code} failed to {fault.step.verb} with {fault.witnesses.size} of {tried} {fault.machine.side.other().name}s"
+}
+
+fn reading(fault: Fault) -> Text {
+  code = fault.machine.code
+  if not fault.passed_with.is_empty() {
+    "{code} passed this step with {fault.passed_with.join(", ")}, so look at what the partners below have in common."
+  } else if fault.witnesses.any(it => it.passes_elsewhere) {
+    "{code} has never passed this step, even with a partner that works elsewhere. The fault is probably its own."
+  } else {
+    "None of these partners has a pass yet, so the fault could still be theirs."
+  }
+}
+
+view FaultCard(fault: Fault) {
+  <article class="card stack fault">
+    <MachineName machine={fault.machine}/>
+    <hgroup><h2>{headline(fault)}</h2><p>{reading(fault)}</p></hgroup>
+    <ul class="list">
+      for witness in fault.witnesses key witness.partner.code {
+        <li>
+          <div>
+            <a href="/pairings/{witness.pair.vehicle}/{witness.pair.charger}">
+              "{witness.partner.code} {witness.partner.plate.name}"
+            </a>
+            <small>{witness.notes}</small>
+          </div>
+          if witness.passes_elsewhere { <span class="badge">"Works elsewhere"</span> }
+        </li>
+      }
+    </ul>
+  </article>
+}
+
+// Points the faults out on another screen.
+pub view FaultAlert(found: List<Fault>) {
+  if found.is_empty() { return }
+  <a class="fault-alert" href="/faults">
+    <Icon name={icons.triangle_alert}/>
+    <span>{found.map(fault => "{headline(fault)}.").join(" ")}</span>
+    <b>"See the evidence"</b>
+  </a>
+}

@@ -1,0 +1,57 @@
+import test_tabs { css }
+import server/scenarios
+import ../share/sheets { clean_pass }
+import ./history { tripped }
+import ./main { play }
+import ./yard
+
+with scenarios
+
+test "a failure that follows a machine is shown to its team and the officials alone"
+    with test_tabs {
+  play(() => {
+    cast = yard.set_up()
+    yard.agree(cast.ann, cast.cy, tripped)
+    yard.agree(cast.ann, cast.di, tripped)
+    tab = cast.ann.open_tab("/faults")
+    expect tab.texts(css(".fault h2")) == ["V1 failed to deliver power with 2 of 2 chargers"]
+    expect tab.screen().contains("could still be theirs")
+
+    yard.agree(cast.bo, cast.di, clean_pass)
+    tab.reload()
+    expect tab.screen().contains("probably its own")
+    expect tab.texts(css(".fault li:has(.badge) a")) == ["C2 Dock"]
+    expect cast.referee.send(Server.faults.list()).size == 1
+    for outsider in [cast.bo, cast.cy, cast.observer] {
+      expect outsider.send(Server.faults.list()).is_empty()
+    }
+  })
+}
+
+test "a charger that fails with only some vehicles isn't blamed outright" with test_tabs {
+  play(() => {
+    cast = yard.set_up()
+    yard.agree(cast.ann, cast.cy, tripped)
+    yard.agree(cast.bo, cast.cy, tripped)
+    yard.agree(yard.engineer(cast.organizer, "ed", :vehicle, "Elm", "Estate"), cast.cy, clean_pass)
+    tab = cast.cy.open_tab("/")
+    expect tab.is_visible("C1 failed to deliver power with 2 of 3 vehicles.")
+    tab.click(css(".fault-alert"))
+    expect tab.screen().contains("C1 passed this step with V3")
+  })
+}
+
+test "only settled failures of the same step count, and a retest clears them" {
+  play(() => {
+    cast = yard.set_up()
+    yard.agree(cast.ann, cast.di, tripped)
+    yard.sign(cast.ann, :submitted(tripped))
+    expect cast.ann.send(Server.faults.list()).is_empty()
+    yard.sign(cast.cy, :confirmed(0))
+    expect cast.ann.send(Server.faults.list()).size == 1
+
+    yard.sign(cast.ann, :asked_for_retest("New fuse"))
+    yard.agree(cast.ann, cast.cy, sheets.ended_at(:connected, "No pilot signal"))
+    expect cast.ann.send(Server.faults.list()).is_empty()
+  })
+}
