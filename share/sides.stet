@@ -26,3 +26,11 @@ pub fn Pair.machine(self, side: Side) -> Text {
 pub fn Pair.partner_of(self, code: Str) -> Text {
   if @vehicle == code { @charger } else { @vehicle }
 }
+
+pub fn Pair.clashes_with(self, other: Pair) -> Bool {
+  @vehicle == other.vehicle or @charger == other.charger
+}
+
+pub fn can_run_together(pairs: [Pair]) -> Bool {
+  pairs.all(pair => pairs.count(other => other.clashes_with(pair)) == 1)
+}
