@@ -37,3 +37,6 @@ The sample event is the one exception to 2 and 6. It comes with the signatures o
 - A settled pairing takes a new result only after either team has asked for a retest. The retest replaces the score even if it's worse.
 - A person has one part in a pairing for good: its vehicle's side, its charger's, or referee.
 - A fault follows a machine once the same step has failed with two partners, in results that score now.
+- Rounds are advice. Any pair may record a result at any time.
+- The next round leaves out machines that aren't ready, pairs whose result is being signed, and pairs that the current round is still waiting for. A booking that was never run can come back a round later.
+- A machine that has a history or has been in a round can't be removed, and its code is never given to another.

@@ -9,3 +9,7 @@ pub data Progress {
   is_unsettled: Bool = false,  // A result has been submitted, and doesn't score yet.
   is_retest_due: Bool = false,
 }
+
+pub fn Progress.awaits_test(self) -> Bool {
+  @is_retest_due or (@outcome is :untried and not @is_unsettled)
+}

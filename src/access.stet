@@ -15,6 +15,11 @@ pub fn viewer(user: User) -> Viewer {
   Viewer { id: user.id, is_official: roles.is_official(user.role) }
 }
 
+pub fn official(user: User) -> Viewer {
+  if not roles.is_official(user.role) { fail calls.forbidden("That's only for the officials.") }
+  viewer(user)
+}
+
 pub fn signer(tx: Tx) -> Viewer {
   Viewer { id: tx.user_id, is_official: roles.is_official(tx.role) }
 }

@@ -25,6 +25,7 @@ test "each route keeps users apart" with scenarios {
     :shared("/_calls/pairings/get"),
     :shared_input("POST /_calls/pairings/sign", "charger"),  // A vehicle may try any charger.
     :shared("/_calls/scoreboard/board"),
+    :shared("/_calls/rounds/list"),
   ])
 }
 
@@ -92,6 +93,7 @@ fn set_up_users(name: Str) -> Customer {
     staff: [copy admin, copy clerk],  // They may see every user's data.
     staff_only: [
       "/_calls/people/*",
+      "/_calls/rounds/* except /_calls/rounds/list",
       "/_calls/sample/*",
       "/_calls/event/* except /_calls/event/about",
       "/_calls/crew/* except /_calls/crew/apply",

@@ -8,6 +8,7 @@ import ./event
 import ./faults
 import ./machines
 import ./pairings
+import ./rounds
 import ./sample
 import ./scoreboard
 import ./teams
@@ -32,6 +33,7 @@ pub fn add(edit router: backend.Router) {
   pairings.add_routes(edit router)
   people.add_routes(edit router)
   reset.add_routes(edit router)
+  rounds.add_routes(edit router)
   sample.add_routes(edit router)
   scoreboard.add_routes(edit router)
   teams.add_routes(edit router)

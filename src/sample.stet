@@ -6,7 +6,7 @@ import ./access
 import ./history { Entry }
 import ./machines
 import ./sample_script
-import ./state { Billing, Machine, State, Team }
+import ./state { Billing, Machine, Round, State, Team }
 
 const billing = Billing {
   name: "Harborside Interop Days",
@@ -41,6 +41,7 @@ export mutation clear(edit db: State, edit tx: Tx) {
   }
 
   db.histories.clear()
+  db.rounds.clear()
   db.machines.clear()
   db.applications.clear()
   db.crew.clear()
@@ -69,6 +70,8 @@ fn replay(edit db: State, engineers: Map<Text, Text>, now: Moment) {
   var histories = Map<Pair, List<Entry>>()
   for index, round in sample_script.rounds {
     began = now - round_length * (sample_script.rounds.size - index)
+    pairs = round.map(((vehicle, charger, _)) => Pair { vehicle, charger })
+    db.rounds.insert(index + 1, Round { published: began, pairs })
     for (vehicle, charger, story) in round {
       pair = Pair { vehicle, charger }
       for turn, (side, act) in story {

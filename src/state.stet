@@ -32,6 +32,8 @@ pub data Nameplate { name: Name, rating: Caption = "", bay: Caption = "" }
 // A machine that isn't ready, as when it's being repaired, is left out of new rounds.
 pub data Machine { team_id: Text, plate: Nameplate, is_ready: Bool = true }
 
+pub data Round { published: Moment, pairs: List<Pair> } where sides.can_run_together(pairs)
+
 pub type State {
   pub billing: Billing = Billing {},
   pub is_closed: Bool = false,
@@ -45,6 +47,7 @@ pub type State {
   pub applications: store.Table<Text, Text> = store.Table(),  // the same, for those who've asked
   pub vehicles_entered: Int = 0,
   pub chargers_entered: Int = 0,
+  pub rounds: store.Table<Int, Round> = store.Table(),  // by number, from 1
 
   // These hold every failure's details, so only access.stet and the rules can look inside them.
   pub histories: store.Table<Pair, Private<List<Entry>>> = store.Table(),
@@ -82,6 +85,7 @@ pub State is saved_state.Stored {
       machines,
       crew,
       applications,
+      rounds,
       histories,
       vehicles_entered: _,
       chargers_entered: _,
@@ -136,6 +140,10 @@ pub State is saved_state.Stored {
     own_application =
       applications.all_changes(before.applications, (id, _, now) => now is none or id == tx.user_id)
     tx.guard_rule("nobody applies for someone else", own_application)
+
+    same_rounds = rounds.all_changes(before.rounds, (_, _, _) => false)
+    kept_rounds = tx.keeps_rule("only an organizer publishes a round", is_organizer or same_rounds)
+    proved require kept_rounds
 
     // Loading the sample brings made-up signatures, and clearing it removes them.
     swaps_sample = is_sample != before.is_sample
@@ -237,6 +245,7 @@ fn State.side_of_machine(self, code: Str) -> Side? {
 
 pub fn State.is_on_record(self, code: Str) -> Bool {
   @histories.all().keys().any(pair => pair.has(code))
+    or @rounds.all().values().any(round => round.pairs.any(pair => pair.has(code)))
 }
 
 // A history has two teams, so its owner is the pairing, and access.stet says who belongs to that.

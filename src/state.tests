@@ -135,3 +135,14 @@ test "only an organizer closes the event, and then nothing is signed" {
     db => db.put_history(v1_c1, dispute + [by_charger(:confirmed(0))]),
   )
 }
+
+test "only an organizer publishes a round" {
+  round = Round { published: Moment.epoch(), pairs: [v1_c1] }
+  expect is_only_for_organizers(db => db.rounds.put(1, round))
+}
+
+test "a real event can't be turned into the sample, nor the sample into a real one" {
+  expect not is_allowed("olga", :organizer, db => { db.is_sample = true })
+  sample = State { ..event_with(dispute), is_sample: true }
+  expect not is_allowed("olga", :organizer, sample, db => { db.is_sample = false })
+}

@@ -1,0 +1,35 @@
+// A pairing as a row in a list, such as a round's. It has only what outsiders may know.
+import fields
+import ../share/progress { Progress }
+import ../share/sides { Pair }
+import ./access
+import ./machines { ListedMachine }
+import ./state { State }
+
+pub data Fixture { pair: Pair, vehicle: ListedMachine, charger: ListedMachine, progress: Progress }
+
+pub Fixture is fields.Fields
+
+pub fn of(db: State, pair: Pair) -> Fixture {
+  Fixture {
+    pair,
+    vehicle: machines.listed(db, pair.vehicle),
+    charger: machines.listed(db, pair.charger),
+    progress: access.progress_of(db, pair),
+  }
+}
+
+// Every possible pairing, in the order of the chargers.
+pub fn all(db: State) -> List<Fixture> {
+  vehicles = machines.on_side(db, :vehicle)
+  machines.on_side(db, :charger).flat_map(charger => {
+    vehicles.map(vehicle => of(db, Pair { vehicle: vehicle.code, charger: charger.code }))
+  })
+}
+
+// Whether the current round has this pair, and it has yet to report.
+pub fn is_booked(db: State, pair: Pair, progress: Progress) -> Bool {
+  round = db.rounds.get(db.rounds.size()) else return false
+  has_run = progress.settled_at is some(at) and at >= round.published
+  round.pairs.has(pair) and progress.awaits_test() and not has_run
+}

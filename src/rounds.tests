@@ -1,0 +1,60 @@
+import server/scenarios { TestClient }
+import ../share/sheets { clean_pass }
+import ./history { tripped }
+import ./main { play }
+import ./yard { v1_c1 }
+
+with scenarios
+
+fn proposed(official: TestClient) -> List<Text> {
+  official.send(Server.rounds.propose([], [])).plan.pairs.map(it => "{it.vehicle} {it.charger}")
+}
+
+fn publishing(number: Int, pairs: List<Pair>) -> calls.ExportCall<()> {
+  Server.rounds.publish(Seen.of(Plan { number, pairs }))
+}
+
+test "a proposal leaves out what's booked, being signed, settled or not ready" {
+  play(() => {
+    cast = yard.set_up()
+    cast.bo.send(Server.machines.set_ready("V2", false))
+    cast.di.send(Server.machines.set_ready("C2", false))
+    expect proposed(cast.referee) == ["V1 C1"]
+    cast.organizer.send(publishing(1, [v1_c1]))
+    expect proposed(cast.referee).is_empty()
+    yard.sign(cast.ann, :submitted(tripped))
+    expect proposed(cast.referee).is_empty()
+    yard.sign(cast.cy, :confirmed(0))
+    expect proposed(cast.referee).is_empty()
+    yard.sign(cast.cy, :asked_for_retest("New fuse"))
+    expect proposed(cast.referee) == ["V1 C1"]
+  })
+}
+
+test "a round that's impossible or out of date is refused, with the reason" {
+  play(() => {
+    cast = yard.set_up()
+    (office, v2_c1) = (cast.organizer, Pair { vehicle: "V2", charger: "C1" })
+    expect office.send(publishing(1, [])) fails e and e.message.contains("at least one")
+    expect office.send(publishing(1, [v1_c1, v2_c1])) fails e and e.message.contains("two places")
+    expect office.send(publishing(1, [v1_c1, v1_c1])) fails e and e.message.contains("two places")
+    cast.bo.send(Server.machines.set_ready("V2", false))
+    expect office.send(publishing(1, [v2_c1])) fails e and e.message == "V2 isn't ready."
+    office.send(publishing(1, [v1_c1]))
+    expect office.send(publishing(1, [v1_c1])) fails e
+      and e.message.contains("already been published")
+    yard.agree(cast.ann, cast.cy, clean_pass)
+    expect office.send(publishing(2, [v1_c1])) fails e
+      and e.message == "V1 and C1 already have a result."
+  })
+}
+
+test "only officials see a proposal, and only an organizer publishes it, while the event is open" {
+  play(() => {
+    cast = yard.set_up()
+    expect proposed(cast.ann) fails e and e.kind is :forbidden
+    expect cast.referee.send(publishing(1, [v1_c1])) fails e and e.kind is :forbidden
+    cast.organizer.send(Server.event.set_closed(true))
+    expect cast.organizer.send(publishing(1, [v1_c1])) fails e and e.message.contains("has closed")
+  })
+}
