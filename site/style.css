@@ -55,7 +55,14 @@
 .square.unsettled small { color: var(--open); font-weight: 600 }
 .square.outcome-passed { border-color: transparent; background: var(--pass-fill); color: var(--pass) }
 .square.outcome-no_pass { border-color: transparent; background: var(--fail-fill); color: var(--fail) }
+.square.booked { border: 1.5px dashed var(--primary-text) }
+.square.booked small { color: var(--primary-text); font-weight: 600 }
 .points { font-size: 1.15rem }
+
+/* Lists of pairings */
+.last { flex-wrap: nowrap; width: 100% }
+.last > :is(a, button) { flex: none }
+.why { flex: 1; line-height: 1.3 }
 
 /* Faults */
 .cards { display: grid; grid-template-columns: repeat(auto-fill, minmax(min(26rem, 100%), 1fr)); gap: 1.25rem; align-items: start }

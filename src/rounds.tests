@@ -1,3 +1,4 @@
+import test_tabs { css }
 import server/scenarios { TestClient }
 import ../share/sheets { clean_pass }
 import ./history { tripped }
@@ -56,5 +57,45 @@ test "only officials see a proposal, and only an organizer publishes it, while t
     expect cast.referee.send(publishing(1, [v1_c1])) fails e and e.kind is :forbidden
     cast.organizer.send(Server.event.set_closed(true))
     expect cast.organizer.send(publishing(1, [v1_c1])) fails e and e.message.contains("has closed")
+  })
+}
+
+test "a round cross-checks a failure, and the teams see its pairs but not its reasons"
+    with test_tabs {
+  play(() => {
+    cast = yard.set_up()
+    yard.agree(cast.ann, cast.cy, tripped)
+    yard.agree(cast.bo, cast.di, clean_pass)
+    office = cast.organizer.open_tab("/rounds")
+    expect office.is_visible("No round has been published yet.")
+    office.click("Plan round 1")
+    expect office.texts(css(".why small")) == [
+      "C1 failed to deliver power with V1. V2 is known to pass that step, so this tests whether the fault is C1's.",
+      "V1 failed to deliver power with C1. C2 is known to pass that step, so this tests whether the fault is V1's.",
+    ]
+    office.click("Publish round 1")
+    expect office.address() == "/rounds"
+
+    bo = cast.bo.open_tab("/rounds")
+    expect bo.texts(css(".fixtures .code")) == ["V2", "C1", "V1", "C2"]
+    bo.visit("/")
+    expect bo.is_visible("V2 with C1: This round") and bo.count(css(".booked")) == 2
+    bo.visit("/rounds/next")
+    expect bo.is_visible("That's only for the officials.")
+  })
+}
+
+test "an organizer includes and leaves out pairs, and the rest is planned round them"
+    with test_tabs {
+  play(() => {
+    office = yard.set_up().organizer.open_tab("/rounds/next")
+    office.type("Include another pairing", "arrow c1")
+    office.click("V1 Arrow with C1 Cube · Untried")
+    expect office.texts(css(".fixtures .code")) == ["V1", "C1", "V2", "C2"]
+    office.click("Leave out V2 with C2")
+    expect office.is_visible("Sitting out: C2, V2")
+    office.click("Publish round 1")
+    expect office.texts(css(".fixtures .code")) == ["V1", "C1"]
+      and office.is_visible("Round 1 (current)")
   })
 }

@@ -5,6 +5,7 @@ import ../share/progress { Outcome, Progress }
 import ../share/sheets { Step }
 import ../share/sides { Pair, Side }
 import ./access { Viewer }
+import ./fixtures
 import ./history
 import ./machines { ListedMachine }
 import ./standings
@@ -14,6 +15,7 @@ import ./state { State }
 pub data Cell {
   pair: Pair,
   progress: Progress,
+  is_booked: Bool,
   failed_steps: List<Step> = [],
   needs_referee: Bool = false,
 }
@@ -54,13 +56,15 @@ export query board(user: User, db: State) -> Board {
   }
 }
 
-pub fn cell(db: State, viewer: Viewer, pair: Pair) -> Cell {
+fn cell(db: State, viewer: Viewer, pair: Pair) -> Cell {
   progress = access.progress_of(db, pair)
-  entries = access.history_of(db, viewer, pair) else return Cell { pair, progress }
+  is_booked = fixtures.is_booked(db, pair, progress)
+  entries = access.history_of(db, viewer, pair) else return Cell { pair, progress, is_booked }
   status = history.status_of(entries)
   Cell {
     pair,
     progress,
+    is_booked,
     failed_steps: status.score?.sheet.failed_steps() else [],
     needs_referee: status.open.needs_referee(),
   }

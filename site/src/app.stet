@@ -7,6 +7,8 @@ import ./faults_screen
 import ./layout { Lobby }
 import ./account_screen
 import ./pairing_screen
+import ./proposal_screen
+import ./rounds_screen
 import ./scoreboard_screen
 import ./teams_screen
 import ./people_screen

@@ -45,6 +45,7 @@ view Square(cell: Cell) {
   <a
     href="/pairings/{@pair.vehicle}/{@pair.charger}"
     class="square outcome-{cell.progress.outcome.name}"
+    class.booked={cell.is_booked}
     class.unsettled={cell.progress.is_unsettled}
     aria-label="{@pair.vehicle} with {@pair.charger}: {if @words.is_empty() { "Not tried" } else { @words }}"
   >
@@ -70,5 +71,6 @@ fn verdict(cell: Cell) -> Text {
 fn activity(cell: Cell) -> Text {
   if cell.needs_referee { return "With referee" }
   if cell.progress.is_unsettled { return "Being signed" }
+  if cell.is_booked { return "This round" }
   if cell.progress.is_retest_due { "Retest due" } else { "" }
 }

@@ -41,6 +41,9 @@ pub view Shell(children: view()) in Layout {
       <a class="brand" href="/"><Icon name={icons.plug_zap}/>"Charging Test Day"</a>
       <nav>
         <a href="/" aria-current={current("")}><Icon name={icons.layout_grid}/>"Scoreboard"</a>
+        <a href="/rounds" aria-current={current("rounds")}>
+          <Icon name={icons.list_ordered}/>"Rounds"
+        </a>
         <a href="/faults" aria-current={current("faults")}>
           <Icon name={icons.triangle_alert}/>"Faults"
         </a>

@@ -1,0 +1,146 @@
+// The proposal for the next round, which an organizer adjusts and publishes.
+import calls
+import router
+import text_search
+import widgets/combobox
+import ../../share/sides { Pair }
+import ../../src/account
+import ../../src/rounds { Plan, Proposal, Suggestion }
+import ./fixture_table { FixtureTable }
+import ./layout { Shell }
+
+view ProposalScreen() at "/rounds/next" in Shell {
+  live me = await Server.account.me()
+  var kept: List<Pair> = []
+  var left_out: List<Pair> = []
+  live latest = Server.rounds.propose(@kept, @left_out)
+  live shown = calls.keep_previous(@latest)
+
+  fn keep(pair: Pair) {
+    @left_out.retain(it => it != pair)
+    @kept.retain(it => not it.clashes_with(pair))
+    @kept.push(pair)
+  }
+
+  <title>"The next round"</title>
+  if @latest.failure is some(refusal) {
+    <p class="empty">{refusal.message}</p>
+  } else if @shown.value is some(proposal) {
+    <header>
+      <hgroup>
+        <h1>"Proposal for round {proposal.plan.number}"</h1>
+        <p>
+          "It fills as many bays as it can, and favors pairs that would show which side has a fault, then other untried pairs, then retests. The reasons aren't published."
+        </p>
+      </hgroup>
+      if not (@kept.is_empty() and @left_out.is_empty()) {
+        <button
+          class="ghost"
+          on.click={
+            @kept.clear()
+            @left_out.clear()
+          }
+        >
+          "Undo my changes"
+        </button>
+      }
+      if @me.is_organizer and not proposal.chosen.is_empty() and not @shown.is_stale {
+        <PublishButton plan={proposal.plan}/>
+      }
+    </header>
+    <Chosen proposal={proposal} on.leave_out={@left_out.push(value)}/>
+    if not proposal.others.is_empty() {
+      <PairPicker others={proposal.others} on.pick={keep(value)}/>
+    }
+  }
+}
+
+view Chosen(proposal: Proposal, on.leave_out: Pair) {
+  if proposal.chosen.is_empty() {
+    <p class="empty">
+      "There's nothing to pair: no ready machines are waiting for a first test or a retest."
+    </p>
+    return
+  }
+  <FixtureTable
+    rows={proposal.chosen.map(it => it.fixture)}
+    label="Proposed pairings"
+    last_label="Why"
+  >
+    view last(row) {
+      if proposal.chosen.first_where(it => it.fixture.pair == row.pair) is some(suggestion) {
+        <span class="named why">
+          <b>{kind(suggestion)}</b><small>{explanation(suggestion)}</small>
+        </span>
+      }
+      <button
+        class="small ghost"
+        aria-label="Leave out {row.pair.vehicle} with {row.pair.charger}"
+        on.click={on.leave_out(row.pair)}
+      >
+        "Leave out"
+      </button>
+    }
+  </FixtureTable>
+  if not proposal.idle.is_empty() {
+    <p class="muted">"Sitting out: {proposal.idle.join(", ")}"</p>
+  }
+}
+
+view PairPicker(others: List<Suggestion>, on.pick: Pair) {
+  var typed = ""
+  live matches = others.filter(
+    it => @typed.words().list().all(word => text_search.contains(described(it), word))
+  )
+
+  <label class="short-form">
+    "Include another pairing"
+    <combobox.Combobox
+      aria-label="Include another pairing"
+      placeholder="A code, a model, or “retest”"
+      text={@typed}
+      options={@matches[..min(@matches.size, 30)]}
+      on.input={@typed = value}
+      on.pick={
+        @typed = ""
+        on.pick(value.fixture.pair)
+      }
+    >
+      view row(suggestion) { {described(suggestion)} }
+    </combobox.Combobox>
+  </label>
+}
+
+// If new results change the plan while it's showing, the next press is stopped to say so.
+view PublishButton(plan: Plan) {
+  live decision = calls.deciding_on(plan)
+
+  <button
+    class="primary"
+    on.click={
+      await Server.rounds.publish(@decision.seen)
+      router.push("/rounds")
+    }
+  >
+    "Publish round {plan.number}"
+  </button>
+}
+
+fn described(suggestion: Suggestion) -> Text {
+  (vehicle, charger) = (suggestion.fixture.vehicle, suggestion.fixture.charger)
+  "{vehicle.code} {vehicle.plate.name} with {charger.code} {charger.plate.name} · {kind(suggestion)}"
+}
+
+fn kind(suggestion: Suggestion) -> Text {
+  match suggestion.reason {
+    :cross_check(_) => "Cross-check"
+    :untried => "Untried"
+    :retest => "Retest"
+  }
+}
+
+fn explanation(suggestion: Suggestion) -> Text {
+  :cross_check(question) = suggestion.reason else return ""
+  reference = suggestion.fixture.pair.partner_of(question.suspect)
+  "{question.suspect} failed to {question.step.verb} with {question.rival}. {reference} is known to pass that step, so this tests whether the fault is {question.suspect}'s."
+}
