@@ -18,6 +18,8 @@
 .account small::first-letter { text-transform: uppercase }
 .banner, .alert { max-width: none }
 .banner { padding: .35rem .75rem; border-radius: var(--radius); background: var(--muted); font-size: .875rem; text-align: center }
+.shell nav a { position: relative }
+.count { min-width: 1.2rem; padding-inline: .3rem; border-radius: 1rem; background: var(--primary); color: var(--primary-foreground); font-size: .75rem; font-weight: 700; line-height: 1.2rem; text-align: center }
 .halves { --column-width: 24rem; align-items: start }
 .short-form { max-width: 32rem }
 
@@ -113,6 +115,7 @@
   .marks li { grid-template-columns: 1fr auto }
   .step-choice { grid-template-columns: 1fr 1fr 1.25fr }
   .step-choice > span { grid-column: 1 / -1 }
+  .count { position: absolute; top: .15rem; inset-inline-start: 58% }
   .moves button { flex: 1 1 auto }
 }
 

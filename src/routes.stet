@@ -4,6 +4,7 @@ import server/http
 import ./account
 import ./account_mail
 import ./crew
+import ./desk
 import ./event
 import ./faults
 import ./machines
@@ -27,6 +28,7 @@ pub fn config() -> http.Config {
 pub fn add(edit router: backend.Router) {
   account.add_routes(edit router)
   crew.add_routes(edit router)
+  desk.add_routes(edit router)
   event.add_routes(edit router)
   faults.add_routes(edit router)
   machines.add_routes(edit router)

@@ -2,6 +2,7 @@
 // import that file here.
 import calls { CallError }
 import site
+import ./desk_screen
 import ./event_screen
 import ./faults_screen
 import ./layout { Lobby }

@@ -6,6 +6,7 @@ import widgets/dialog
 import widgets/menus
 import widgets/toasts
 import ../../src/account { Me }
+import ../../src/desk
 import ../../src/event
 import ../../src/sample
 import ./sign_in { SignInAgain }
@@ -33,6 +34,8 @@ pub view Lobby(children: view()) in Layout {
 pub view Shell(children: view()) in Layout {
   live me = await Server.account.me()
   live about = await Server.event.about()
+  live jobs = await Server.desk.jobs()
+  live pressing = @jobs.count(job => job.chore.holds_others_up)
 
   task live { await Server.follow_changes() }
 
@@ -41,6 +44,11 @@ pub view Shell(children: view()) in Layout {
       <a class="brand" href="/"><Icon name={icons.plug_zap}/>"Charging Test Day"</a>
       <nav>
         <a href="/" aria-current={current("")}><Icon name={icons.layout_grid}/>"Scoreboard"</a>
+        <a href="/to-do" aria-current={current("to-do")}>
+          <Icon name={icons.signature}/>
+          "To do"
+          if @pressing > 0 { <span class="count">"{@pressing}"</span> }
+        </a>
         <a href="/rounds" aria-current={current("rounds")}>
           <Icon name={icons.list_ordered}/>"Rounds"
         </a>

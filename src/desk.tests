@@ -1,0 +1,37 @@
+import calls
+import test_tabs { css }
+import server/scenarios { TestClient }
+import ../share/sheets { clean_pass }
+import ../share/sides { Pair }
+import ./history { tripped }
+import ./main { play }
+import ./rounds { Plan }
+import ./yard
+
+with scenarios
+
+// The count in the nav, and then each heading with its machines.
+fn to_do(person: TestClient) -> Text {
+  person.open_tab("/to-do").texts(css(".count, main h2, main .code")).join(" ")
+}
+
+test "each person's list has just what's theirs" with test_tabs {
+  set_time_limit(2m)
+  play(() => {
+    cast = yard.set_up()
+    (v1_c2, v2_c2) = (Pair { vehicle: "V1", charger: "C2" }, Pair { vehicle: "V2", charger: "C2" })
+    cast.organizer.send(Server.rounds.publish(calls.Seen.of(Plan { number: 1, pairs: [v1_c2] })))
+    yard.sign(cast.ann, :submitted(clean_pass))
+    yard.agree(cast.bo, cast.cy, tripped)
+    yard.sign(cast.bo, :asked_for_retest("New fuse"), pair: Pair { vehicle: "V2", charger: "C1" })
+    yard.sign(cast.bo, :submitted(clean_pass), pair: v2_c2)
+    yard.sign(cast.di, :disputed(tripped), pair: v2_c2)
+
+    expect to_do(cast.ann) == "1 Your tests this round V1 C2 Waiting for a second signature V1 C1"
+    expect to_do(cast.bo) == "Retests to run V2 C1 With a referee V2 C2"
+    expect to_do(cast.cy) == "1 Waiting for your signature V1 C1 Retests to run V2 C1"
+    expect to_do(cast.referee)
+      == "1 Waiting for your ruling V2 C2 Waiting for a second signature V1 C1"
+    expect to_do(cast.observer) == ""
+  })
+}
