@@ -119,6 +119,16 @@
   .moves button { flex: 1 1 auto }
 }
 
+/* A team's record */
+.record-machine { margin-top: 1rem; padding-bottom: .4rem; border-bottom: 2px solid var(--foreground); break-after: avoid }
+.record article { --gap: .5rem; padding-bottom: 1rem; border-bottom: 1px solid var(--border); break-inside: avoid }
+.record .signature b { font-size: 1rem }
+
+@media print {
+  .shell > header, .record button { display: none }
+  .marks, .square { print-color-adjust: exact }
+}
+
 /* Signing in */
 .lobby { padding-top: 12vh }
 .sign-in { width: 100%; max-width: 24rem; margin-inline: auto; border-top: 4px solid var(--primary) }

@@ -9,6 +9,7 @@ import ./event
 import ./faults
 import ./machines
 import ./pairings
+import ./records
 import ./rounds
 import ./sample
 import ./scoreboard
@@ -34,6 +35,7 @@ pub fn add(edit router: backend.Router) {
   machines.add_routes(edit router)
   pairings.add_routes(edit router)
   people.add_routes(edit router)
+  records.add_routes(edit router)
   reset.add_routes(edit router)
   rounds.add_routes(edit router)
   sample.add_routes(edit router)

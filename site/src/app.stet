@@ -9,6 +9,7 @@ import ./layout { Lobby }
 import ./account_screen
 import ./pairing_screen
 import ./proposal_screen
+import ./record_screen
 import ./rounds_screen
 import ./scoreboard_screen
 import ./teams_screen

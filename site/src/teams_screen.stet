@@ -61,6 +61,9 @@ view TeamCard(team: ListedTeam, fleet: List<ListedMachine>, me: Me) {
           "Ask to join"
         </button>
       }
+      if @is_mine or me.is_official {
+        <a class="button ghost small" href="/teams/{team.id}/record" aria-label="Record for {team.name}"><Icon name={icons.printer}/>"Record"</a>
+      }
       if me.is_organizer { <TeamMenu team={team}/> }
     </header>
     if fleet.is_empty() { <p class="muted">"No {team.side.name}s yet."</p> }
