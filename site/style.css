@@ -39,6 +39,7 @@
 .code.ours { border-color: var(--primary); background: var(--primary); color: var(--primary-foreground) }
 .machine-name { display: flex; gap: .6rem; align-items: center; line-height: 1.25; color: var(--foreground) }
 .machine-name b { font-weight: 600 }
+.machine-name .named, .machine-name small { max-width: 100%; overflow: hidden; text-overflow: ellipsis }
 
 /* The scoreboard */
 .masthead { padding-bottom: .75rem; border-bottom: 3px double var(--foreground) }
@@ -110,12 +111,21 @@
 .step-choice label:has(:checked) { border-color: var(--ink); background: var(--fill); color: var(--ink); font-weight: 600 }
 .step-choice label:has(:focus-visible) { outline: 2px solid var(--ring); outline-offset: 1px }
 
+/* Phones. The data table sets its widths inline, so it takes !important to narrow the grid. */
 @media screen and (max-width: 40rem) {
   .marks { grid-template-columns: 1fr; gap: 2px }
   .marks li { grid-template-columns: 1fr auto }
   .step-choice { grid-template-columns: 1fr 1fr 1.25fr }
   .step-choice > span { grid-column: 1 / -1 }
   .count { position: absolute; top: .15rem; inset-inline-start: 58% }
+  .fixtures tbody tr:has(.last) { display: grid; grid-template-columns: 1fr 1fr }
+  .fixtures td:is(:first-child, :has(.last)) { grid-column: 1 / -1 }
+  .matrix table { width: auto !important; min-width: 100% !important; table-layout: auto }
+  .matrix :is(col, th) { width: auto !important; min-width: 0 !important }
+  .matrix .named, .matrix .corner span { display: none }
+  .square { min-width: 3.1rem; text-align: center; white-space: normal }
+  .square b { flex-direction: column; gap: 0 }
+  .square :is(b, small) { font-size: .625rem }
   .moves button { flex: 1 1 auto }
 }
 

@@ -13,8 +13,12 @@ view DeskScreen() at "/to-do" in Shell {
 
   <title>"To do"</title>
   <header>
-    <h1>if @me.team is some(team) { "To do for {team.name}" } else { "To do" }</h1>
-    if @me.team is some(team) { <a class="button" href="/teams/{team.id}/record">"Our printable record"</a> }
+    <h1>
+      if @me.team is some(team) { "To do for {team.name}" } else { "To do" }
+    </h1>
+    if @me.team is some(team) {
+      <a class="button" href="/teams/{team.id}/record">"Our printable record"</a>
+    }
   </header>
   if @me.is_organizer { <Applicants/> }
   if @me.team is none and not @me.is_official {

@@ -20,7 +20,7 @@ pub view Grid(board: Board, own_team: Text?) {
       if board.chargers.first_where(it => it.code == column.field) is some(charger) {
         <ChargerHeading charger={charger} is_ours={own_team == charger.team_id}/>
       } else {
-        <th scope="col" class="corner">"Vehicles ↓ Chargers →"</th>
+        <th scope="col" class="corner"><span>"Vehicles ↓ Chargers →"</span></th>
       }
     }
     view cell(row, field) {

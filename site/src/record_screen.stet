@@ -20,14 +20,20 @@ view RecordScreen(id: Text) at "/teams/{id}/record" in Shell {
         <h1>"Test record for {@record.team}"</h1>
         <p>{status_view.dotted([@billing.name, @billing.venue, @billing.dates])}</p>
       </hgroup>
-      <button class="primary end" on.click={Window.print()}><Icon name={icons.printer}/>"Print"</button>
+      <button class="primary end" on.click={Window.print()}>
+        <Icon name={icons.printer}/>"Print"
+      </button>
     </header>
     <p>
-      <b>if @about.is_closed { "Final." } else { "Provisional: the event is still open." }</b>
+      <b>
+        if @about.is_closed { "Final." } else { "Provisional: the event is still open." }
+      </b>
       " This has your partners' failure details too, so keep it within your team."
     </p>
     if @record.machines.is_empty() { <p class="empty">"This team has no machines."</p> }
-    for entry in @record.machines key entry.standing.machine.code { <MachineResults entry={entry}/> }
+    for entry in @record.machines key entry.standing.machine.code {
+      <MachineResults entry={entry}/>
+    }
   </div>
 }
 
@@ -37,15 +43,21 @@ view MachineResults(entry: MachineRecord) {
 
   <hgroup class="record-machine">
     <h2>"{@machine.code} {@machine.plate.name}"</h2>
-    <p>"Passed with {@standing.passed} of {@standing.tested.with_noun("partner", "partners")} tested. Rank {@standing.rank} among {@machine.side.name}s."</p>
+    <p>
+      "Passed with {@standing.passed} of {@standing.tested.with_noun("partner", "partners")} tested. Rank {@standing.rank} among {@machine.side.name}s."
+    </p>
   </hgroup>
   for pairing in entry.pairings key "{pairing.vehicle.code} {pairing.charger.code}" {
-    <PartnerResult pairing={pairing} partner={if @machine.side is :vehicle { pairing.charger } else { pairing.vehicle }}/>
+    <PartnerResult
+      pairing={pairing}
+      partner={if @machine.side is :vehicle { pairing.charger } else { pairing.vehicle }}
+    />
   }
 }
 
 view PartnerResult(pairing: Pairing, partner: ListedMachine) {
   details = pairing.details else return
+
   <article class="stack">
     <div class="row">
       <h3>"With {partner.code} {partner.plate.name}, {partner.team}"</h3>
@@ -61,6 +73,8 @@ view PartnerResult(pairing: Pairing, partner: ListedMachine) {
     }
 
     // The history is left out when the signatures above are all that it has.
-    if details.lines.size > (details.settled?.signatures.size else 0) { <History lines={details.lines}/> }
+    if details.lines.size > (details.settled?.signatures.size else 0) {
+      <History lines={details.lines}/>
+    }
   </article>
 }

@@ -62,7 +62,13 @@ view TeamCard(team: ListedTeam, fleet: List<ListedMachine>, me: Me) {
         </button>
       }
       if @is_mine or me.is_official {
-        <a class="button ghost small" href="/teams/{team.id}/record" aria-label="Record for {team.name}"><Icon name={icons.printer}/>"Record"</a>
+        <a
+          class="button ghost small"
+          href="/teams/{team.id}/record"
+          aria-label="Record for {team.name}"
+        >
+          <Icon name={icons.printer}/>"Record"
+        </a>
       }
       if me.is_organizer { <TeamMenu team={team}/> }
     </header>
