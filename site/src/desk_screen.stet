@@ -1,10 +1,12 @@
 // One person's to-do list, which is where an engineer or a referee spends the day.
+import extra/data_table
 import ../../share/chores { Chore }
 import ../../src/account
 import ../../src/desk
+import ../../src/fixtures { Fixture }
 import ../../src/people
 import ./applications { Applications }
-import ./fixture_table { FixtureTable, OpenLink }
+import ./fixture_table { FixtureCell, OpenLink }
 import ./layout { Shell }
 
 view DeskScreen() at "/to-do" in Shell {
@@ -38,9 +40,7 @@ view DeskScreen() at "/to-do" in Shell {
     if rows.is_empty() { continue }
     <section>
       <h2>{chore.heading}</h2>
-      <FixtureTable rows={rows} label={chore.heading} last_label="" own_team={@me.team?.id}>
-        view last(row) { <OpenLink fixture={row} verb={chore.verb}/> }
-      </FixtureTable>
+      <Jobs chore={chore} rows={rows} own_team={@me.team?.id}/>
     </section>
   }
 }
@@ -49,4 +49,17 @@ view Applicants() {
   live everyone = Server.people.list()
 
   <Applications everyone={@everyone else []}/>
+}
+
+view Jobs(chore: Chore, rows: List<Fixture>, own_team: Text?) {
+  live columns = fixture_table.columns("")
+  live table = data_table.table(rows, fixture_table.id_of, @columns, is_paged: false)
+
+  <data_table.Table table={@table} label={chore.heading} class="fixtures">
+    view cell(row, field) {
+      <FixtureCell row={row} field={field} own_team={own_team}>
+        <OpenLink fixture={row} verb={chore.verb}/>
+      </FixtureCell>
+    }
+  </data_table.Table>
 }

@@ -2,11 +2,12 @@
 import calls
 import router
 import text_search
+import extra/data_table
 import widgets/combobox
 import ../../share/sides { Pair }
 import ../../src/account
 import ../../src/rounds { Plan, Proposal, Suggestion }
-import ./fixture_table { FixtureTable }
+import ./fixture_table { FixtureCell }
 import ./layout { Shell }
 
 view ProposalScreen() at "/rounds/next" in Shell {
@@ -56,32 +57,34 @@ view ProposalScreen() at "/rounds/next" in Shell {
 }
 
 view Chosen(proposal: Proposal, on.leave_out: Pair) {
+  live rows = proposal.chosen.map(it => it.fixture)
+  live columns = fixture_table.columns("Why")
+  live table = data_table.table(@rows, fixture_table.id_of, @columns, is_paged: false)
+
   if proposal.chosen.is_empty() {
     <p class="empty">
       "There's nothing to pair: no ready machines are waiting for a first test or a retest."
     </p>
     return
   }
-  <FixtureTable
-    rows={proposal.chosen.map(it => it.fixture)}
-    label="Proposed pairings"
-    last_label="Why"
-  >
-    view last(row) {
-      if proposal.chosen.first_where(it => it.fixture.pair == row.pair) is some(suggestion) {
-        <span class="named why">
-          <b>{kind(suggestion)}</b><small>{explanation(suggestion)}</small>
-        </span>
-      }
-      <button
-        class="small ghost"
-        aria-label="Leave out {row.pair.vehicle} with {row.pair.charger}"
-        on.click={on.leave_out(row.pair)}
-      >
-        "Leave out"
-      </button>
+  <data_table.Table table={@table} label="Proposed pairings" class="fixtures">
+    view cell(row, field) {
+      <FixtureCell row={row} field={field} own_team={none}>
+        if proposal.chosen.first_where(it => it.fixture.pair == row.pair) is some(suggestion) {
+          <span class="named why">
+            <b>{kind(suggestion)}</b><small>{explanation(suggestion)}</small>
+          </span>
+        }
+        <button
+          class="small ghost"
+          aria-label="Leave out {row.pair.vehicle} with {row.pair.charger}"
+          on.click={on.leave_out(row.pair)}
+        >
+          "Leave out"
+        </button>
+      </FixtureCell>
     }
-  </FixtureTable>
+  </data_table.Table>
   if not proposal.idle.is_empty() {
     <p class="muted">"Sitting out: {proposal.idle.join(", ")}"</p>
   }

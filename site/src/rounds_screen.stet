@@ -1,10 +1,11 @@
 // The published rounds: who goes to which bay.
 import locale
+import extra/data_table
 import widgets/tabs
 import ../../src/account
 import ../../src/event
 import ../../src/rounds
-import ./fixture_table { FixtureTable, OpenLink }
+import ./fixture_table { FixtureCell, OpenLink }
 import ./layout { Shell }
 import ./status_view { ProgressBadges }
 
@@ -38,17 +39,7 @@ view RoundsScreen() at "/rounds" in Shell {
       }
     </tabs.Tabs>
     <tabs.Panel id="rounds" class="stack">
-      <FixtureTable
-        rows={round.bookings}
-        label="Round {round.number}"
-        last_label="Status now"
-        own_team={@me.team?.id}
-      >
-        view last(row) {
-          <ProgressBadges progress={row.progress}/>
-          <OpenLink fixture={row}/>
-        }
-      </FixtureTable>
+      <Bookings round={round} own_team={@me.team?.id}/>
       <small class="muted">
         "Published {locale.date_time(round.published)}. If you finish early, try any free partner and record it from the grid."
       </small>
@@ -56,4 +47,18 @@ view RoundsScreen() at "/rounds" in Shell {
   } else {
     <p class="empty">"No round has been published yet."</p>
   }
+}
+
+view Bookings(round: rounds.ListedRound, own_team: Text?) {
+  live columns = fixture_table.columns("Status now")
+  live table = data_table.table(round.bookings, fixture_table.id_of, @columns, is_paged: false)
+
+  <data_table.Table table={@table} label="Round {round.number}" class="fixtures">
+    view cell(row, field) {
+      <FixtureCell row={row} field={field} own_team={own_team}>
+        <ProgressBadges progress={row.progress}/>
+        <OpenLink fixture={row}/>
+      </FixtureCell>
+    }
+  </data_table.Table>
 }
