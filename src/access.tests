@@ -116,5 +116,6 @@ fn fail_twice(admin: scenarios.TestClient, user: scenarios.TestClient, name: Str
     yard.sign(user, :submitted(sheet), pair: pair)
     yard.sign(user, :called_referee, pair: pair)
     yard.sign(admin, :ruled(sheet), pair: pair)
+    yard.sign(user, :asked_for_retest("{name} fixed it"), pair: pair)
   }
 }
