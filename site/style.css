@@ -17,16 +17,41 @@
 .account small { display: block; color: var(--muted-foreground); font-weight: 400 }
 .account small::first-letter { text-transform: uppercase }
 .banner, .alert { max-width: none }
-.banner { padding: .35rem .75rem; border-radius: var(--radius); background: var(--muted); font-size: .875rem; text-align: center }
+.banner {
+  padding: .35rem .75rem;
+  border-radius: var(--radius);
+  background: var(--muted);
+  font-size: .875rem;
+  text-align: center;
+}
 .shell nav a { position: relative }
-.count { min-width: 1.2rem; padding-inline: .3rem; border-radius: 1rem; background: var(--primary); color: var(--primary-foreground); font-size: .75rem; font-weight: 700; line-height: 1.2rem; text-align: center }
+.count {
+  min-width: 1.2rem;
+  padding-inline: .3rem;
+  border-radius: 1rem;
+  background: var(--primary);
+  color: var(--primary-foreground);
+  font-size: .75rem;
+  font-weight: 700;
+  line-height: 1.2rem;
+  text-align: center;
+}
 .halves { --column-width: 24rem; align-items: start }
 .short-form { max-width: 32rem }
 
 /* A machine's code, like the number on its windshield */
 .code {
-  display: inline-block; flex: none; min-width: 2.4em; padding: .1em .35em; border: 1.5px solid; border-radius: 4px;
-  font-size: .8em; font-weight: 700; line-height: 1.35; text-align: center; font-variant-numeric: tabular-nums;
+  display: inline-block;
+  flex: none;
+  min-width: 2.4em;
+  padding: .1em .35em;
+  border: 1.5px solid;
+  border-radius: 4px;
+  font-size: .8em;
+  font-weight: 700;
+  line-height: 1.35;
+  text-align: center;
+  font-variant-numeric: tabular-nums;
 }
 .named small { display: block; color: var(--muted-foreground); font-weight: 400 }
 .team > header h3 { flex: 1 }
@@ -36,28 +61,62 @@
 .machine > div { flex: 1 }
 .machine > label { flex: none }
 
-.code.ours { border-color: var(--primary); background: var(--primary); color: var(--primary-foreground) }
-.machine-name { display: flex; gap: .6rem; align-items: center; line-height: 1.25; color: var(--foreground) }
+.code.ours {
+  border-color: var(--primary);
+  background: var(--primary);
+  color: var(--primary-foreground);
+}
+.machine-name {
+  display: flex;
+  gap: .6rem;
+  align-items: center;
+  line-height: 1.25;
+  color: var(--foreground);
+}
 .machine-name b { font-weight: 600 }
-.machine-name .named, .machine-name small { max-width: 100%; overflow: hidden; text-overflow: ellipsis }
+.machine-name .named, .machine-name small {
+  max-width: 100%;
+  overflow: hidden;
+  text-overflow: ellipsis;
+}
 
 /* The scoreboard */
 .masthead { padding-bottom: .75rem; border-bottom: 3px double var(--foreground) }
 .masthead + .stats > div { padding-top: 0; border-top: 0 }
+@media screen { .matrix { max-height: 85dvh } }
 .matrix table { width: 100% }
 .matrix :is(th, td) { padding: 2px; border: 0; vertical-align: middle }
 .matrix th { padding-block: .5rem; vertical-align: top; white-space: normal }
 .matrix th .machine-name { flex-direction: column; gap: .3rem; text-align: center }
-.matrix th.corner { vertical-align: bottom; font-size: .75rem }
+.matrix th.corner { width: 12rem; vertical-align: bottom; font-size: .75rem }
 .matrix td:first-child { padding-inline-end: .75rem }
-.square { display: grid; place-content: center; justify-items: center; min-width: 6.25rem; height: 3.1rem; border: 1px solid var(--border); border-radius: 3px; line-height: 1.25; color: var(--muted-foreground); text-decoration: none }
+.square {
+  display: grid;
+  place-content: center;
+  justify-items: center;
+  min-width: 6.25rem;
+  height: 3.1rem;
+  border: 1px solid var(--border);
+  border-radius: 3px;
+  line-height: 1.25;
+  color: var(--muted-foreground);
+  text-decoration: none;
+}
 .square:hover { outline: 2px solid var(--primary); outline-offset: -1px }
 .square b { display: flex; gap: .2rem; align-items: center; font-size: .85rem; font-weight: 600 }
 .square small { font-size: .75rem }
 .square.unsettled { border-color: transparent; background: var(--open-fill) }
 .square.unsettled small { color: var(--open); font-weight: 600 }
-.square.outcome-passed { border-color: transparent; background: var(--pass-fill); color: var(--pass) }
-.square.outcome-no_pass { border-color: transparent; background: var(--fail-fill); color: var(--fail) }
+.square.outcome-passed {
+  border-color: transparent;
+  background: var(--pass-fill);
+  color: var(--pass);
+}
+.square.outcome-no_pass {
+  border-color: transparent;
+  background: var(--fail-fill);
+  color: var(--fail);
+}
 .square.booked { border: 1.5px dashed var(--primary-text) }
 .square.booked small { color: var(--primary-text); font-weight: 600 }
 .points { font-size: 1.15rem }
@@ -68,9 +127,26 @@
 .why { flex: 1; line-height: 1.3 }
 
 /* Faults */
-.cards { display: grid; grid-template-columns: repeat(auto-fill, minmax(min(26rem, 100%), 1fr)); gap: 1.25rem; align-items: start }
+.cards {
+  display: grid;
+  grid-template-columns: repeat(auto-fill, minmax(min(26rem, 100%), 1fr));
+  gap: 1.25rem;
+  align-items: start;
+}
 .fault { border-top: 4px solid var(--fail) }
-.fault-alert { display: flex; flex-wrap: wrap; gap: .25rem .6rem; align-items: center; padding: .6rem .8rem; border: 1px solid var(--border); border-inline-start: 4px solid var(--fail); border-radius: 3px; background: var(--card); color: inherit; text-decoration: none }
+.fault-alert {
+  display: flex;
+  flex-wrap: wrap;
+  gap: .25rem .6rem;
+  align-items: center;
+  padding: .6rem .8rem;
+  border: 1px solid var(--border);
+  border-inline-start: 4px solid var(--fail);
+  border-radius: 3px;
+  background: var(--card);
+  color: inherit;
+  text-decoration: none;
+}
 .fault-alert svg { color: var(--fail) }
 .fault-alert span { flex: 1 1 16rem }
 .fault-alert b { color: var(--primary-text); font-weight: 600 }
@@ -78,7 +154,14 @@
 /* A pairing */
 .reading { width: 100%; max-width: 48rem; margin-inline: auto }
 .badges { --gap: .35rem }
-.contestants { display: grid; grid-template-columns: 1fr auto 1fr; gap: 1rem; align-items: center; padding-block: 1rem; border-block: 1px solid var(--border) }
+.contestants {
+  display: grid;
+  grid-template-columns: 1fr auto 1fr;
+  gap: 1rem;
+  align-items: center;
+  padding-block: 1rem;
+  border-block: 1px solid var(--border);
+}
 .contestants b { display: block; margin-bottom: .25rem; font-size: 1.1rem }
 .contestants > :last-child { text-align: end }
 .contestants > svg { width: 1.75rem; height: 1.75rem; color: var(--muted-foreground) }
@@ -89,13 +172,37 @@
 .mark-passed { --ink: var(--pass); --fill: var(--pass-fill) }
 .mark-failed { --ink: var(--fail); --fill: var(--fail-fill) }
 .mark-not_reached { --ink: var(--muted-foreground); --fill: var(--muted) }
-.marks { display: grid; grid-template-columns: repeat(5, 1fr); gap: 4px; margin: 0; padding: 0; list-style: none }
-.marks li { display: grid; gap: 2px; margin: 0; padding: .5rem .6rem; border-radius: 4px; background: var(--fill); font-size: .85rem }
+.marks {
+  display: grid;
+  grid-template-columns: repeat(5, 1fr);
+  gap: 4px;
+  margin: 0;
+  padding: 0;
+  list-style: none;
+}
+.marks li {
+  display: grid;
+  gap: 2px;
+  margin: 0;
+  padding: .5rem .6rem;
+  border-radius: 4px;
+  background: var(--fill);
+  font-size: .85rem;
+}
 .marks b { display: flex; gap: .25rem; align-items: center; color: var(--ink) }
 .marks .differs { outline: 2px solid var(--foreground); outline-offset: -2px }
-.notes { padding-inline-start: .75rem; border-inline-start: 3px solid var(--border); white-space: pre-wrap; overflow-wrap: anywhere }
+.notes {
+  padding-inline-start: .75rem;
+  border-inline-start: 3px solid var(--border);
+  white-space: pre-wrap;
+  overflow-wrap: anywhere;
+}
 .signatures { display: grid; grid-template-columns: 1fr 1fr; gap: 1.5rem }
-.signature b { display: block; border-bottom: 1px solid var(--muted-foreground); font: italic 1.25rem/1.6 Georgia, serif }
+.signature b {
+  display: block;
+  border-bottom: 1px solid var(--muted-foreground);
+  font: italic 1.25rem/1.6 Georgia, serif;
+}
 .signature small { color: var(--muted-foreground) }
 
 .history { display: grid; gap: 1rem; margin: 0; padding-inline-start: 1.75rem }
@@ -104,11 +211,42 @@
 .history :is(.marks, .notes) { margin-top: .4rem }
 .history .marks li { padding: .2rem .5rem; font-size: .75rem; gap: 0 }
 
-.step-choice { display: grid; grid-template-columns: 1.4fr repeat(3, 1fr); gap: .375rem; align-items: center; padding-block: .3rem }
+.step-choice {
+  display: grid;
+  grid-template-columns: 1.4fr repeat(3, 1fr);
+  gap: .375rem;
+  align-items: center;
+  padding-block: .3rem;
+}
 .step-choice > span { font-weight: 600 }
-.step-choice label { position: relative; display: flex; gap: .25rem; align-items: center; justify-content: center; width: auto; min-height: 2.75rem; border: 1px solid var(--border); border-radius: var(--radius); font-size: .875rem; white-space: nowrap }
-.step-choice input { position: absolute; inset: 0; width: 100%; height: 100%; margin: 0; opacity: 0; cursor: pointer }
-.step-choice label:has(:checked) { border-color: var(--ink); background: var(--fill); color: var(--ink); font-weight: 600 }
+.step-choice label {
+  position: relative;
+  display: flex;
+  gap: .25rem;
+  align-items: center;
+  justify-content: center;
+  width: auto;
+  min-height: 2.75rem;
+  border: 1px solid var(--border);
+  border-radius: var(--radius);
+  font-size: .875rem;
+  white-space: nowrap;
+}
+.step-choice input {
+  position: absolute;
+  inset: 0;
+  width: 100%;
+  height: 100%;
+  margin: 0;
+  opacity: 0;
+  cursor: pointer;
+}
+.step-choice label:has(:checked) {
+  border-color: var(--ink);
+  background: var(--fill);
+  color: var(--ink);
+  font-weight: 600;
+}
 .step-choice label:has(:focus-visible) { outline: 2px solid var(--ring); outline-offset: 1px }
 
 /* Phones. The data table sets its widths inline, so it takes !important to narrow the grid. */
@@ -119,6 +257,8 @@
   .step-choice > span { grid-column: 1 / -1 }
   .count { position: absolute; top: .15rem; inset-inline-start: 58% }
   .fixtures tbody tr:has(.last) { display: grid; grid-template-columns: 1fr 1fr }
+  .fixtures tr::before, .fixtures tr::after { display: none }
+  .signatures { grid-template-columns: 1fr; gap: .5rem }
   .fixtures td:is(:first-child, :has(.last)) { grid-column: 1 / -1 }
   .matrix table { width: auto !important; min-width: 100% !important; table-layout: auto }
   .matrix :is(col, th) { width: auto !important; min-width: 0 !important }
@@ -130,8 +270,18 @@
 }
 
 /* A team's record */
-.record-machine { margin-top: 1rem; padding-bottom: .4rem; border-bottom: 2px solid var(--foreground); break-after: avoid }
-.record article { --gap: .5rem; padding-bottom: 1rem; border-bottom: 1px solid var(--border); break-inside: avoid }
+.record-machine {
+  margin-top: 1rem;
+  padding-bottom: .4rem;
+  border-bottom: 2px solid var(--foreground);
+  break-after: avoid;
+}
+.record article {
+  --gap: .5rem;
+  padding-bottom: 1rem;
+  border-bottom: 1px solid var(--border);
+  break-inside: avoid;
+}
 .record .signature b { font-size: 1rem }
 
 @media print {
@@ -141,7 +291,12 @@
 
 /* Signing in */
 .lobby { padding-top: 12vh }
-.sign-in { width: 100%; max-width: 24rem; margin-inline: auto; border-top: 4px solid var(--primary) }
+.sign-in {
+  width: 100%;
+  max-width: 24rem;
+  margin-inline: auto;
+  border-top: 4px solid var(--primary);
+}
 .signed-out { visibility: hidden }
 .sign-in-again { width: 26rem; border: 0; background: none; box-shadow: none }
 .sign-in-again[open] { display: grid; gap: 1rem }

@@ -6,7 +6,7 @@ import ../../src/scoreboard { Board, Cell }
 import ./status_view { MachineName }
 
 pub view Grid(board: Board, own_team: Text?) {
-  live columns = [data_table.column("vehicle", "Vehicle", width: 170, has_data: false)]
+  live columns = [data_table.column("vehicle", "Vehicle", width: 192, has_data: false)]
     + board.chargers.map(it => data_table.column(it.code, it.code, width: 112, has_data: false))
   live table = data_table.table(board.rows, row => row.vehicle.code, @columns, is_paged: false)
 
@@ -31,6 +31,9 @@ pub view Grid(board: Board, own_team: Text?) {
       }
     }
   </data_table.Table>
+  if board.chargers.size > 8 {
+    <small class="muted">"Scroll sideways for all {board.chargers.size} chargers."</small>
+  }
 }
 
 view ChargerHeading(charger: ListedMachine, is_ours: Bool) {
