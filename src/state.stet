@@ -6,6 +6,7 @@ import server/private_rows { Private }
 import server/saved_state
 import server/store
 import ../share/sides { Pair, Side }
+import ./entry_rules
 import ./history { Entry }
 import ./moves
 import ./roles { Role }
@@ -62,8 +63,7 @@ pub const store_options: saved_state.Options = saved_state.Options {
   members: members.Options {
     token_transport: :cookie,
     names: :confirmed_emails,
-    // So that an admin who leaves can be removed by another. Any admin can then demote or disable
-    // the rest, so say that in your README.
+    // This lets an organizer who leaves be removed by another.
     top_role: Role.organizer.rank(),
   },
 }
@@ -76,82 +76,36 @@ pub State is saved_state.Stored {
   // This runs after every change, whichever mutation made it. If a rule is broken, nothing is
   // saved. Each `proved require` has the prover show that no mutation can break that rule.
   fn rules(before: State, after: State, edit tx: saved_state.Tx) {
+    // A new table won't compile until it's listed here, which is the moment to give it a rule.
     State {
-      billing,
-      is_closed,
+      billing: _,
+      is_closed: _,
       is_sample,
-      names,
-      teams,
-      machines,
-      crew,
-      applications,
-      rounds,
+      names: _,
+      teams: _,
+      machines: _,
+      crew: _,
+      applications: _,
+      rounds: _,
       histories,
       vehicles_entered: _,
       chargers_entered: _,
     } = after
 
-    is_organizer = roles.is_organizer(tx.role)
-
-    only_own_name = names.all_changes(before.names, (member_id, _, _) => member_id == tx.user_id)
-    tx.guard_rule(
-      "only an official can set someone else's name",
-      only_own_name or roles.is_official(tx.role),
-    )
-
-    same_event = billing == before.billing and is_closed == before.is_closed
-    kept_event = tx.keeps_rule("only an organizer changes the event", is_organizer or same_event)
-    proved require kept_event
-
-    same_teams = teams.all_changes(before.teams, (_, _, _) => false)
-    kept_teams = tx.keeps_rule("only an organizer changes the teams", is_organizer or same_teams)
-    proved require kept_teams
-
-    same_sides = teams.all_changes(before.teams, (_, was, now) => {
-      was is none or now is none or was?.side == now?.side
-    })
-
-    kept_sides = tx.keeps_rule("a team never changes sides", same_sides)
-    proved require kept_sides
-
-    only_readiness = machines.all_changes(before.machines, (code, was, now) => {
-      was?.plate == now?.plate and before.works_on(tx.user_id, code)
-    })
-
-    kept_machines = tx.keeps_rule(
-      "a team changes only whether its own machines are ready",
-      is_organizer or only_readiness,
-    )
-    proved require kept_machines
-
-    same_owners = machines.all_changes(before.machines, (_, was, now) => {
-      was is none or now is none or was?.team_id == now?.team_id
-    })
-
-    kept_owners = tx.keeps_rule("a machine never changes teams", same_owners)
-    proved require kept_owners
-
-    // A referee may withdraw an invitation, which removes the person altogether.
-    only_leavers = crew.all_changes(before.crew, (id, _, now) => now is none and not names.has(id))
-    kept_crew =
-      tx.keeps_rule("only an organizer decides who is on a team", is_organizer or only_leavers)
-    proved require kept_crew
-
-    own_application =
-      applications.all_changes(before.applications, (id, _, now) => now is none or id == tx.user_id)
-    tx.guard_rule("nobody applies for someone else", own_application)
-
-    same_rounds = rounds.all_changes(before.rounds, (_, _, _) => false)
-    kept_rounds = tx.keeps_rule("only an organizer publishes a round", is_organizer or same_rounds)
-    proved require kept_rounds
+    entry_rules.event_rules(before, after, edit tx)
+    entry_rules.team_rules(before, after, edit tx)
+    entry_rules.machine_rules(before, after, edit tx)
+    entry_rules.people_rules(before, after, edit tx)
 
     // Loading the sample brings made-up signatures, and clearing it removes them.
     swaps_sample = is_sample != before.is_sample
-    is_clean_swap = is_organizer and if is_sample { before.is_empty() } else { after.is_empty() }
+    is_clean_swap = roles.is_organizer(tx.role)
+      and if is_sample { before.is_empty() } else { after.is_empty() }
     kept_apart =
       tx.keeps_rule("the sample never mixes with a real event", not swaps_sample or is_clean_swap)
     proved require kept_apart
 
+    // The rules about histories stay in this function, since no helper may look inside one.
     only_grows = histories.all_changes(before.histories, (_, was, now) => {
       (earlier, later) = (was else return true, now else return false)
       old_entries = earlier.read(private_rows.read_as(earlier.owner)) else return true
@@ -226,6 +180,9 @@ pub fn State.has_machines(self, team_id: Str) -> Bool {
 
 // Whether this person is on the team that has this machine.
 pub fn State.works_on(self, person: Str, code: Str) -> Bool {
+  // The rules and the mutations both call this, so no rule's proof would notice a mistake in it.
+  claim result == (@crew.get(person) is some(team_id) and @machines.get(code)?.team_id == team_id)
+
   @machines.get(code) is some(machine) and @crew.get(person) == machine.team_id
 }
 
