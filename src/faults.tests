@@ -55,3 +55,20 @@ test "only settled failures of the same step count, and a retest clears them" {
     expect cast.ann.send(Server.faults.list()).is_empty()
   })
 }
+
+// They'd see only their own share of the evidence, and so might blame the vehicle wrongly.
+test "a team that met the same failure at both its chargers isn't shown the vehicle's fault" {
+  play(() => {
+    cast = yard.set_up()
+    plate = machines.Nameplate { name: "Column" }
+    second = cast.organizer.send(Server.machines.add(yard.team_id(cast.cy), plate))
+    for charger in [Text("C1"), second] {
+      pair = Pair { vehicle: "V1", charger }
+      yard.sign(cast.ann, :submitted(tripped), pair: pair)
+      yard.sign(cast.cy, :confirmed(0), pair: pair)
+    }
+
+    expect cast.ann.send(Server.faults.list()).size == 1
+    expect cast.cy.send(Server.faults.list()).is_empty()
+  })
+}
