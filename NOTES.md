@@ -40,3 +40,4 @@ The sample event is the one exception to 2 and 6. It comes with the signatures o
 - Rounds are advice. Any pair may record a result at any time.
 - The next round leaves out machines that aren't ready, pairs whose result is being signed, and pairs that the current round is still waiting for. A booking that was never run can come back a round later.
 - A machine that has a history or has been in a round can't be removed, and its code is never given to another.
+- Loading or clearing the sample resets the event's name, venue and dates. Clearing keeps accounts, but takes everyone off their teams.

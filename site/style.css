@@ -290,7 +290,7 @@
 }
 
 /* Signing in */
-.lobby { padding-top: 12vh }
+.lobby { margin-top: 5rem }
 .sign-in {
   width: 100%;
   max-width: 24rem;
