@@ -290,7 +290,10 @@
 }
 
 /* Signing in */
-.lobby { margin-top: 5rem }
+.lobby { margin-top: 3rem }
+
+/* When the shell itself is refused, the sign-in form takes its place with no layout around it. */
+.site-frame:not(:has(main)) { max-width: 32rem; margin-inline: auto; padding: 5rem 1rem }
 .sign-in {
   width: 100%;
   max-width: 24rem;
