@@ -33,6 +33,7 @@ The sample event is the one exception to 2 and 6. It comes with the signatures o
 - A team brings vehicles or chargers. A company that brings both enters two teams.
 - Each step is passed, failed or not reached. A step can only be not reached after a failure, a pair that didn't connect can't have delivered power, and a failure needs notes.
 - A dispute is the other side's own version, with a reason. Until it's settled, either side may correct or withdraw its version, or accept the other's.
+- A call to the referee lasts until the test is settled or voided, or the side that called withdraws its version. The other side can't end it by withdrawing a dispute.
 - A referee may rule any outcome, or void the test. Voiding leaves any earlier score as it was.
 - A settled pairing takes a new result only after either team has asked for a retest. The retest replaces the score even if it's worse.
 - A person has one part in a pairing for good: its vehicle's side, its charger's, or referee.
@@ -40,4 +41,4 @@ The sample event is the one exception to 2 and 6. It comes with the signatures o
 - Rounds are advice. Any pair may record a result at any time.
 - The next round leaves out machines that aren't ready, pairs whose result is being signed, and pairs that the current round is still waiting for. A booking that was never run can come back a round later.
 - A machine that has a history or has been in a round can't be removed, and its code is never given to another.
-- Loading or clearing the sample resets the event's name, venue and dates. Clearing keeps accounts, but takes everyone off their teams.
+- Loading or clearing the sample resets the event's name, venue and dates, and starts the machines' codes again. Clearing keeps accounts, but takes everyone off their teams.

@@ -28,7 +28,7 @@ pub data Score { position: Int, sheet: Sheet }
 pub data OpenTest {
   vehicle: Version? = none,
   charger: Version? = none,
-  is_referee_called: Bool = false,
+  called_by: Side? = none,  // The side that has called a referee.
 }
 
 pub data Status { score: Score? = none, open: OpenTest = OpenTest {}, retest_for: Side? = none }
@@ -43,7 +43,7 @@ fn OpenTest.set_version(edit self, side: Side, take version: Version?) {
 
 pub fn OpenTest.has_begun(self) -> Bool { @vehicle is not none or @charger is not none }
 pub fn OpenTest.is_disputed(self) -> Bool { @vehicle is not none and @charger is not none }
-pub fn OpenTest.needs_referee(self) -> Bool { @is_disputed() or @is_referee_called }
+pub fn OpenTest.needs_referee(self) -> Bool { @is_disputed() or @called_by is not none }
 
 pub fn status_of(entries: [Entry]) -> Status {
   // A result scores only when both sides have signed the same version, or a referee has ruled.
@@ -113,9 +113,9 @@ fn Status.apply(edit self, position: Int, entry: Entry) {
     }
     (some(side), :withdrew) => {
       @open.set_version(side, none)
-      @open.is_referee_called = false
+      if @open.called_by == side { @open.called_by = none }
     }
-    (some(_), :called_referee) => @open.is_referee_called = true
+    (some(side), :called_referee) => @open.called_by = side
     (some(side), :asked_for_retest(_)) => @retest_for = side
     (some(_), :canceled_retest) => @retest_for = none
     (none, :ruled(sheet)) => @settle(position, sheet)

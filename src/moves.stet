@@ -79,7 +79,7 @@ fn turn_of(status: Status, side: Side) -> Turn {
 fn team_refusal(status: Status, side: Side, move: Move) -> Text? {
   if out_of_turn(move, turn_of(status, side)) is some(reason) { return Text(reason) }
   match move {
-    :call_referee if status.open.is_referee_called => "A referee has already been called."
+    :call_referee if status.open.called_by is not none => "A referee has already been called."
     :cancel_retest if status.retest_for != side =>
       "Only the team that asked for the retest can cancel it."
     else => none

@@ -31,6 +31,16 @@ test "each person has the right moves at each stage" {
   expect offered(entries) == "ask_for_retest / ask_for_retest / "
 }
 
+test "only the side that called a referee can take the call back" {
+  called: List<Entry> = [
+    by_vehicle(:submitted(tripped)),
+    by_vehicle(:called_referee),
+    by_charger(:disputed(clean_pass)),
+  ]
+  expect open_to(called + [by_charger(:withdrew)], "rita", none) == [:rule, :void]
+  expect open_to(called + [by_vehicle(:withdrew)], "rita", none).is_empty()
+}
+
 test "someone who has signed for one side has no other part in the pairing" {
   dispute = [by_vehicle(:submitted(clean_pass)), by_charger(:disputed(tripped))]
   expect open_to(dispute, "ann", :charger).is_empty() and open_to(dispute, "ann", none).is_empty()

@@ -26,6 +26,9 @@ export mutation load(edit db: State, edit tx: Tx) {
   }
 
   (db.is_sample, db.is_closed, db.billing) = (true, false, billing)
+
+  // The script's codes begin at V1 and C1, even if machines were entered and removed before it.
+  (db.vehicles_entered, db.chargers_entered) = (0, 0)
   engineers = enter_teams(edit db, edit tx)
   replay(edit db, engineers, tx.now)
 }

@@ -6,6 +6,8 @@ import ./main { play }
 import ./moves
 import ./roles { Role }
 import ./yard
+import ./teams
+import ./scoreboard
 
 test "the sample's people sign only what real ones could" {
   var db = State {}, tx = saved_state.fake_tx("olga", Moment.epoch() + 24h, Role.organizer.rank())
@@ -35,5 +37,17 @@ test "a real event is never cleared, or mixed with the sample" with scenarios {
     organizer = yard.set_up().organizer
     expect organizer.send(Server.sample.load()) fails e and e.message.contains("an empty event")
     expect organizer.send(Server.sample.clear()) fails e and e.message.contains("can't be cleared")
+  })
+}
+
+test "the sample loads into an event whose only machine has been removed" with scenarios {
+  play(() => {
+    office = signed_in("admin")
+    team_id = office.send(Server.teams.add(each(Side.vehicle, :charger), "Trial"))
+    _ = office.send(Server.machines.add(team_id, machines.Nameplate { name: "Mule" }))
+    office.send(Server.machines.remove(calls.Seen.of(office.send(Server.machines.list())[0])))
+    office.send(Server.teams.remove(calls.Seen.of(office.send(Server.teams.list())[0])))
+    office.send(Server.sample.load())
+    expect office.send(Server.scoreboard.board()).counts.tested == 23
   })
 }
