@@ -22,27 +22,42 @@ pub fn choose(candidates: [Candidate], kept: [Pair]) -> List<Candidate> {
   chosen + cheapest_matching(left)
 }
 
-const reason_weight = 1_000
+// A round's cost is the sum of its bays'. So each preference costs more in one bay than all the
+// lesser ones can in every bay together.
+data Prices { most_turns: Int, untried: Int, retest: Int, empty_bay: Int }
 
-fn cost(candidate: Candidate) -> Int {
-  place = match candidate.reason {
+// The solver's costs are u32s, which leaves room to count every turn in a yard of 200 by 200.
+fn prices_for(bays: Int) -> Prices {
+  base = bays + 1
+  unit = Int(u32.max_value()) / (base * base)
+  Prices {
+    most_turns: (unit - 1) / bays,
+    untried: unit * base,
+    retest: unit * base + unit,
+    empty_bay: unit * base * base,
+  }
+}
+
+fn Prices.cost(self, candidate: Candidate) -> Int {
+  for_reason = match candidate.reason {
     :cross_check(_) => 0
-    :untried => 1
-    :retest => 2
+    :untried => @untried
+    :retest => @retest
   }
 
-  place * reason_weight + min(candidate.turns, reason_weight - 1)
+  for_reason + min(candidate.turns, @most_turns)
 }
 
 fn cheapest_matching(candidates: [Candidate]) -> List<Candidate> {
+  if candidates.is_empty() { return [] }
   vehicles = Map.of(candidates, it => (it.pair.vehicle, true)).keys()
   chargers = Map.of(candidates, it => (it.pair.charger, true)).keys()
   by_pair = Map.of(candidates, it => (it.pair, it))
 
-  // A pair that isn't a candidate stands for an empty bay, which costs more than any whole round.
-  empty_bay = 3 * reason_weight * chargers.size
+  // A pair that isn't a candidate stands for an empty bay.
+  prices = prices_for(min(vehicles.size, chargers.size))
   costs = vehicles.flat_map(vehicle => chargers.map(charger => {
-    u32(by_pair.get(Pair { vehicle, charger }).map(it => cost(it)) else empty_bay)
+    u32(by_pair.get(Pair { vehicle, charger }).map(it => prices.cost(it)) else prices.empty_bay)
   }))
 
   var chosen = List<Candidate>()
