@@ -3,6 +3,7 @@
 import ../share/progress { Progress }
 import ../share/sheets { Notes, Sheet }
 import ../share/sides { Side }
+import ./history_terms { has_called, is_progress, is_score, is_version, wants_retest }
 
 // A sheet that a side submits, or disputes with, is that side's *version* of the test.
 pub type Act =
@@ -46,21 +47,23 @@ pub fn OpenTest.is_disputed(self) -> Bool { @vehicle is not none and @charger is
 pub fn OpenTest.needs_referee(self) -> Bool { @is_disputed() or @called_by is not none }
 
 pub fn status_of(entries: [Entry]) -> Status {
-  // A result scores only when both sides have signed the same version, or a referee has ruled.
-  claim if result.score is some(score) { is_agreed(entries, score) or is_ruled(entries, score) }
+  // The score is the latest result, if any, that both sides signed or a referee ruled.
+  claim is_score(entries, entries.size, result.score)
+
+  // Each version, call to the referee and request for a retest lasts just as long as it should.
+  claim every side: Side {
+    is_version(entries, side, entries.size, result.open.version(side))
+      and (result.open.called_by == side) == has_called(entries, side, entries.size)
+      and (result.retest_for == side) == wants_retest(entries, side, entries.size)
+  }
 
   var status = Status {}
   for position, entry in entries {
-    invariant if status.score is some(score) {
-      is_agreed(entries, score) or is_ruled(entries, score)
-    }
-
-    invariant if status.open.vehicle is some(version) {
-      stands(entries, version, :vehicle, position)
-    }
-
-    invariant if status.open.charger is some(version) {
-      stands(entries, version, :charger, position)
+    invariant is_score(entries, position, status.score)
+    invariant every side: Side {
+      is_version(entries, side, position, status.open.version(side))
+        and (status.open.called_by == side) == has_called(entries, side, position)
+        and (status.retest_for == side) == wants_retest(entries, side, position)
     }
 
     status.apply(position, entry)
@@ -70,12 +73,8 @@ pub fn status_of(entries: [Entry]) -> Status {
 }
 
 pub fn progress_of(entries: [Entry]) -> Progress {
-  // What the grid and the standings count is backed by the signatures.
-  claim if result.outcome is not :untried {
-    status_of(entries).score is some(counted)
-      and (is_agreed(entries, counted) or is_ruled(entries, counted))
-      and (result.outcome is :passed) == counted.sheet.is_pass()
-  }
+  // What the grid and the standings count is that same score.
+  claim is_progress(entries, result)
 
   status = status_of(entries)
   is_unsettled = status.open.has_begun()
@@ -126,41 +125,4 @@ fn Status.apply(edit self, position: Int, entry: Entry) {
 
 fn Status.settle(edit self, position: Int, sheet: Sheet) {
   self = Status { score: Score { position, sheet } }
-}
-
-// ## What the claims mean
-
-// Two people signed this very sheet, for opposite sides, and the first still stood by it.
-spec fn is_agreed(entries: [Entry], score: Score) -> Bool {
-  entries.get(score.position) is some(second)
-    and second.side is some(side)
-    and second.act is :confirmed(position)
-    and entries.get(position) is some(first)
-    and first.person != second.person
-    and first.side != second.side
-    and stands(
-      entries,
-      Version { position, person: first.person, sheet: score.sheet },
-      side.other(),
-      score.position,
-    )
-}
-
-spec fn is_ruled(entries: [Entry], score: Score) -> Bool {
-  entries.get(score.position) is some(ruling)
-    and ruling.side is none
-    and ruling.act == :ruled(score.sheet)
-}
-
-// `side` signed this version, and hadn't replaced or withdrawn it before position `end`.
-spec fn stands(entries: [Entry], version: Version, side: Side, end: Int) -> Bool {
-  version.position < end <= entries.size
-    and entries.get(version.position) is some(signed)
-    and signed.side == side
-    and signed.person == version.person
-    and (signed.act == :submitted(version.sheet) or signed.act == :disputed(version.sheet))
-    and every later in version.position + 1..end {
-      entries[later].side != side
-        or entries[later].act is not (:submitted(_) | :disputed(_) | :withdrew)
-    }
 }

@@ -29,6 +29,12 @@ test "a version that was replaced, withdrawn or voided can't be confirmed" {
   expect scored([by_vehicle(:submitted(clean_pass)), between, by_charger(:confirmed(0))]) is none
 }
 
+test "a version can't be confirmed once its test has been settled some other way" {
+  dispute: List<Entry> = [by_vehicle(:submitted(clean_pass)), by_charger(:disputed(tripped))]
+  settled = dispute + [each(by_referee(:ruled(tripped)), by_vehicle(:confirmed(1)))]
+  expect scored(settled + [by_charger(:confirmed(0))]) == tripped
+}
+
 test "a dispute ends when either side gives way, or a referee rules" {
   dispute: List<Entry> = [by_vehicle(:submitted(clean_pass)), by_charger(:disputed(tripped))]
   stuck = sheets.ended_at(:released, "The lock stuck")
