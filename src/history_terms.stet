@@ -57,7 +57,7 @@ spec fn is_agreement(entries: [Entry], position: Int) -> Bool {
     and entries[version].person != second.person
 }
 
-spec fn closes(entries: [Entry], position: Int) -> Bool {
+pub spec fn closes(entries: [Entry], position: Int) -> Bool {
   decreases (position, 3)
 
   settles(entries, position)
@@ -127,6 +127,54 @@ spec fn ends_request(entry: Entry, side: Side) -> Bool {
 
 pub spec fn is_retest_wanted(entries: [Entry], end: Int) -> Bool {
   wants_retest(entries, :vehicle, end) or wants_retest(entries, :charger, end)
+}
+
+// ## What may be signed next
+
+// Nobody signs for both sides of a pairing, or both signs for a side and referees it.
+pub spec fn has_one_part(entries: [Entry], entry: Entry) -> Bool {
+  every earlier in entries { earlier.person != entry.person or earlier.side == entry.side }
+}
+
+pub spec fn is_in_turn(entries: [Entry], end: Int, entry: Entry) -> Bool {
+  side =
+    entry.side else return entry.act is (:ruled(_) | :voided(_)) and is_with_referee(entries, end)
+  (has_ours, has_theirs) =
+    (has_version(entries, side, end), has_version(entries, side.other(), end))
+  is_idle = not has_ours and not has_theirs
+  (has_score, is_wanted) = (is_settled(entries, end), is_retest_wanted(entries, end))
+  match entry.act {
+    :submitted(_) => has_ours or (is_idle and (not has_score or is_wanted))
+    :disputed(_) => has_theirs and not has_ours
+    :confirmed(version) => stands(entries, version, side.other(), end)
+    :withdrew => has_ours
+    :called_referee => has_ours and not is_with_referee(entries, end)
+    :asked_for_retest(_) => is_idle and has_score and not is_wanted
+    :canceled_retest => is_idle and has_score and wants_retest(entries, side, end)
+    :ruled(_) | :voided(_) => false
+  }
+}
+
+pub spec fn is_with_referee(entries: [Entry], end: Int) -> Bool {
+  (has_version(entries, :vehicle, end) and has_version(entries, :charger, end))
+    or has_called(entries, :vehicle, end)
+    or has_called(entries, :charger, end)
+}
+
+// Its sheet makes sense, it gives a reason where one is needed, and a dispute differs in something.
+pub spec fn is_explained(entries: [Entry], entry: Entry) -> Bool {
+  match entry.act {
+    :submitted(sheet) => sheet.flaw() is none
+    :disputed(sheet) => sheet.flaw() is none
+      and not sheet.notes.is_blank()
+      and not (entry.side is some(side) and any position in 0..entries.size {
+        stands(entries, position, side.other(), entries.size)
+          and has_sheet(entries[position], sheet)
+      })
+    :ruled(sheet) => sheet.flaw() is none and not sheet.notes.is_blank()
+    :asked_for_retest(reason) | :voided(reason) => not reason.is_blank()
+    else => true
+  }
 }
 
 // ## What outsiders are shown

@@ -1,6 +1,7 @@
 // What may be added to a pairing's history next, and what to tell someone who tries anything else.
 import ../share/sides { Side }
 import ./history { Act, Entry, Status }
+import ./history_terms { has_one_part, is_explained, is_in_turn }
 
 // An Act without its contents, which is what a button stands for.
 pub type Move =
@@ -33,10 +34,11 @@ pub fn open_to(entries: [Entry], person: Str, side: Side?) -> List<Move> {
 
 // Returns why `entry` can't follow `entries`, if it can't.
 pub fn refusal(entries: [Entry], entry: Entry) -> Text? {
-  // Nobody signs for both sides of a pairing, or both signs for a side and referees it.
-  claim if result is none {
-    every earlier in entries { earlier.person != entry.person or earlier.side == entry.side }
-  }
+  // The rule about turns in `State.rules` calls this too, so its proof rests on this claim.
+  claim (result is none)
+    == (has_one_part(entries, entry)
+      and is_in_turn(entries, entries.size, entry)
+      and is_explained(entries, entry))
 
   if move_refusal(entries, entry.person, entry.side, move_of(entry.act)) is some(reason) {
     return reason

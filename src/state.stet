@@ -148,7 +148,8 @@ pub State is saved_state.Stored {
       entries.last() is some(entry) and moves.refusal(entries[..entries.size - 1], entry) is none
     })
 
-    tx.guard_rule("nobody signs out of turn", swaps_sample or is_in_turn)
+    kept_turns = tx.keeps_rule("nobody signs out of turn", swaps_sample or is_in_turn)
+    proved require kept_turns
   }
 
   fn invariants(before: State, after: State, edit checks: saved_state.Checks) {
