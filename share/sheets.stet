@@ -81,6 +81,15 @@ pub fn Sheet.summary(self) -> Text {
 
 // Returns why this sheet can't be signed, if it can't.
 pub fn Sheet.flaw(self) -> Text? {
+  spec marks = [@connected, @authorized, @powered, @stopped, @released]
+  spec skips_a_step = any step in 0..5 {
+    marks[step] is :not_reached and every earlier in 0..step { marks[earlier] is not :failed }
+  }
+
+  spec hides_a_failure = marks.has(:failed) and @notes.is_blank()
+  claim (result is not none)
+    == (skips_a_step or hides_a_failure or (@connected is :failed and @powered is :passed))
+
   first_trouble = try Step.all.first_where(step => @mark(step) is not :passed)
   if @mark(first_trouble) is :not_reached {
     return "“{first_trouble.label}” can only be not reached if an earlier step failed."

@@ -11,6 +11,8 @@ pub table Side.other(self) -> Side {
   :charger => :vehicle
 }
 
+claim every side: Side { side.other() != side }
+
 // The codes of two machines that meet in a test.
 pub data Pair { vehicle: Text, charger: Text }
 
@@ -32,5 +34,13 @@ pub fn Pair.clashes_with(self, other: Pair) -> Bool {
 }
 
 pub fn can_run_together(pairs: [Pair]) -> Bool {
+  // `Round` and `rounds.publish` both call this, so neither would notice a mistake in it.
+  claim result == every second in 0..pairs.size {
+    every first in 0..second {
+      pairs[first].vehicle != pairs[second].vehicle
+        and pairs[first].charger != pairs[second].charger
+    }
+  }
+
   pairs.all(pair => pairs.count(other => other.clashes_with(pair)) == 1)
 }

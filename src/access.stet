@@ -5,6 +5,7 @@ import server/private_rows
 import ../share/progress { Progress }
 import ../share/sides { Pair }
 import ./history { Entry }
+import ./history_terms
 import ./roles
 import ./state { State }
 
@@ -12,15 +13,21 @@ import ./state { State }
 pub check Viewer { pub readonly id: Text, is_official: Bool }
 
 pub fn viewer(user: User) -> Viewer {
+  claim result.id == user.id and result.is_official == roles.is_official(user.role)
+
   Viewer { id: user.id, is_official: roles.is_official(user.role) }
 }
 
 pub fn official(user: User) -> Viewer {
+  claim succeeds == roles.is_official(user.role)
+
   if not roles.is_official(user.role) { fail calls.forbidden("That's only for the officials.") }
   viewer(user)
 }
 
 pub fn signer(tx: Tx) -> Viewer {
+  claim result.id == tx.user_id and result.is_official == roles.is_official(tx.role)
+
   Viewer { id: tx.user_id, is_official: roles.is_official(tx.role) }
 }
 
@@ -36,6 +43,8 @@ pub fn check_keeper(db: State, tx: Tx, code: Str) {
 
 // Whether this person may see all of a team's results together.
 pub fn may_see_team(db: State, asker: Viewer, team_id: Str) -> Bool {
+  claim result == (asker.is_official or (db.crew.row(asker.id) is some(own) and own == team_id))
+
   asker.is_official or db.crew.get(asker.id) == team_id
 }
 
@@ -48,6 +57,9 @@ pub fn history_of(db: State, asker: Viewer, pair: Pair) -> List<Entry>? {
         and (db.machines.get(pair.vehicle)?.team_id == team_id
           or db.machines.get(pair.charger)?.team_id == team_id)))
 
+  // They're that pairing's details, and not another's.
+  claim if result is some(entries) { entries == saved_history(db, pair) }
+
   if not asker.is_official and db.side_of(asker.id, pair) is none { return none }
   stored = db.histories.get(pair) else return List<Entry>()
   stored.read(private_rows.read_as(stored.owner))
@@ -55,6 +67,13 @@ pub fn history_of(db: State, asker: Viewer, pair: Pair) -> List<Entry>? {
 
 // Anyone who has signed in may see this much.
 pub fn progress_of(db: State, pair: Pair) -> Progress {
+  claim history_terms.is_progress(saved_history(db, pair), result)
+
   stored = db.histories.get(pair) else return Progress {}
   history.progress_of(stored.read(private_rows.read_as(stored.owner)) else never)
+}
+
+pub spec fn saved_history(db: State, pair: Pair) -> [Entry] {
+  stored = db.histories.row(pair) else return []
+  stored.read(private_rows.read_as(stored.owner)) else []
 }

@@ -6,6 +6,7 @@ import ./access { Viewer }
 import ./diagnosis { Evidence, Finding }
 import ./history
 import ./machines { ListedMachine }
+import ./roles
 import ./state { State }
 
 // `passes_elsewhere` is on the public grid, so it tells nothing of another team's failures.
@@ -20,18 +21,31 @@ pub data Fault {
 
 // Those with the most witnesses come first.
 export query list(user: User, db: State) -> List<Fault> {
+  // A fault is shown only to the officials, and to the team whose machine it follows.
+  claim if succeeds { are_for(db, user, result) }
+
   viewer = access.viewer(user)
   known = findings(db, viewer)
   var found = List<Fault>()
   for machine in machines.all(db) {
+    invariant are_for(db, user, found)
+
     if not access.may_see_team(db, viewer, machine.team_id) { continue }
     for step in Step.all {
+      invariant are_for(db, user, found)
+
       evidence = diagnosis.evidence(known, machine.code, step)
       if evidence.follows_machine() { found.push(fault(db, known, machine, evidence)) }
     }
   }
 
   found.sorted_by(it => -Int(it.witnesses.size))
+}
+
+spec fn are_for(db: State, user: User, shown: [Fault]) -> Bool {
+  roles.is_official(user.role) or every one in shown {
+    db.machines.row(one.machine.code) is some(machine) and db.crew.row(user.id) == machine.team_id
+  }
 }
 
 // The settled results whose details this person may see.

@@ -30,6 +30,10 @@ pub fn listed(db: State, code: Str) -> ListedMachine {
 
 // Shorter codes come first, so that V10 follows V9.
 pub fn all(db: State) -> List<ListedMachine> {
+  claim if succeeds {
+    every one in result { db.machines.row(one.code)?.team_id == one.team_id }
+  }
+
   db.machines.all().keys().sorted_by(code => code.size).map(code => listed(db, code))
 }
 

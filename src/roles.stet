@@ -22,3 +22,9 @@ pub fn check_at_least(rank: Int, least: Role) {
 // The officials are the referees and the organizers.
 pub fn is_official(rank: Int) -> Bool { rank >= Role.referee.rank() }
 pub fn is_organizer(rank: Int) -> Bool { rank >= Role.organizer.rank() }
+
+// The rules and the mutations both call those, so no rule's proof would notice a mistake in them.
+claim every role: Role {
+  is_official(role.rank()) == (role is (:referee | :organizer))
+    and is_organizer(role.rank()) == (role is :organizer)
+}

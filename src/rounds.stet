@@ -10,6 +10,7 @@ import ./fixtures { Fixture }
 import ./machines
 import ./pairings
 import ./planner { Candidate }
+import ./roles
 import ./state { Round, State }
 
 pub type Reason = planner.Reason
@@ -39,6 +40,9 @@ export query list(_: User, db: State) -> List<ListedRound> {
 
 // allow(mass-assignment): A Pair is only a key, which the caller is meant to choose.
 export query propose(user: User, db: State, kept: List<Pair>, left_out: List<Pair>) -> Proposal {
+  // Its reasons tell of every team's failures.
+  claim if succeeds { roles.is_official(user.role) }
+
   viewer = access.official(user)
   everything = fixtures.all(db)
   known = faults.findings(db, viewer)

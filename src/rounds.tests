@@ -38,6 +38,10 @@ test "a round that's impossible or out of date is refused, with the reason" {
     (office, v2_c1) = (cast.organizer, Pair { vehicle: "V2", charger: "C1" })
     expect office.send(publishing(1, [])) fails e and e.message.contains("at least one")
     expect office.send(publishing(1, [v1_c1, v2_c1])) fails e and e.message.contains("two places")
+    v1_c2 = Pair { vehicle: "V1", charger: "C2" }
+    expect office.send(publishing(1, [v1_c1, v1_c2])) fails e and e.message.contains("two places")
+    expect office.send(publishing(1, [v1_c1, Pair { vehicle: "C1", charger: "V2" }])) fails e
+      and e.kind is :not_found
     expect office.send(publishing(1, [v1_c1, v1_c1])) fails e and e.message.contains("two places")
     cast.bo.send(Server.machines.set_ready("V2", false))
     expect office.send(publishing(1, [v2_c1])) fails e and e.message == "V2 isn't ready."

@@ -153,7 +153,7 @@ pub State is saved_state.Stored {
   }
 
   fn invariants(before: State, after: State, edit checks: saved_state.Checks) {
-    State { teams, machines, histories, .. } = after
+    State { teams, machines, histories, rounds, .. } = after
     has_team = machines.all_new_values(before.machines, it => it.team_id, id => teams.has(id))
     checks.guard_rule("a machine's team exists", has_team)
 
@@ -164,6 +164,14 @@ pub State is saved_state.Stored {
     has_machines =
       histories.all_changes(before.histories, (pair, _, now) => now is none or after.has_pair(pair))
     checks.guard_rule("a history is that of a vehicle and a charger", has_machines)
+
+    // Otherwise a machine could be one pair's vehicle and another's charger.
+    has_pairs = rounds.all_new_values(
+      before.rounds,
+      it => it.pairs,
+      pairs => pairs.all(it => after.has_pair(it)),
+    )
+    checks.guard_rule("a round pairs vehicles with chargers", has_pairs)
 
     left_no_record = machines.all_changes(
       before.machines,

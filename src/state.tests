@@ -111,6 +111,19 @@ test "people sign only as themselves, for their own team, and at the real time" 
   expect not may_add("rita", :participant, by_referee(:ruled(tripped)))
 }
 
+test "an official who is on either team doesn't rule" {
+  var before = event_with(dispute)
+  before.crew.insert("rita", each("alder", "cobalt"))
+  ruled = dispute + [by_referee(:ruled(tripped))]
+  expect not is_allowed("rita", :referee, before, db => db.put_history(v1_c1, ruled))
+}
+
+test "a change can't slip in a second signature" {
+  agreed: List<Entry> = [by_vehicle(:submitted(clean_pass)), by_charger(:confirmed(0))]
+  expect is_allowed("ann", db => db.put_history(v1_c1, [agreed[0]]))
+  expect not is_allowed(each("ann", "cy"), db => db.put_history(v1_c1, agreed))
+}
+
 test "nobody signs out of turn" {
   expect not may_add("cy", :participant, by_charger(:asked_for_retest("Fixed")))
 }
@@ -139,6 +152,14 @@ test "only an organizer closes the event, and then nothing is signed" {
 test "only an organizer publishes a round" {
   round = Round { published: Moment.epoch(), pairs: [v1_c1] }
   expect is_only_for_organizers(db => db.rounds.put(1, round))
+}
+
+test "a round and a history each pair a vehicle with a charger" {
+  turned = Pair { vehicle: "C1", charger: "V1" }
+  round = Round { published: Moment.epoch(), pairs: [v1_c1, turned] }
+  expect not is_allowed("olga", :organizer, db => db.rounds.put(1, round))
+  submitted = by_vehicle(:submitted(clean_pass), person: "cy")
+  expect not is_allowed("cy", db => db.put_history(turned, [submitted]))
 }
 
 test "a real event can't be turned into the sample, nor the sample into a real one" {
