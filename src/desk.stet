@@ -12,11 +12,14 @@ pub data Job { chore: Chore, fixture: Fixture }
 export query jobs(user: User, db: State) -> List<Job> {
   if db.is_closed { return [] }
   viewer = access.viewer(user)
+
+  // privacy.stet's proof can follow `db` into a `map`, but not into a `filter_map`.
   fixtures.all(db)
-    .filter_map(fixture => chore_for(db, viewer, fixture).map(chore => Job { chore, fixture }))
+    .map(fixture => chore_for(db, viewer, fixture).map(chore => Job { chore, fixture }))
+    .filter_map(job => job)
 }
 
-fn chore_for(db: State, viewer: Viewer, fixture: Fixture) -> Chore? {
+pub fn chore_for(db: State, viewer: Viewer, fixture: Fixture) -> Chore? {
   entries = try access.history_of(db, viewer, fixture.pair)
   (open, side) = (history.status_of(entries).open, db.side_of(viewer.id, fixture.pair))
   allowed = moves.open_to(entries, viewer.id, side)

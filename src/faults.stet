@@ -4,6 +4,7 @@ import ../share/sheets { Step }
 import ../share/sides { Pair }
 import ./access { Viewer }
 import ./diagnosis { Evidence, Finding }
+import ./fixtures { Fixture }
 import ./history
 import ./machines { ListedMachine }
 import ./roles
@@ -25,17 +26,29 @@ export query list(user: User, db: State) -> List<Fault> {
   claim if succeeds { are_for(db, user, result) }
 
   viewer = access.viewer(user)
-  known = findings(db, viewer)
+  suspects = watched(db, viewer)
+  faults_of(suspects, findings(db, viewer), fixtures.all(db))
+}
+
+fn watched(db: State, viewer: Viewer) -> List<ListedMachine> {
+  claim if succeeds {
+    every one in result {
+      db.machines.row(one.code) is some(machine)
+        and access.may_see_team(db, viewer, machine.team_id)
+    }
+  }
+
+  machines.all(db).filter(machine => access.may_see_team(db, viewer, machine.team_id))
+}
+
+fn faults_of(suspects: [ListedMachine], known: [Finding], grid: [Fixture]) -> List<Fault> {
+  claim every shown in result { suspects.has(shown.machine) }
+
   var found = List<Fault>()
-  for machine in machines.all(db) {
-    invariant are_for(db, user, found)
-
-    if not access.may_see_team(db, viewer, machine.team_id) { continue }
+  for machine in suspects {
     for step in Step.all {
-      invariant are_for(db, user, found)
-
       evidence = diagnosis.evidence(known, machine.code, step)
-      if evidence.follows_machine() { found.push(fault(db, known, machine, evidence)) }
+      if evidence.follows_machine() { found.push(fault(known, grid, machine, evidence)) }
     }
   }
 
@@ -48,31 +61,29 @@ spec fn are_for(db: State, user: User, shown: [Fault]) -> Bool {
   }
 }
 
-// The settled results whose details this person may see.
+// The settled results whose details this person may see. This goes through every pair, and not the
+// saved histories, so that privacy.stet can prove that it makes no difference which ones exist.
 pub fn findings(db: State, viewer: Viewer) -> List<Finding> {
-  db.histories.all().keys().filter_map(pair => {
-    score = try history.status_of(try access.history_of(db, viewer, pair)).score
-    some(Finding { pair, sheet: score.sheet })
-  })
+  fixtures.pairs(db).map(pair => finding(db, viewer, pair)).filter_map(it => it)
 }
 
-fn fault(db: State, known: [Finding], machine: ListedMachine, evidence: Evidence) -> Fault {
+fn finding(db: State, viewer: Viewer, pair: Pair) -> Finding? {
+  score = try history.status_of(try access.history_of(db, viewer, pair)).score
+  Finding { pair, sheet: score.sheet }
+}
+
+fn fault(known: [Finding], grid: [Fixture], machine: ListedMachine, evidence: Evidence) -> Fault {
   witnesses = evidence.failed_with.map(partner => {
-    finding = known.first_where(it => it.pair.has(machine.code) and it.pair.has(partner))
+    failure = known.first_where(it => it.pair.has(machine.code) and it.pair.has(partner))
       else panic("the evidence came from these findings")
+    fixture = grid.first_where(it => it.pair == failure.pair) else panic("the grid has every pair")
     Witness {
-      pair: finding.pair,
-      partner: machines.listed(db, partner),
-      notes: finding.sheet.notes,
-      passes_elsewhere: has_a_pass(db, partner),
+      pair: failure.pair,
+      partner: if machine.side is :vehicle { fixture.charger } else { fixture.vehicle },
+      notes: failure.sheet.notes,
+      passes_elsewhere: grid.any(it => it.pair.has(partner) and it.progress.outcome is :passed),
     }
   })
 
   Fault { machine, step: evidence.step, witnesses, passed_with: evidence.passed_with }
-}
-
-fn has_a_pass(db: State, code: Str) -> Bool {
-  db.histories.all()
-    .keys()
-    .any(pair => pair.has(code) and access.progress_of(db, pair).outcome is :passed)
 }

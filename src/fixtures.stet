@@ -20,12 +20,14 @@ pub fn of(db: State, pair: Pair) -> Fixture {
 }
 
 // Every possible pairing, in the order of the chargers.
-pub fn all(db: State) -> List<Fixture> {
+pub fn pairs(db: State) -> List<Pair> {
   vehicles = machines.on_side(db, :vehicle)
   machines.on_side(db, :charger).flat_map(charger => {
-    vehicles.map(vehicle => of(db, Pair { vehicle: vehicle.code, charger: charger.code }))
+    vehicles.map(vehicle => Pair { vehicle: vehicle.code, charger: charger.code })
   })
 }
+
+pub fn all(db: State) -> List<Fixture> { pairs(db).map(pair => of(db, pair)) }
 
 // Whether the current round has this pair, and it has yet to report.
 pub fn is_booked(db: State, pair: Pair, progress: Progress) -> Bool {

@@ -52,6 +52,13 @@ export query get(user: User, db: State, pair: Pair) -> Pairing {
 
 // allow(mass-assignment): A Pair is only a key, which the caller is meant to choose.
 export mutation sign(edit db: State, edit tx: Tx, seen: Seen<Place>, act: Act) {
+  // What's saved is just what was sent, and it follows the entries that its signer had seen.
+  spec place = seen.value
+  claim if succeeds {
+    access.saved_history(old db, place.pair).size == place.entry_count
+      and access.saved_history(db, place.pair).get(place.entry_count)?.act == act
+  }
+
   pair = seen.value.pair
   check_exists(db, pair)
   var entries = access.history_of(db, access.signer(tx), pair)

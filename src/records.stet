@@ -26,15 +26,23 @@ export query of_team(user: User, db: State, id: Text) -> TeamRecord {
     fail calls.forbidden("A team's record is only for that team and the officials.")
   }
 
-  recorded = fixtures.all(db).map(it => it.pair).filter(pair => db.histories.has(pair))
   own = scoreboard.board(user, db).standings.filter(it => it.machine.team_id == id)
-  TeamRecord {
-    team: team.name,
-    machines: own.map(standing => MachineRecord {
-      standing,
-      pairings: recorded
-        .filter(pair => pair.has(standing.machine.code))
-        .map(pair => pairings.shown(db, viewer, pair)),
+  TeamRecord { team: team.name, machines: grouped(own, pairings_of(db, viewer, id)) }
+}
+
+pub fn pairings_of(db: State, viewer: access.Viewer, team_id: Str) -> List<Pairing> {
+  fixtures.all(db)
+    .filter(it => it.vehicle.team_id == team_id or it.charger.team_id == team_id)
+    .map(it => pairings.shown(db, viewer, it.pair))
+}
+
+fn grouped(own: [Standing], shown: [Pairing]) -> List<MachineRecord> {
+  own.map(standing => MachineRecord {
+    standing,
+    pairings: shown.filter(it => {
+      it.details is some(details)
+        and details.place.pair.has(standing.machine.code)
+        and not details.lines.is_empty()
     }),
-  }
+  })
 }

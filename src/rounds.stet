@@ -32,10 +32,15 @@ pub data Proposal {
 
 // The newest comes first.
 export query list(_: User, db: State) -> List<ListedRound> {
-  db.rounds.all().reversed().to_list().map(((number, round)) => {
-    Round { published, pairs } = round
-    ListedRound { number, published, bookings: pairs.map(it => fixtures.of(db, it)) }
-  })
+  db.rounds.all().reversed().to_list().map(((number, round)) => listed(db, number, round))
+}
+
+pub fn listed(db: State, number: Int, round: Round) -> ListedRound {
+  ListedRound {
+    number,
+    published: round.published,
+    bookings: round.pairs.map(it => fixtures.of(db, it)),
+  }
 }
 
 // allow(mass-assignment): A Pair is only a key, which the caller is meant to choose.

@@ -1,0 +1,179 @@
+// Proves that an outsider is sent nothing of a pairing but its progress. Nothing calls this code.
+import calls { CallError }
+import error
+import server/backend { User }
+import ../share/sides { Pair }
+import ./access { saved_history }
+import ./desk
+import ./faults
+import ./fixtures
+import ./history
+import ./pairings
+import ./records
+import ./roles
+import ./rounds
+import ./scoreboard
+import ./state { Round, State }
+
+// The two events are the same, but for the histories of other teams' pairings. Those may differ in
+// any way that leaves their progress the same, even in whether there's a history at all.
+spec fn differ_only_in_secrets(one: State, other: State, user: User) -> Bool {
+  not roles.is_official(user.role)
+    and identical(one, State { ..other, histories: one.histories })
+    and every pair: Pair {
+      if one.works_on(user.id, pair.vehicle) or one.works_on(user.id, pair.charger) {
+        identical(saved_history(one, pair), saved_history(other, pair))
+      } else {
+        history.progress_of(saved_history(one, pair))
+          == history.progress_of(saved_history(other, pair))
+      }
+    }
+}
+
+// Then each query that reads a history gives that person the same reply in both, or the same
+// refusal. Add a function here for each new one, unless it claims to refuse all but the officials,
+// as `rounds.propose` does.
+
+pub fn hidden_from_pairing(one: State, other: State, user: User, pair: Pair) -> ProofOnly<Bool> {
+  proved require differ_only_in_secrets(one, other, user)
+  claim result
+
+  proof access_agrees(one, other, user)
+  agree(() => pairings.get(user, one, pair), () => pairings.get(user, other, pair))
+}
+
+pub fn hidden_from_board(one: State, other: State, user: User) -> ProofOnly<Bool> {
+  proved require differ_only_in_secrets(one, other, user)
+  claim result
+
+  proof access_agrees(one, other, user)
+  agree(() => scoreboard.board(user, one), () => scoreboard.board(user, other))
+}
+
+pub fn hidden_from_to_do(one: State, other: State, user: User) -> ProofOnly<Bool> {
+  proved require differ_only_in_secrets(one, other, user)
+  claim result
+
+  proof access_agrees(one, other, user)
+  proof grid_agrees(one, other, user)
+  proof each_chore_agrees(one, other, user)
+  agree(() => desk.jobs(user, one), () => desk.jobs(user, other))
+}
+
+pub fn hidden_from_faults(one: State, other: State, user: User) -> ProofOnly<Bool> {
+  proved require differ_only_in_secrets(one, other, user)
+  claim result
+
+  proof access_agrees(one, other, user)
+  agree(() => faults.list(user, one), () => faults.list(user, other))
+}
+
+pub fn hidden_from_record(one: State, other: State, user: User, id: Text) -> ProofOnly<Bool> {
+  proved require differ_only_in_secrets(one, other, user)
+  claim result
+
+  proof access_agrees(one, other, user)
+  proof board_agrees(one, other, user)
+  proof team_pairings_agree(one, other, user, id)
+  agree(() => records.of_team(user, one, id), () => records.of_team(user, other, id))
+}
+
+pub fn hidden_from_rounds(one: State, other: State, user: User) -> ProofOnly<Bool> {
+  proved require differ_only_in_secrets(one, other, user)
+  claim result
+
+  proof access_agrees(one, other, user)
+  proof each_round_agrees(one, other, user)
+  agree(() => rounds.list(user, one), () => rounds.list(user, other))
+}
+
+type Outcome<T> = replied(T) | refused(CallError) | failed(error.Error)
+
+fn agree<T>(
+  first: fn() -> T fails CallError | error.Error,
+  second: fn() -> T fails CallError | error.Error,
+) -> ProofOnly<Bool> fails nothing {
+  (before, after) = (outcome(first), outcome(second))
+  proof_only(identical(before, after))
+}
+
+fn outcome<T>(query: fn() -> T fails CallError | error.Error) -> Outcome<T> {
+  reply = query() catch e {
+    return match e {
+      CallError(refusal) => :refused(refusal)
+      error.Error(failure) => :failed(failure)
+    }
+  }
+
+  :replied(reply)
+}
+
+// ## Lemmas
+
+// The two functions that open a history give this person the same answers in both events.
+spec fn look_alike(one: State, other: State, user: User) -> Bool {
+  identical(one, State { ..other, histories: one.histories }) and every pair: Pair {
+    identical(access.progress_of(one, pair), access.progress_of(other, pair))
+      and identical(
+        access.history_of(one, access.viewer(user), pair),
+        access.history_of(other, access.viewer(user), pair),
+      )
+  }
+}
+
+proof fn access_agrees(one: State, other: State, user: User) {
+  require differ_only_in_secrets(one, other, user)
+  claim look_alike(one, other, user)
+}
+
+proof fn grid_agrees(one: State, other: State, user: User) {
+  require look_alike(one, other, user)
+  claim identical(grid(one), grid(other))
+}
+
+proof fn each_chore_agrees(one: State, other: State, user: User) {
+  require look_alike(one, other, user)
+  claim every fixture: fixtures.Fixture {
+    desk.chore_for(one, access.viewer(user), fixture)
+      == desk.chore_for(other, access.viewer(user), fixture)
+  }
+}
+
+proof fn each_round_agrees(one: State, other: State, user: User) {
+  require look_alike(one, other, user)
+  claim every number: Int, round: Round {
+    identical(listed_round(one, number, round), listed_round(other, number, round))
+  }
+}
+
+proof fn board_agrees(one: State, other: State, user: User) {
+  require look_alike(one, other, user)
+  claim identical(board(one, user), board(other, user))
+}
+
+proof fn team_pairings_agree(one: State, other: State, user: User, id: Text) {
+  require look_alike(one, other, user)
+  claim identical(team_pairings(one, user, id), team_pairings(other, user, id))
+
+  grid_agrees(one, other, user)
+  prove every pair: Pair { identical(shown(one, user, pair), shown(other, user, pair)) }
+}
+
+// A claim can't catch a refusal, so these do.
+fn listed_round(db: State, number: Int, round: Round) -> Outcome<rounds.ListedRound> {
+  outcome(() => rounds.listed(db, number, round))
+}
+
+fn board(db: State, user: User) -> Outcome<scoreboard.Board> {
+  outcome(() => scoreboard.board(user, db))
+}
+
+fn grid(db: State) -> Outcome<List<fixtures.Fixture>> { outcome(() => fixtures.all(db)) }
+
+fn shown(db: State, user: User, pair: Pair) -> Outcome<pairings.Pairing> {
+  outcome(() => pairings.shown(db, access.viewer(user), pair))
+}
+
+fn team_pairings(db: State, user: User, id: Text) -> Outcome<List<pairings.Pairing>> {
+  outcome(() => records.pairings_of(db, access.viewer(user), id))
+}
