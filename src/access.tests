@@ -1,15 +1,19 @@
+import calls
 import server/access_test { Customer }
-import server/scenarios { Reply, anonymous }
+import server/scenarios { Reply, TestClient, anonymous, wait }
 import server/two_worlds
-import ../share/sheets
+import ../share/sheets { clean_pass }
 import ../share/sides { Pair }
 import ./account { joined, signed_in }
+import ./crew
 import ./history { tripped }
-import ./main { play }
-import ./people { invited }
-import ./yard
 import ./machines
+import ./main { play }
+import ./pairings
+import ./people { invited }
+import ./sample
 import ./teams
+import ./yard
 
 // This fails if a user can see or change what's another's, or use what's only for staff. It finds
 // each export by itself, and what everyone is meant to see is listed here.
@@ -41,6 +45,7 @@ test "only staff can tell what a member's email address is" with scenarios {
       () => admin.post_call(Server.people.invite("Ann", "ann@example.com", :participant)),
       () => admin.post_call(Server.people.invite("Ann", "amy@example.com", :participant)),
     )
+    try_to_clear([bo, anonymous()])
   })
 }
 
@@ -57,6 +62,7 @@ test "no outsider can tell how a test failed, or what was said about it" with sc
       () => quarrel(cast, tripped, :disputed(sheets.ended_at(:stopped, "It was the stop"))),
       () => quarrel(cast, sheets.ended_at(:connected, "No pilot signal"), :called_referee),
     )
+    try_to_clear([cast.bo, cast.di, cast.observer, anonymous()])
   })
 }
 
@@ -69,6 +75,94 @@ fn quarrel(cast: yard.Cast, sheet: sheets.Sheet, objection: history.Act) -> Repl
   yard.sign(cast.ann, :asked_for_retest("Fixed: {sheet.notes}"))
   yard.sign(cast.ann, :submitted(sheet))
   objector.post_call(yard.signing(objector, objection))
+}
+
+// Each of V1's pairings with Cobalt's four chargers ends with the same progress in both worlds. In
+// one it goes straight there, and in the other every kind of entry is signed on the way.
+test "no outsider can tell what was withdrawn, disputed, voided or ruled, or how much was signed"
+    with scenarios {
+  set_time_limit(5m)
+  two_worlds.run(play, worlds => {
+    cast = yard.set_up()
+    for bay in ["Bay 3", "Bay 4", "Bay 5"] {
+      _ = cast.organizer.send(Server.machines.add(yard.team_id(cast.cy), machines.Nameplate {
+        name: "Cube",
+        bay,
+      }))
+    }
+
+    outsiders = [cast.bo, cast.di, cast.observer, anonymous()]
+    _ = worlds.secretly_either(
+      owner: cast.ann,
+      outsiders: outsiders,
+      () => stormy_day(cast),
+      () => calm_day(cast),
+    )
+    try_to_clear(outsiders)
+
+    // These replies are compared too, and two_worlds might not try each of the four pairings.
+    for outsider in outsiders {
+      for pair in ["C1", "C3", "C4", "C5"].map(v1_with) {
+        _ = outsider.post_call(Server.pairings.get(pair))
+        seen = calls.Seen.of(pairings.Place { pair, entry_count: 0 })
+        _ = outsider.post_call(Server.pairings.sign(seen, :submitted(clean_pass)))
+      }
+    }
+  })
+}
+
+fn v1_with(charger: Str) -> Pair { Pair { vehicle: "V1", charger } }
+
+// C1 isn't tried, C3 is being signed, C4 passes, and C5 doesn't and is due a retest.
+fn calm_day(cast: yard.Cast) -> Reply {
+  noon = Clock.now() + 1m
+  yard.sign(cast.ann, :submitted(clean_pass), pair: v1_with("C3"))
+  yard.sign(cast.ann, :submitted(clean_pass), pair: v1_with("C4"))
+  yard.sign(cast.ann, :submitted(tripped), pair: v1_with("C5"))
+  sign_at(noon, cast.cy, :confirmed(0), v1_with("C4"))
+  sign_at(noon + 1m, cast.cy, :confirmed(0), v1_with("C5"))
+  cast.ann.post_call(yard.signing(cast.ann, :asked_for_retest("New fuse"), pair: v1_with("C5")))
+}
+
+fn stormy_day(cast: yard.Cast) -> Reply {
+  noon = Clock.now() + 1m
+  stuck = sheets.ended_at(:released, "The lock stuck")
+  for charger in ["C1", "C3", "C4", "C5"] {
+    pair = v1_with(charger)
+    yard.sign(cast.cy, :submitted(stuck), pair: pair)
+    yard.sign(cast.cy, :withdrew, pair: pair)
+    yard.sign(cast.cy, :submitted(clean_pass), pair: pair)
+    yard.sign(cast.cy, :called_referee, pair: pair)
+    yard.sign(cast.referee, :voided("Wrong bay"), pair: pair)
+    if charger == "C1" { continue }
+    yard.sign(cast.cy, :submitted(clean_pass), pair: pair)
+    yard.sign(cast.ann, :disputed(stuck), pair: pair)
+  }
+
+  sign_at(
+    noon,
+    cast.referee,
+    :ruled(sheets.Sheet { ..clean_pass, notes: "It opened" }),
+    v1_with("C4"),
+  )
+  yard.sign(cast.ann, :asked_for_retest("New lock"), pair: v1_with("C4"))
+  yard.sign(cast.ann, :canceled_retest, pair: v1_with("C4"))
+  sign_at(noon + 1m, cast.referee, :ruled(stuck), v1_with("C5"))
+  cast.cy.post_call(yard.signing(cast.cy, :asked_for_retest("New lock"), pair: v1_with("C5")))
+}
+
+// Everyone may see when a result was settled, so that has to be the same in both worlds.
+fn sign_at(moment: Moment, person: TestClient, act: history.Act, pair: Pair) {
+  signing = yard.signing(person, act, pair: pair)
+  wait(moment - Clock.now())
+  person.send(signing)
+}
+
+// two_worlds can't find a call of this that works, since none does in a real event.
+fn try_to_clear(outsiders: [TestClient]) {
+  for outsider in outsiders {
+    expect outsider.send(Server.sample.clear()) fails e and e.kind is (:forbidden | :signed_out)
+  }
 }
 
 // List what a lower role may use after `except`, so that a route that's added later is refused too.
@@ -86,8 +180,12 @@ fn set_up_users(name: Str) -> Customer {
   user.send(Server.machines.set_ready(vehicle, true))
   fail_twice(admin, user, name)
   expect signed_out.post("/_calls/sign_out", "").status() == 204
-  ((clerk, _), (leaver, leaver_id)) =
+  ((clerk, clerk_id), (leaver, leaver_id)) =
     (invited("clerk-{name}", :referee), invited("left-{name}", :referee))
+  partner = admin.send(Server.teams.add(:charger, "{name} grid"))
+  _ = admin.send(Server.machines.add(partner, machines.Nameplate { name: "{name} dock" }))
+  admin.send(Server.crew.assign(clerk_id, partner))
+  sign_every_way(admin, user, clerk, name)
   Customer {
     people: [user],
     staff: [copy admin, copy clerk],  // They may see every user's data.
@@ -106,7 +204,7 @@ fn set_up_users(name: Str) -> Customer {
 }
 
 // Gives a user's vehicle a fault, so that there's something of theirs to leak.
-fn fail_twice(admin: scenarios.TestClient, user: scenarios.TestClient, name: Str) {
+fn fail_twice(admin: TestClient, user: TestClient, name: Str) {
   partner = admin.send(Server.teams.add(:charger, "{name} power"))
   sheet = sheets.ended_at(:powered, "{name} tripped")
   for bay in ["Bay 1", "Bay 2"] {
@@ -118,4 +216,23 @@ fn fail_twice(admin: scenarios.TestClient, user: scenarios.TestClient, name: Str
     yard.sign(admin, :ruled(sheet), pair: pair)
     yard.sign(user, :asked_for_retest("{name} fixed it"), pair: pair)
   }
+}
+
+// The access test can't work out whose turn it is, so this shows it each kind of signature working.
+// It still notes that it can't make up a dispute or a ruling, so pairings.tests has everyone try
+// those. Its other note is of a first step that's not reached, which is never allowed.
+fn sign_every_way(admin: TestClient, user: TestClient, operator: TestClient, name: Str) {
+  pair = Pair { vehicle: yard.machine_of(user), charger: yard.machine_of(operator) }
+  for step in sheets.Step.all {
+    yard.sign(user, :submitted(sheets.ended_at(step, "{name} gave up")), pair: pair)
+  }
+
+  yard.sign(user, :withdrew, pair: pair)
+  yard.sign(operator, :submitted(clean_pass), pair: pair)
+  yard.sign(user, :disputed(sheets.ended_at(:stopped, "{name} saw sparks")), pair: pair)
+  yard.sign(admin, :voided("{name} was in the wrong bay"), pair: pair)
+  yard.sign(operator, :submitted(clean_pass), pair: pair)
+  yard.sign(user, :confirmed(9), pair: pair)
+  yard.sign(user, :asked_for_retest("{name} has new firmware"), pair: pair)
+  yard.sign(user, :canceled_retest, pair: pair)
 }

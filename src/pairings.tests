@@ -1,7 +1,8 @@
 // These call the server directly, as anyone could.
 import tasks
-import server/scenarios { anonymous, kill, start }
+import server/scenarios { TestClient, anonymous, kill, start }
 import ../share/sheets { clean_pass }
+import ./account { signed_in }
 import ./history { tripped }
 import ./main { play }
 import ./people { id_of }
@@ -27,6 +28,43 @@ test "a team can't confirm its own result, and outsiders can't sign at all" {
     expect outcome(cast.observer) is :untried
     cast.cy.send(confirming)
     expect outcome(cast.observer) is :passed
+  })
+}
+
+test "each kind of signature is taken from those whose turn it is, and from nobody else" {
+  play(() => {
+    cast = yard.set_up()
+    (ann, cy, rita, olga) = (cast.ann, cast.cy, cast.referee, cast.organizer)
+    story: List<(Act, TestClient, List<TestClient>)> = [
+      // What's signed, who signs it, and the insiders who may not.
+      (:submitted(clean_pass), ann, [rita, olga]),
+      (:called_referee, ann, [cy, rita, olga]),
+      (:disputed(tripped), cy, [ann, rita, olga]),
+      (:voided("Wrong bay"), rita, [ann, cy]),
+      (:submitted(tripped), cy, [rita, olga]),
+      (:withdrew, cy, [ann, rita, olga]),
+      (:submitted(tripped), ann, [rita, olga]),
+      (:confirmed(6), cy, [ann, rita, olga]),
+      (:asked_for_retest("New fuse"), cy, [rita, olga]),
+      (:canceled_retest, cy, [ann, rita, olga]),
+      (:asked_for_retest("New fuse"), ann, [rita, olga]),
+      (:submitted(clean_pass), cy, [rita, olga]),
+      (:disputed(tripped), ann, [cy, rita, olga]),
+      (:ruled(tripped), rita, [ann, cy]),
+    ]
+    for count, (act, signer, others) in story {
+      call = Server.pairings.sign(Seen.of(Place { pair: v1_c1, entry_count: count }), act)
+      expect anonymous().send(call) fails e and e.kind is :signed_out
+      for outsider in [cast.bo, cast.di, cast.observer] {
+        expect outsider.send(call) fails e and e.kind is :forbidden
+      }
+
+      for insider in others { expect insider.send(call) fails e and e.kind is :invalid }
+      signer.send(call)
+    }
+
+    expect cast.ann.send(Server.pairings.get(v1_c1)).details?.lines.map(it => it.act)
+      == story.map(it => it.0)
   })
 }
 
@@ -85,15 +123,43 @@ test "a pairing is one vehicle and one charger, and neither is removed once it h
   })
 }
 
+// A shorter set-up leaves a simulation time to try more orders.
+fn one_bay() -> (TestClient, TestClient, TestClient) {
+  office = signed_in("admin")
+  ann = yard.engineer(office, "ann", :vehicle, "Alder", "Arrow")
+  cy = yard.engineer(office, "cy", :charger, "Cobalt", "Cube")
+  (office, ann, cy)
+}
+
 test "if one side withdraws as the other confirms, exactly one of them succeeds" {
   play(() => {
-    cast = yard.set_up()
-    yard.sign(cast.ann, :submitted(clean_pass))
-    racing = [(cast.ann, signing(cast.ann, :withdrew)), (cast.cy, signing(cast.cy, :confirmed(0)))]
+    (office, ann, cy) = one_bay()
+    yard.sign(ann, :submitted(clean_pass))
+    racing = [(ann, signing(ann, :withdrew)), (cy, signing(cy, :confirmed(0)))]
     simulate(only: [], () => {
       won = tasks.map_index(2, i => racing[i].0.post_call(racing[i].1).status() == 200)
       expect won[0] != won[1]
-      expect (outcome(cast.observer) is :passed) == won[1]
+      expect (outcome(office) is :passed) == won[1]
+    })
+  })
+}
+
+test "if both sides give way as the referee rules, just one of the three is saved and scores" {
+  play(() => {
+    (office, ann, cy) = one_bay()
+    yard.sign(ann, :submitted(clean_pass))
+    yard.sign(cy, :disputed(tripped))
+    stuck = sheets.ended_at(:released, "The lock stuck")
+    racing = [
+      (ann, signing(ann, :confirmed(1)), tripped),
+      (cy, signing(cy, :confirmed(0)), clean_pass),
+      (office, signing(office, :ruled(stuck)), stuck),
+    ]
+    simulate(only: [], () => {
+      won = tasks.map_index(3, i => racing[i].0.post_call(racing[i].1).status() == 200)
+      details = ann.send(Server.pairings.get(v1_c1)).details else panic("she's on the team")
+      expect won.count(it => it) == 1 and details.lines.size == 3
+      expect details.settled?.sheet == racing[won.find(true) else never].2
     })
   })
 }
