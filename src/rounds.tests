@@ -32,6 +32,22 @@ test "a proposal leaves out what's booked, being signed, settled or not ready" {
   })
 }
 
+// Only one bay is open, and either vehicle in turn has had a test that the other hasn't.
+test "a bay goes to the vehicle that has had fewer turns, but to an untried pair before a retest" {
+  play(() => {
+    cast = yard.set_up()
+    (busy, rested) = each((cast.ann, cast.bo), (cast.bo, cast.ann))
+    yard.agree(busy, cast.di, clean_pass)
+    cast.di.send(Server.machines.set_ready("C2", false))
+    expect proposed(cast.referee) == ["{yard.machine_of(rested)} C1"]
+
+    yard.agree(rested, cast.cy, clean_pass)
+    pair = Pair { vehicle: yard.machine_of(rested), charger: "C1" }
+    yard.sign(rested, :asked_for_retest("New firmware"), pair: pair)
+    expect proposed(cast.referee) == ["{yard.machine_of(busy)} C1"]
+  })
+}
+
 test "a round that's impossible or out of date is refused, with the reason" {
   play(() => {
     cast = yard.set_up()

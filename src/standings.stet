@@ -20,6 +20,12 @@ fn is_ahead(one: Tally, other: Tally) -> Bool {
   one.passed > other.passed or (one.passed == other.passed and one.tested > other.tested)
 }
 
+// Nobody who has passed with more partners is ranked level or lower, however few they've tested.
+pub proof fn more_passes_rank_higher(field: [Tally], one: Tally, other: Tally) {
+  require field.has(one) and one.passed > other.passed
+  claim rank(one, field) < rank(other, field)
+}
+
 expect tally([:passed, :no_pass, :untried, :passed]) == Tally { passed: 2, tested: 3 }
 
 test "partners passed decide the rank, then partners tested, and a tie is shared" {
