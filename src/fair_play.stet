@@ -5,7 +5,7 @@ import ../share/sides { Side }
 import ./history { Entry }
 import ./history_terms {
   closes, has_called, has_version, is_in_turn, is_retest_wanted, is_settled, is_with_referee,
-  settles, stands, wants_retest,
+  settles, stands,
 }
 import ./moves
 
@@ -58,6 +58,12 @@ pub proof fn no_retest_is_unasked(entries: [Entry], position: Int) {
   each_was_in_turn(entries)
   every_decision_counts(entries, position)
   referee_follows_appeal(entries, position + 1)
+
+  // There's a score, and nothing is open or wanted, which leaves just that one move.
+  prove is_in_turn(entries, position, entries[position])
+  prove is_settled(entries, position + 1) and not is_retest_wanted(entries, position + 1)
+  prove every side: Side { not has_version(entries, side, position + 1) }
+  prove is_in_turn(entries, position + 1, entries[position + 1])
 }
 
 // ## Lemmas

@@ -13,9 +13,9 @@ import server/http
 import server/private_rows
 import server/saved_state
 import ./access
-import ./fair_play
+import ./fair_play  // so that its claims are proved
 import ./people
-import ./privacy
+import ./privacy  // the same
 import ./routes
 import ./state { database }
 
