@@ -3,6 +3,7 @@
 ## Open questions
 - **Is the bare fact that a pair didn't pass a "failure detail"?** We took it not to be, since live standings by successful partners give it away. Outsiders see "Passed" or "No pass". They don't see how many steps passed, since "2 of 5" would name the step that failed.
 - **May a referee rule on a result that the other side never answers?** Yes, once the side that signed it has called the referee. Otherwise silence could keep a failure off the board for good.
+- **Is one cross-check worth more than any number of untried pairs?** The brief favors both. We follow README.md's order strictly, so among rounds that fill as many bays, a cross-check and a retest beat two untried pairs.
 - **Who is "everyone else"?** Anyone with an account, and anyone can make one. Visitors see nothing. For a closed event, set `anyone_may_join` to false in share/joining.stet.
 - **Does a published round give anything away?** It has no reasons in it, but its pairs were chosen with the failures in mind. We took that to be what the brief asks for.
 
@@ -33,9 +34,10 @@ The sample event is the one exception to 2 and 6. It comes with the signatures o
 - A team brings vehicles or chargers. A company that brings both enters two teams.
 - Each step is passed, failed or not reached. A step can only be not reached after a failure, a pair that didn't connect can't have delivered power, and a failure needs notes.
 - A dispute is the other side's own version, with a reason. Until it's settled, either side may correct or withdraw its version, or accept the other's.
+- A side can call the referee only while its version is unanswered and no call is open. A ruling, a voiding and a request for a retest each need a reason, and a dispute has to differ from the version that it disputes.
 - A call to the referee lasts until the test is settled or voided, or the side that called withdraws its version. The other side can't end it by withdrawing a dispute.
 - A referee may rule any outcome, or void the test. Voiding leaves any earlier score as it was.
-- A settled pairing takes a new result only after either team has asked for a retest. The retest replaces the score even if it's worse.
+- A settled pairing takes a new result only after either team has asked for a retest. The team that asked can cancel that until a result is submitted. The retest replaces the score even if it's worse.
 - A person has one part in a pairing for good: its vehicle's side, its charger's, or referee.
 - A fault follows a machine once the same step has failed with two partners, in results that score now.
 - Rounds are advice. Any pair may record a result at any time.
