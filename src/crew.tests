@@ -1,5 +1,5 @@
 import test_tabs { css }
-import server/scenarios
+import server/scenarios { becomes_true }
 import ./main { play }
 import ./people { id_of }
 import ./yard
@@ -65,5 +65,21 @@ test "removing a team makes observers of its people" {
     )
     expect cast.observer.send(Server.account.me()).applied_to is none
     cast.ann.send(Server.crew.apply(yard.team_id(cast.bo)))
+  })
+}
+
+test "a request that changes under an organizer's finger isn't accepted by that press"
+    with test_tabs {
+  play(() => {
+    cast = yard.set_up()
+    cast.observer.send(Server.crew.apply(yard.team_id(cast.ann)))
+    office = cast.organizer.open_tab("/to-do")
+    cast.observer.send(Server.crew.apply(yard.team_id(cast.bo)))
+    expect becomes_true(15s, () => office.has_text(css("main"), "obi asks to join Birch"))
+    office.click("Accept obi@example.com")
+    expect cast.observer.send(Server.account.me()).team is none
+
+    office.click("Accept obi@example.com")
+    expect cast.observer.send(Server.account.me()).team?.name == "Birch"
   })
 }
