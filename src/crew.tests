@@ -1,7 +1,7 @@
 import test_tabs { css }
-import server/scenarios { becomes_true }
+import server/scenarios { becomes_true, wait }
 import ./main { play }
-import ./people { id_of }
+import ./people { id_of, invited }
 import ./yard
 import ./account
 import ./machines
@@ -81,5 +81,41 @@ test "a request that changes under an organizer's finger isn't accepted by that 
 
     office.click("Accept obi@example.com")
     expect cast.observer.send(Server.account.me()).team?.name == "Birch"
+  })
+}
+
+// What can happen to someone's request to join Alder while an organizer is deciding on it.
+type Turnabout = asks_for_birch | is_put_on_birch | is_accepted | is_declined
+
+fn bring_about(cast: yard.Cast, turnabout: Turnabout) {
+  match turnabout {
+    :asks_for_birch => cast.observer.send(Server.crew.apply(yard.team_id(cast.bo)))
+    :is_put_on_birch =>
+      cast.organizer.send(Server.crew.assign(id_of(cast.organizer, "obi"), yard.team_id(cast.bo)))
+    :is_accepted => cast.organizer.open_tab("/to-do").click("Accept obi@example.com")
+    :is_declined => cast.organizer.open_tab("/to-do").click("Decline obi@example.com")
+  }
+}
+
+test "a decision on a request changes nothing once that request no longer stands" with test_tabs {
+  set_time_limit(2m)
+  play(() => {
+    cast = yard.set_up()
+    cast.observer.send(Server.crew.apply(yard.team_id(cast.ann)))
+    office = invited("olga", :organizer).0.open_tab("/to-do")
+    button: Text = "{each("Accept", "Decline")} obi@example.com"
+
+    // Either the press is slow to reach the server, or the screen changes just before it.
+    is_slow = each(true, false)
+    if is_slow {
+      office.set_network(:late_request(10s))
+      office.click(button)
+    }
+
+    bring_about(cast, each(Turnabout.all))
+    standing = cast.observer.send(Server.account.me())
+    wait(30s)
+    if not is_slow and office.is_visible(button) { office.click(button) }
+    expect cast.observer.send(Server.account.me()) == standing
   })
 }
