@@ -32,6 +32,7 @@ The sample event is the one exception to 2 and 6. It comes with the signatures o
 
 ## Other rules
 - A team brings vehicles or chargers. A company that brings both enters two teams.
+- Accept and Decline apply only to the request that the organizer was shown. If it has changed or been answered, nothing is saved.
 - Each step is passed, failed or not reached. A step can only be not reached after a failure, a pair that didn't connect can't have delivered power, and a failure needs notes.
 - A dispute is the other side's own version, with a reason. Until it's settled, either side may correct or withdraw its version, or accept the other's.
 - A side can call the referee only while its version is unanswered and no call is open. A ruling, a voiding and a request for a retest each need a reason, and a dispute has to differ from the version that it disputes.

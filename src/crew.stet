@@ -1,10 +1,13 @@
 // Who is on which team. Being on a team lets someone sign for it and read its failures, so people
 // only apply, and an organizer decides.
-import calls
+import calls { Seen }
 import server/backend { Tx }
 import ./access
 import ./state { State }
 import ./teams
+
+// One person's request to join one team, as an organizer sees it.
+pub data Application { person_id: Text, team_id: Text }
 
 export mutation apply(edit db: State, edit tx: Tx, team_id: Text) {
   _ = teams.find(db, team_id)
@@ -15,9 +18,31 @@ export mutation apply(edit db: State, edit tx: Tx, team_id: Text) {
   db.applications.put(tx.user_id, team_id)
 }
 
-export mutation decline(edit db: State, edit tx: Tx, id: Text) {
+export mutation accept(edit db: State, edit tx: Tx, seen: Seen<Application>) {
+  // It grants just the request that the organizer saw, and only while that still stands.
+  spec asked = seen.value
+  claim if succeeds {
+    (old db).applications.get(asked.person_id) == asked.team_id
+      and db.crew.get(asked.person_id) == asked.team_id
+  }
+
   access.check_organizer(tx)
-  db.applications.remove(id)
+  check_stands(db, seen)
+  db.applications.remove(seen.value.person_id)
+  db.crew.put(seen.value.person_id, seen.value.team_id)
+}
+
+export mutation decline(edit db: State, edit tx: Tx, seen: Seen<Application>) {
+  access.check_organizer(tx)
+  check_stands(db, seen)
+  db.applications.remove(seen.value.person_id)
+}
+
+fn check_stands(db: State, seen: Seen<Application>) {
+  person_id = seen.value.person_id
+  team_id = db.applications.get(person_id)
+    else fail calls.not_found("That request has already been answered.")
+  seen.check_unchanged(Application { person_id, team_id })
 }
 
 // With no team, this makes the person an observer. Whatever they've signed stands.

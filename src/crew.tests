@@ -35,9 +35,13 @@ test "someone asks to join a team, and is on it only once an organizer accepts" 
 test "nobody but an organizer puts someone on a team" {
   play(() => {
     cast = yard.set_up()
-    assigning = Server.crew.assign(id_of(cast.organizer, "obi"), yard.team_id(cast.ann))
+    (person_id, team_id) = (id_of(cast.organizer, "obi"), yard.team_id(cast.ann))
+    cast.observer.send(Server.crew.apply(team_id))
+    seen = calls.Seen.of(Application { person_id, team_id })
     for person in [cast.observer, cast.ann, cast.referee] {
-      expect person.send(assigning) fails e and e.kind is :forbidden
+      expect person.send(Server.crew.assign(person_id, team_id)) fails e and e.kind is :forbidden
+      expect person.send(Server.crew.accept(seen)) fails e and e.kind is :forbidden
+      expect person.send(Server.crew.decline(seen)) fails e and e.kind is :forbidden
     }
   })
 }
