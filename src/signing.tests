@@ -114,3 +114,22 @@ test "a result is submitted once, though the reply is lost" with test_tabs {
     expect ann.count(css(".history > li")) == 1 and ann.is_visible("Correct our version")
   })
 }
+
+test "if both sides record at once, the second can dispute with what it has entered"
+    with test_tabs {
+  play(() => {
+    cast = yard.set_up()
+    cy = cast.cy.open_tab(address)
+    cy.click("Record the result")
+    cy.click("All five passed")
+    cy.click("Released the plug: Failed")
+    cy.type("Notes", "We had to pull the cord")
+    yard.sign(cast.ann, :submitted(clean_pass))
+    expect soon_shows(cy, "The vehicle team's version")
+
+    expect cy.is_visible("Make this our dispute")
+    cy.click("Make this our dispute")
+    expect cy.value("Notes") == "We had to pull the cord"
+    expect cy.is_checked("Released the plug: Failed")
+  })
+}
