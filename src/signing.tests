@@ -1,10 +1,13 @@
 // Signing results through the page, with a tab for each person.
+import calls { ExportCall }
 import test_tabs { BrowserTab, css }
-import server/scenarios { becomes_true, wait }
+import server/scenarios { TestClient, becomes_true, wait }
 import ../share/sheets { clean_pass }
 import ./history { tripped }
 import ./main { play }
+import ./pairings { Act, Details }
 import ./yard
+import ./event
 
 with scenarios
 
@@ -131,5 +134,77 @@ test "if both sides record at once, the second can dispute with what it has ente
     cy.click("Make this our dispute")
     expect cy.value("Notes") == "We had to pull the cord"
     expect cy.is_checked("Released the plug: Failed")
+  })
+}
+
+// Brings the pairing to a stage at which a sheet can be written. Returns by whom, and their button.
+fn stage(cast: yard.Cast, number: Int) -> (TestClient, Text) {
+  if number == 0 { return (cast.cy, "Record the result") }
+  yard.sign(cast.ann, :submitted(clean_pass))
+  if number == 1 { return (cast.cy, "Dispute") }
+  if number == 2 { return (cast.ann, "Correct our version") }
+  yard.sign(cast.cy, :disputed(tripped))
+  if number == 3 { (cast.cy, "Correct our version") } else { (cast.referee, "Give a ruling") }
+}
+
+fn details_for(person: TestClient) -> Details {
+  person.send(Server.pairings.get(yard.v1_c1)).details else panic("they're an outsider")
+}
+
+// Everything that anyone could sign now, and the closing of the event.
+fn interruptions(cast: yard.Cast) -> List<(TestClient, ExportCall<()>)> {
+  var found: List<(TestClient, ExportCall<()>)> = [(cast.organizer, Server.event.set_closed(true))]
+  for person in [cast.ann, cast.cy, cast.referee] {
+    details = details_for(person)
+    theirs = details.offered.first_where(it => it.signature.side != details.own_side)
+    for move in details.moves {
+      act: Act = match move {
+        :submit => :submitted(tripped)
+        :dispute => :disputed(tripped)
+        :confirm => :confirmed(theirs?.signature.position else panic("they have a version"))
+        :withdraw => :withdrew
+        :call_referee => :called_referee
+        :ask_for_retest => :asked_for_retest("New fuse")
+        :cancel_retest => :canceled_retest
+        :rule => :ruled(tripped)
+        :void => :voided("Wrong bay")
+      }
+
+      found.push((person, yard.signing(person, act)))
+    }
+  }
+
+  found
+}
+
+test "a sheet outlasts whatever happens as it's written, and can be signed if any sheet can"
+    with test_tabs {
+  set_time_limit(5m)
+  play(() => {
+    cast = yard.set_up()
+    (writer, button) = stage(cast, each(0..5))
+    stuck = sheets.ended_at(:released, "We had to pull the cord")
+    tab = writer.open_tab(address)
+    tab.click(button)
+    tab.click("All five passed")
+    tab.click("Released the plug: Failed")
+    tab.type("Notes", stuck.notes)
+
+    possible = interruptions(cast)
+    (person, call) = possible[each(0..possible.size)]
+    person.send(call)
+    wait(15s)
+    expect tab.value("Notes") == stuck.notes and tab.is_checked("Released the plug: Failed")
+    if not details_for(writer).moves.any(it => it is (:submit | :dispute | :rule)) { return }
+
+    for offer in ["Make this our dispute", "Make this our result"] {
+      if tab.is_visible(offer) { tab.click(offer) }
+    }
+
+    // The first press may be stopped, to say that the pairing has changed.
+    tab.click(css("form .primary"))
+    if tab.screen().contains("has changed since") { tab.click(css("form .primary")) }
+    expect details_for(writer).offered.any(it => it.sheet == stuck)
+      or details_for(writer).settled?.sheet == stuck
   })
 }
