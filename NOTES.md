@@ -35,6 +35,7 @@ The sample event is the one exception to 2 and 6. It comes with the signatures o
 - Accept and Decline apply only to the request that the organizer was shown. If it has changed or been answered, nothing is saved.
 - Each step is passed, failed or not reached. A step can only be not reached after a failure, a pair that didn't connect can't have delivered power, and a failure needs notes.
 - A dispute is the other side's own version, with a reason. Until it's settled, either side may correct or withdraw its version, or accept the other's.
+- A form stays open whatever is signed meanwhile. If the other side submits or withdraws first, its writer can turn a result into a dispute, or a dispute into a result, without entering it again.
 - A side can call the referee only while its version is unanswered and no call is open. A ruling, a voiding and a request for a retest each need a reason, and a dispute has to differ from the version that it disputes.
 - A call to the referee lasts until the test is settled or voided, or the side that called withdraws its version. The other side can't end it by withdrawing a dispute.
 - A referee may rule any outcome, or void the test. Voiding leaves any earlier score as it was.

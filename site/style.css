@@ -165,6 +165,7 @@
 .contestants b { display: block; margin-bottom: .25rem; font-size: 1.1rem }
 .contestants > :last-child { text-align: end }
 .contestants > svg { width: 1.75rem; height: 1.75rem; color: var(--muted-foreground) }
+.overtaken { display: grid; justify-items: start }
 .score { border-top: 4px solid var(--fail) }
 .score.is-pass { border-top-color: var(--pass) }
 

@@ -10,6 +10,7 @@ pub view Moves(details: Details) {
   live ours = details.offered.first_where(it => it.signature.side == details.own_side)
   live theirs = details.offered.first_where(it => it.signature.side != details.own_side)
   var writing: Move? = none
+  live is_dispute = @writing == :dispute
 
   fn sign(act: Act) {
     await Server.pairings.sign(@decision.seen, act)
@@ -27,24 +28,39 @@ pub view Moves(details: Details) {
     }
   }
 
-  // A form stays open if the other side moves first, so that what's been typed isn't lost.
+  // A form stays open whatever happens meanwhile, so that what's been entered isn't lost. A result
+  // and a dispute share one, since the other side's next move can turn either into the other.
   match @writing {
-    some(:submit) => <SheetForm
-      title="Your result"
-      hint="What happened? A failure needs a note."
-      submit="Sign and submit"
-      start={@ours?.sheet}
-      on.sign={await sign(:submitted(value))}
+    some(:submit | :dispute) => <SheetForm
+      title={if @is_dispute { "Your version" } else { "Your result" }}
+      hint={
+        if @is_dispute {
+          "What did you see differently?"
+        } else {
+          "What happened? A failure needs a note."
+        }
+      }
+      submit={if @is_dispute { "Sign and dispute" } else { "Sign and submit" }}
+      start={
+        if @is_dispute { @theirs.map(it => Sheet { ..it.sheet, notes: "" }) } else { @ours?.sheet }
+      }
+      on.sign={await sign(if @is_dispute { :disputed(value) } else { :submitted(value) })}
       on.cancel={@writing = none}
-    />
-    some(:dispute) => <SheetForm
-      title="Your version"
-      hint="What did you see differently?"
-      submit="Sign and dispute"
-      start={@theirs.map(it => Sheet { ..it.sheet, notes: "" })}
-      on.sign={await sign(:disputed(value))}
-      on.cancel={@writing = none}
-    />
+    >
+      if not @is_dispute and details.moves.has(:dispute) {
+        <Overtaken offer="Make this our dispute" on.accept={@writing = :dispute}>
+          "The other side has submitted the result above. If you agree with it, cancel this and confirm theirs."
+        </Overtaken>
+      } else if @is_dispute and details.moves.has(:submit) {
+        <Overtaken offer="Make this our result" on.accept={@writing = :submit}>
+          if @ours is none {
+            "The version that you were disputing no longer stands."
+          } else {
+            "Your team has signed the version above, which this would replace."
+          }
+        </Overtaken>
+      }
+    </SheetForm>
     some(:rule) => <SheetForm
       title="Your ruling"
       hint="What is the ruling based on?"
@@ -65,6 +81,7 @@ pub view Moves(details: Details) {
       on.sign={await sign(:voided(value))}
       on.cancel={@writing = none}
     />
+    _ if details.moves.is_empty() => {}
     else => <div class="row moves">
       for move in button_order.filter(it => details.moves.has(it)) {
         is_main = move is :confirm | :rule or (move is :submit and @ours is none)
@@ -74,6 +91,14 @@ pub view Moves(details: Details) {
       }
     </div>
   }
+}
+
+// Says why a form can't be signed as it is, and offers to keep its contents for another move.
+view Overtaken(offer: Str, on.accept, children: view()) {
+  <div class="alert warning overtaken" role="status">
+    <p>children()</p>
+    <button type="button" on.click={on.accept()}>{offer}</button>
+  </div>
 }
 
 const button_order: List<Move> = [

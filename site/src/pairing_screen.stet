@@ -25,7 +25,7 @@ view PairingScreen(vehicle: Text, charger: Text) at "/pairings/{vehicle}/{charge
     </div>
     if @pairing.details is some(details) {
       if not details.offered.is_empty() { <OpenTest details={details}/> }
-      if not details.moves.is_empty() { <Moves details={details}/> }
+      <Moves details={details}/>
       if details.settled is some(settled) {
         <Score
           settled={settled}

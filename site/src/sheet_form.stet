@@ -5,7 +5,15 @@ import ./forms { FormButtons }
 import ./sheet_view { MarkIcon }
 
 // A new sheet starts blank, so that nobody signs for a pass by default.
-pub view SheetForm(title: Str, hint: Str, submit: Str, start: Sheet?, on.sign: Sheet, on.cancel) {
+pub view SheetForm(
+  title: Str,
+  hint: Str,
+  submit: Str,
+  start: Sheet?,
+  on.sign: Sheet,
+  on.cancel,
+  children: view() = view() {},
+) {
   var marks: List<Mark?> = Step.all.map(step => start?.mark(step))
   var notes = start?.notes else ""
 
@@ -30,6 +38,7 @@ pub view SheetForm(title: Str, hint: Str, submit: Str, start: Sheet?, on.sign: S
     </div>
     <label>"Notes" <textarea value={edit @notes} rows="3" placeholder={hint}></textarea></label>
     <small class="muted">"Only the two teams and the officials see these steps and notes."</small>
+    children()
     <FormButtons submit={submit} on.cancel={on.cancel()}/>
   </form>
 }
