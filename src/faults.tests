@@ -72,3 +72,15 @@ test "a team that met the same failure at both its chargers isn't shown the vehi
     expect cast.cy.send(Server.faults.list()).is_empty()
   })
 }
+
+test "a machine that used to pass a step isn't said never to have passed it" with test_tabs {
+  play(() => {
+    cast = yard.set_up()
+    yard.agree(cast.ann, cast.cy, clean_pass)
+    yard.sign(cast.ann, :asked_for_retest("New firmware"))
+    for operator in [cast.cy, cast.di] { yard.agree(cast.ann, operator, tripped) }
+    yard.agree(cast.bo, cast.di, clean_pass)
+    reading = cast.ann.open_tab("/faults").screen()
+    expect reading.contains("probably its own") and not reading.contains("never passed")
+  })
+}
