@@ -84,3 +84,36 @@ test "a machine that used to pass a step isn't said never to have passed it" wit
     expect reading.contains("probably its own") and not reading.contains("never passed")
   })
 }
+
+// The evidence is the results that score now, so a reading can't speak for those that they
+// replaced.
+test "each reading of a fault is true whichever passes a retest has replaced" with test_tabs {
+  play(() => {
+    cast = yard.set_up()
+    stuck = sheets.ended_at(:released, "The lock stuck")
+    works_elsewhere = each(true, false)
+    results = [
+      (cast.ann, cast.cy, tripped),
+      (cast.ann, cast.di, tripped),
+      (cast.bo, cast.di, if works_elsewhere { clean_pass } else { stuck }),
+    ]
+    used_to_pass = each(0..results.size)
+    for index, (driver, operator, sheet) in results {
+      if index == used_to_pass {
+        yard.agree(driver, operator, clean_pass)
+        pair = Pair { vehicle: yard.machine_of(driver), charger: yard.machine_of(operator) }
+        yard.sign(driver, :asked_for_retest("New firmware"), pair: pair)
+      }
+
+      yard.agree(driver, operator, sheet)
+    }
+
+    reading = if works_elsewhere {
+      "In its latest results, V1 doesn't pass this step even with a partner that works elsewhere. The fault is probably its own."
+    } else {
+      "None of these partners has a pass on the board, so the fault could still be theirs."
+    }
+
+    expect cast.ann.open_tab("/faults").texts(css(".fault hgroup p")) == [reading]
+  })
+}
