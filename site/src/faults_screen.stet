@@ -37,14 +37,15 @@ fn headline(fault: Fault) -> Text {
   "{fault.machine.code} failed to {fault.step.verb} with {fault.witnesses.size} of {tried} {fault.machine.side.other().name}s"
 }
 
+// A fault has only the results that score now, and not those that a retest has replaced.
 fn reading(fault: Fault) -> Text {
   code = fault.machine.code
   if not fault.passed_with.is_empty() {
     "{code} passed this step with {fault.passed_with.join(", ")}, so look at what the partners below have in common."
   } else if fault.witnesses.any(it => it.passes_elsewhere) {
-    "{code} has never passed this step, even with a partner that works elsewhere. The fault is probably its own."
+    "In its latest results, {code} doesn't pass this step even with a partner that works elsewhere. The fault is probably its own."
   } else {
-    "None of these partners has a pass yet, so the fault could still be theirs."
+    "None of these partners has a pass on the board, so the fault could still be theirs."
   }
 }
 
