@@ -94,3 +94,18 @@ test "no pairing gets stuck, and an accepted confirmation always scores" (
     expect Side.all.all(own => not open_to(entries, own.name, own).is_empty())
   }
 }
+
+// A history is saved whole, and with the longest notes the server can't add to one of some 8,000
+// entries. This leaves a wide margin.
+const longest_safe_history = 1_000
+
+test "a side can't correct its version until there's no room for an answer" {
+  var entries = List<Entry>()
+  correction = by_vehicle(:submitted(tripped))
+  while refusal(entries, correction) is none {
+    entries.push(correction)
+    expect entries.size < longest_safe_history
+  }
+
+  expect open_to(entries, "cy", :charger) == [:dispute, :confirm]
+}
