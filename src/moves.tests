@@ -1,3 +1,4 @@
+import random
 import ../share/sheets { clean_pass }
 import ./history { by_charger, by_referee, by_vehicle, tripped }
 
@@ -60,31 +61,31 @@ test "a dispute, a ruling and a retest each need a reason" {
     == "Say what has been fixed or changed."
 }
 
+// The entry that someone would sign to make this move now.
+fn attempt(entries: [Entry], side: Side?, move: Move) -> Entry {
+  act: Act = match move {
+    :submit => :submitted(clean_pass)
+    :dispute => :disputed(tripped)
+    :confirm => :confirmed(
+      history.status_of(entries).open.version((side else :vehicle).other())?.position else 0
+    )
+    :withdraw => :withdrew
+    :call_referee => :called_referee
+    :ask_for_retest => :asked_for_retest("Fixed")
+    :cancel_retest => :canceled_retest
+    :rule => :ruled(tripped)
+    :void => :voided("Rerun")
+  }
+
+  Entry { person: side?.name else "referee", side, at: Moment.epoch(), act }
+}
+
 test "no pairing gets stuck, and an accepted confirmation always scores" (
   tries: List<(Side?, Move)>,
 ) {
   var entries = List<Entry>()
   for (side, move) in tries {
-    before = history.status_of(entries)
-    theirs = before.open.version((side else :vehicle).other())
-    acts: List<Act> = [
-      :submitted(clean_pass),
-      :disputed(tripped),
-      :confirmed(theirs?.position else 0),
-      :withdrew,
-      :called_referee,
-      :asked_for_retest("Fixed"),
-      :canceled_retest,
-      :ruled(tripped),
-      :voided("Rerun"),
-    ]
-    entry = Entry {
-      person: side?.name else "referee",
-      side,
-      at: Moment.epoch(),
-      act: acts[Int(move)],
-    }
-
+    entry = attempt(entries, side, move)
     if refusal(entries, entry) is not none { continue }
     entries.push(entry)
     if move is :confirm {
@@ -108,4 +109,32 @@ test "a side can't correct its version until there's no room for an answer" {
   }
 
   expect open_to(entries, "cy", :charger) == [:dispute, :confirm]
+}
+
+// Each seed picks some moves for each party, and they keep making those for as long as they can.
+test "no way of signing fills a history, and a test that's left open can still be settled" (
+  seed: u32,
+) {
+  set_time_limit(2m)
+  var rng = random.new(seed), habits = List<(Side?, Move)>(), entries = List<Entry>()
+  for side in [some(Side.vehicle), some(Side.charger), none] {
+    for move in Move.all {
+      if rng.below(2) == 0 { habits.push((side, move)) }
+    }
+  }
+
+  loop {
+    rng.shuffle(edit habits)
+    (side, move) =
+      habits.first_where(it => refusal(entries, attempt(entries, it.0, it.1)) is none) else break
+    entries.push(attempt(entries, side, move))
+    expect entries.size < longest_safe_history
+  }
+
+  open = history.status_of(entries).open
+  for side in Side.all.filter(it => open.version(it) is not none) {
+    expect refusal(entries, attempt(entries, side.other(), :confirm)) is none
+    expect open_to(entries, "referee", none).has(:rule)
+      or open_to(entries, side.name, side).has(:call_referee)
+  }
 }
