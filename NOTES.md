@@ -40,6 +40,7 @@ The sample event is the one exception to 2 and 6. It comes with the signatures o
 - A call to the referee lasts until the test is settled or voided, or the side that called withdraws its version. The other side can't end it by withdrawing a dispute.
 - A referee may rule any outcome, or void the test. Voiding leaves any earlier score as it was.
 - A settled pairing takes a new result only after either team has asked for a retest. The team that asked can cancel that until a result is submitted. The retest replaces the score even if it's worse.
+- Once a side has signed 200 entries in one pairing, it can't submit, dispute or ask for a retest there. It can still confirm, withdraw, cancel and call the referee, so an open test can always be settled.
 - A person has one part in a pairing for good: its vehicle's side, its charger's, or referee.
 - A fault follows a machine once the same step has failed with two partners, in results that score now.
 - Rounds are advice. Any pair may record a result at any time.

@@ -24,7 +24,7 @@ pub fn chore_for(db: State, viewer: Viewer, fixture: Fixture) -> Chore? {
   (open, side) = (history.status_of(entries).open, db.side_of(viewer.id, fixture.pair))
   allowed = moves.open_to(entries, viewer.id, side)
   if allowed.has(:rule) { return :rule }
-  if allowed.has(:dispute) { return :sign }
+  if allowed.has(:confirm) and not open.is_disputed() { return :sign }
   if open.needs_referee() { return :await_ruling }
   if open.has_begun() { return :await_signature }
   if side is none { return none }

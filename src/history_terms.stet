@@ -136,6 +136,12 @@ pub spec fn has_one_part(entries: [Entry], entry: Entry) -> Bool {
   every earlier in entries { earlier.person != entry.person or earlier.side == entry.side }
 }
 
+// A side that has signed 200 entries offers no more versions, and asks for no more retests.
+pub spec fn has_room(entries: [Entry], entry: Entry) -> Bool {
+  entry.act is not (:submitted(_) | :disputed(_) | :asked_for_retest(_))
+    or entries.count(earlier => earlier.side == entry.side) < 200
+}
+
 pub spec fn is_in_turn(entries: [Entry], end: Int, entry: Entry) -> Bool {
   side =
     entry.side else return entry.act is (:ruled(_) | :voided(_)) and is_with_referee(entries, end)

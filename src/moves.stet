@@ -1,7 +1,11 @@
 // What may be added to a pairing's history next, and what to tell someone who tries anything else.
 import ../share/sides { Side }
 import ./history { Act, Entry, Status }
-import ./history_terms { has_one_part, is_explained, is_in_turn }
+import ./history_terms { has_one_part, has_room, is_explained, is_in_turn }
+
+// A history is saved whole and never shrinks, so without a limit one side could make it too large
+// for anyone to add to. Each side has its own, so neither can use up the other's.
+const entries_per_side = 200
 
 // An Act without its contents, which is what a button stands for.
 pub type Move =
@@ -37,6 +41,7 @@ pub fn refusal(entries: [Entry], entry: Entry) -> Text? {
   // The rule about turns in `State.rules` calls this too, so its proof rests on this claim.
   claim (result is none)
     == (has_one_part(entries, entry)
+      and has_room(entries, entry)
       and is_in_turn(entries, entries.size, entry)
       and is_explained(entries, entry))
 
@@ -53,7 +58,15 @@ fn move_refusal(entries: [Entry], person: Str, side: Side?, move: Move) -> Text?
   }
 
   status = history.status_of(entries)
-  if side is some(own) { team_refusal(status, own, move) } else { referee_refusal(status, move) }
+  own = side else return referee_refusal(status, move)
+
+  // Every other move answers one of these, so it needs no limit, and a test can always be settled.
+  if move is (:submit | :dispute | :ask_for_retest)
+      and entries.count(earlier => earlier.side == side) >= entries_per_side {
+    return "Your team has signed {entries_per_side} entries here, and can now only settle what's open."
+  }
+
+  team_refusal(status, own, move)
 }
 
 fn referee_refusal(status: Status, move: Move) -> Text? {

@@ -111,6 +111,23 @@ test "a side can't correct its version until there's no room for an answer" {
   expect open_to(entries, "cy", :charger) == [:dispute, :confirm]
 }
 
+test "a pairing has room for a disputed retest every half hour of two long days" {
+  var entries: List<Entry> = [by_vehicle(:submitted(tripped)), by_charger(:confirmed(0))]
+  for _ in 0..48 {
+    for entry in [
+      by_vehicle(:asked_for_retest("New firmware")),
+      by_vehicle(:submitted(tripped)),
+      by_vehicle(:submitted(clean_pass)),
+      by_vehicle(:called_referee),
+      by_charger(:disputed(tripped)),
+      by_referee(:ruled(tripped)),
+    ] {
+      expect refusal(entries, entry) is none
+      entries.push(entry)
+    }
+  }
+}
+
 // Each seed picks some moves for each party, and they keep making those for as long as they can.
 test "no way of signing fills a history, and a test that's left open can still be settled" (
   seed: u32,
