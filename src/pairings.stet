@@ -59,6 +59,14 @@ export mutation sign(edit db: State, edit tx: Tx, seen: Seen<Place>, act: Act) {
       and access.saved_history(db, place.pair).get(place.entry_count)?.act == act
   }
 
+  // Those entries stay as they were.
+  claim if succeeds {
+    identical(
+      access.saved_history(db, place.pair)[..place.entry_count],
+      access.saved_history(old db, place.pair),
+    )
+  }
+
   pair = seen.value.pair
   check_exists(db, pair)
   var entries = access.history_of(db, access.signer(tx), pair)
