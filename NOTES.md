@@ -1,13 +1,8 @@
 # Notes
 
 ## Open questions
-- **Is the bare fact that a pair didn't pass a "failure detail"?** We took it not to be, since live standings by successful partners give it away. Outsiders see "Passed" or "No pass". They don't see how many steps passed, since "2 of 5" would name the step that failed.
-- **May a referee rule on a result that the other side never answers?** Yes, once the side that signed it has called the referee. Otherwise silence could keep a failure off the board for good.
-- **Is one cross-check worth more than any number of untried pairs?** The brief favors both. We follow README.md's order strictly, so among rounds that fill as many bays, a cross-check and a retest beat two untried pairs.
-- **Who is "everyone else"?** Anyone with an account, and anyone can make one. Visitors see nothing. For a closed event, set `anyone_may_join` to false in share/joining.stet.
 - **May a published round hint at which step failed?** It can today. A cross-check needs a partner that has passed the failed step, so a team whose charger has only got as far as authorizing can tell, from being given a vehicle, that its failure came that early. The alternative is to plan from passes and no-passes alone, which gives nothing away and finds fewer cross-checks.
 - **When has a lone failure been cross-checked enough?** Only once it's retested, or follows a machine. A vehicle that failed with one charger and has passed with every other since still comes first for a bay, ahead of one that has had no turn. The alternative is to stop at its first pass, which would be slower to find a fault that shows with only some partners.
-- **May officials also be on teams?** They may. They then still see every rival's failures and can rule on rivals' pairings. An organizer can also join a team and confirm for it, or leave their own and rule on a pairing of its that they haven't signed. The alternative is to keep officials off teams, outside the sample.
 - **Should a machine's name be fixed once it has a result?** It isn't. An organizer can rename a machine or a team, or add one, even after closing, and records marked "Final" then show the new name with no trace of the old.
 - **Should real teams be refused while the sample is loaded?** They aren't, and clearing the sample deletes them and their results too, after a warning, even if the event is closed.
 
@@ -35,6 +30,9 @@
 The sample event is the one exception to 2 and 6. It comes with the signatures of made-up people, can only be loaded while there are no teams, and can be cleared as a whole, with whatever has been added to it. An event that didn't begin as the sample can't be cleared.
 
 ## Other rules
+- Anyone with an account may observe, and anyone can make one unless `anyone_may_join` is false in share/joining.stet. Visitors see nothing.
+- Passed or No pass isn't a failure detail. How many steps passed is one, since "2 of 5" would name the step that failed.
+- Officials may be on teams, and then still see every rival's failures and rule on rivals' pairings. Organizers are trusted not to abuse changing teams, and the history names whoever signed.
 - A team brings vehicles or chargers. A company that brings both enters two teams.
 - Accept and Decline apply only to the request that the organizer was shown. If it has changed or been answered, nothing is saved.
 - Each step is passed, failed or not reached. A step can only be not reached after a failure, a pair that didn't connect can't have delivered power, and a failure needs notes.
@@ -42,12 +40,14 @@ The sample event is the one exception to 2 and 6. It comes with the signatures o
 - A form stays open whatever is signed meanwhile. If the other side submits or withdraws first, its writer can turn a result into a dispute, or a dispute into a result, without entering it again.
 - A side can call the referee only while its version is unanswered and no call is open. A ruling, a voiding and a request for a retest each need a reason, and a dispute has to differ from the version that it disputes. A correction needs neither.
 - A call to the referee lasts until the test is settled or voided, or the side that called withdraws its version. The other side can't end it by withdrawing a dispute.
+- A referee who has been called may rule on a result that the other side hasn't answered.
 - A referee may rule any outcome, or void the test. Voiding leaves any earlier score as it was.
 - A settled pairing takes a new result only after either team has asked for a retest. The team that asked can cancel that while no result is waiting to be settled. The retest replaces the score even if it's worse.
 - Once a side has signed 200 entries in one pairing, it can't submit, dispute or ask for a retest there. It can still confirm, withdraw, cancel and call the referee, so an open test can always be settled.
 - A person has one part in a pairing for good: its vehicle's side, its charger's, or referee.
 - A fault follows a machine once the same step has failed with two partners, in results that score now.
 - Rounds are advice. Any pair may record a result at any time.
+- The order of preference is strict. Among rounds that fill as many bays, a cross-check and a retest beat two untried pairs.
 - The next round leaves out machines that aren't ready, pairs whose result is being signed, and pairs that the current round is still waiting for. A booking that was never run can come back a round later.
 - A machine that has a history or has been in a round can't be removed, and its code is never given to another.
 - Loading or clearing the sample resets the event's name, venue and dates, and starts the machines' codes again. Clearing keeps accounts, but takes everyone off their teams.
