@@ -1,6 +1,6 @@
 import test_tabs { css }
-import server/scenarios { TestClient }
-import ../share/sheets { clean_pass }
+import server/scenarios { TestClient, wait }
+import ../share/sheets { Sheet, Step, clean_pass }
 import ./history { tripped }
 import ./main { play }
 import ./yard { v1_c1 }
@@ -117,5 +117,59 @@ test "an organizer includes and leaves out pairs, and the rest is planned round 
     office.click("Publish round 1")
     expect office.texts(css(".fixtures .code")) == ["V1", "C1"]
       and office.is_visible("Round 1 (current)")
+  })
+}
+
+// V1 to V3 and C1 to C3, each on its own team.
+data Field { office: TestClient, drivers: List<TestClient>, operators: List<TestClient> }
+
+fn three_by_three(only_ready: Str) -> Field {
+  cast = yard.set_up()
+  office = cast.organizer
+  drivers: List<TestClient> = [
+    cast.ann,
+    cast.bo,
+    yard.engineer(office, "ed", :vehicle, "Elm", "Estate"),
+  ]
+  operators: List<TestClient> = [
+    cast.cy,
+    cast.di,
+    yard.engineer(office, "flo", :charger, "Flint", "Flash"),
+  ]
+  for code in ["C1", "C2", "C3"] {
+    office.send(Server.machines.set_ready(code, code == only_ready))
+  }
+
+  Field { office, drivers, operators }
+}
+
+fn Field.settle(self, vehicle: Int, charger: Int, sheet: Sheet) {
+  wait(1m)
+  yard.agree(@drivers[vehicle - 1], @operators[charger - 1], sheet)
+}
+
+fn described(suggestions: [Suggestion]) -> List<Text> {
+  suggestions.map(it => {
+    why: Text = match it.reason {
+      :cross_check(question) =>
+        "{question.suspect} failed to {question.step.verb} with {question.rival}"
+      :untried => "untried"
+      :retest => "retest"
+    }
+
+    "{it.fixture.pair.vehicle} {it.fixture.pair.charger}: {why}"
+  })
+}
+
+fn Field.round(self) -> List<Text> {
+  described(@office.send(Server.rounds.propose([], [])).chosen)
+}
+
+test "a round is the same whichever step a rival failed" {
+  play(() => {
+    field = three_by_three("C2")
+    field.settle(1, 1, sheets.ended_at(each(Step.all), "It gave up"))
+    field.settle(2, 2, tripped)
+    expect field.round() == ["V3 C2: untried"]
   })
 }
