@@ -87,6 +87,30 @@ pub fn hidden_from_rounds(one: State, other: State, user: User) -> ProofOnly<Boo
   agree(() => rounds.list(user, one), () => rounds.list(user, other))
 }
 
+// An observer can't tell these two events apart, whatever else is in their histories.
+spec fn have_same_progress(one: State, other: State) -> Bool {
+  identical(one, State { ..other, histories: one.histories }) and every pair: Pair {
+    history.progress_of(saved_history(one, pair)) == history.progress_of(saved_history(other, pair))
+  }
+}
+
+// Only the officials read a proposal, but its pairs are then published to everyone.
+pub fn hidden_from_proposed_pairs(
+  one: State,
+  other: State,
+  user: User,
+  kept: List<Pair>,
+  left_out: List<Pair>,
+) -> ProofOnly<Bool> {
+  proved require have_same_progress(one, other)
+  claim result
+
+  agree(
+    () => rounds.propose(user, one, kept, left_out).plan,
+    () => rounds.propose(user, other, kept, left_out).plan,
+  )
+}
+
 type Outcome<T> = replied(T) | refused(CallError) | failed(error.Error)
 
 fn agree<T>(
