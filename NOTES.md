@@ -1,8 +1,6 @@
 # Notes
 
 ## Open questions
-- **May a published round hint at which step failed?** It can today. A cross-check needs a partner that has passed the failed step, so a team whose charger has only got as far as authorizing can tell, from being given a vehicle, that its failure came that early. The alternative is to plan from passes and no-passes alone, which gives nothing away and finds fewer cross-checks.
-- **When has a lone failure been cross-checked enough?** Only once it's retested, or follows a machine. A vehicle that failed with one charger and has passed with every other since still comes first for a bay, ahead of one that has had no turn. The alternative is to stop at its first pass, which would be slower to find a fault that shows with only some partners.
 - **Should a machine's name be fixed once it has a result?** It isn't. An organizer can rename a machine or a team, or add one, even after closing, and records marked "Final" then show the new name with no trace of the old.
 - **Should real teams be refused while the sample is loaded?** They aren't, and clearing the sample deletes them and their results too, after a warning, even if the event is closed.
 
@@ -26,6 +24,7 @@
 10. A machine never changes teams, and a team never changes sides.
 11. No machine is in two places in one round.
 12. Nothing is signed while the event is closed.
+13. Two events that look the same to an observer get the same proposed pairs, given the same choices by the organizer.
 
 The sample event is the one exception to 2 and 6. It comes with the signatures of made-up people, can only be loaded while there are no teams, and can be cleared as a whole, with whatever has been added to it. An event that didn't begin as the sample can't be cleared.
 
@@ -47,6 +46,7 @@ The sample event is the one exception to 2 and 6. It comes with the signatures o
 - A person has one part in a pairing for good: its vehicle's side, its charger's, or referee.
 - A fault follows a machine once the same step has failed with two partners, in results that score now.
 - Rounds are advice. Any pair may record a result at any time.
+- The reason for a cross-check names the machine, its partner in the failure and the first step that failed. Only the officials read it.
 - The order of preference is strict. Among rounds that fill as many bays, a cross-check and a retest beat two untried pairs.
 - The next round leaves out machines that aren't ready, pairs whose result is being signed, and pairs that the current round is still waiting for. A booking that was never run can come back a round later.
 - A machine that has a history or has been in a round can't be removed, and its code is never given to another.

@@ -24,24 +24,3 @@ fn partners(findings: [Finding], code: Str, step: Step, mark: Mark) -> List<Text
 
 // One failure could be either side's. A second, with another partner, points at this machine.
 pub fn Evidence.follows_machine(self) -> Bool { @failed_with.size >= 2 }
-
-// `suspect` failed `step` with `rival`, and nothing says yet which of them is at fault.
-pub data CrossCheck { suspect: Text, step: Step, rival: Text }
-
-// Returns the open question that testing this pair would help to answer, if there is one.
-pub fn cross_check(findings: [Finding], pair: Pair) -> CrossCheck? {
-  for (suspect, reference) in [(pair.vehicle, pair.charger), (pair.charger, pair.vehicle)] {
-    for step in Step.all {
-      [rival] = partners(findings, suspect, step, :failed) else continue
-      if evidence(findings, rival, step).follows_machine() { continue }
-      if evidence(findings, reference, step).is_clean() {
-        return CrossCheck { suspect, step, rival }
-      }
-    }
-  }
-
-  none
-}
-
-// Only a machine that's known to manage a step can show whether another does.
-fn Evidence.is_clean(self) -> Bool { @failed_with.is_empty() and not @passed_with.is_empty() }

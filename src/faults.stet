@@ -63,11 +63,11 @@ spec fn are_for(db: State, user: User, shown: [Fault]) -> Bool {
 
 // The settled results whose details this person may see. This goes through every pair, and not the
 // saved histories, so that privacy.stet can prove that it makes no difference which ones exist.
-pub fn findings(db: State, viewer: Viewer) -> List<Finding> {
+fn findings(db: State, viewer: Viewer) -> List<Finding> {
   fixtures.pairs(db).map(pair => finding(db, viewer, pair)).filter_map(it => it)
 }
 
-fn finding(db: State, viewer: Viewer, pair: Pair) -> Finding? {
+pub fn finding(db: State, viewer: Viewer, pair: Pair) -> Finding? {
   score = try history.status_of(try access.history_of(db, viewer, pair)).score
   Finding { pair, sheet: score.sheet }
 }

@@ -2,9 +2,9 @@
 // bay is left empty because an easier choice was made first.
 import graph
 import ../share/sides { Pair }
-import ./diagnosis { CrossCheck }
+import ./cross_checks { Doubt }
 
-pub type Reason = cross_check(CrossCheck) | untried | retest
+pub type Reason = cross_check(Doubt) | untried | retest
 
 // `turns` is how many pairings the two machines have had between them.
 pub data Candidate { pair: Pair, reason: Reason, turns: Size }

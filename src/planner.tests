@@ -4,7 +4,8 @@ fn candidate(vehicle: Int, charger: Int, reason: Reason = :untried, turns: Size 
   Candidate { pair: Pair { vehicle: "V{vehicle}", charger: "C{charger}" }, reason, turns }
 }
 
-const revealing = Reason.cross_check(CrossCheck { suspect: "C1", step: :powered, rival: "V9" })
+const revealing =
+  Reason.cross_check(Doubt { suspect: "C1", failure: Pair { vehicle: "V9", charger: "C1" } })
 
 test "a bay goes to a cross-check, then to the untried pair with the fewest turns, then a retest" {
   queue = [

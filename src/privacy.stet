@@ -14,6 +14,7 @@ import ./roles
 import ./rounds
 import ./scoreboard
 import ./state { Round, State }
+import ./planner
 
 // The two events are the same, but for the histories of other teams' pairings. Those may differ in
 // any way that leaves their progress the same, even in whether there's a history at all.
@@ -31,8 +32,8 @@ spec fn differ_only_in_secrets(one: State, other: State, user: User) -> Bool {
 }
 
 // Then each query that reads a history gives that person the same reply in both, or the same
-// refusal. Add a function here for each new one, unless it claims to refuse all but the officials,
-// as `rounds.propose` does.
+// refusal. Add a function here for each new one. If it refuses all but the officials, as
+// `rounds.propose` does, add one for whatever they go on to publish from it.
 
 pub fn hidden_from_pairing(one: State, other: State, user: User, pair: Pair) -> ProofOnly<Bool> {
   proved require differ_only_in_secrets(one, other, user)
@@ -87,11 +88,13 @@ pub fn hidden_from_rounds(one: State, other: State, user: User) -> ProofOnly<Boo
   agree(() => rounds.list(user, one), () => rounds.list(user, other))
 }
 
-// An observer can't tell these two events apart, whatever else is in their histories.
+// The two events agree on this much of what an observer sees, and may differ in everything else.
 spec fn have_same_progress(one: State, other: State) -> Bool {
-  identical(one, State { ..other, histories: one.histories }) and every pair: Pair {
-    history.progress_of(saved_history(one, pair)) == history.progress_of(saved_history(other, pair))
-  }
+  identical((one.teams, one.machines, one.rounds), (other.teams, other.machines, other.rounds))
+    and every pair: Pair {
+      history.progress_of(saved_history(one, pair))
+        == history.progress_of(saved_history(other, pair))
+    }
 }
 
 // Only the officials read a proposal, but its pairs are then published to everyone.
@@ -105,6 +108,7 @@ pub fn hidden_from_proposed_pairs(
   proved require have_same_progress(one, other)
   claim result
 
+  proof candidates_agree(one, other)
   agree(
     () => rounds.propose(user, one, kept, left_out).plan,
     () => rounds.propose(user, other, kept, left_out).plan,
@@ -183,6 +187,17 @@ proof fn team_pairings_agree(one: State, other: State, user: User, id: Text) {
   prove every pair: Pair { identical(shown(one, user, pair), shown(other, user, pair)) }
 }
 
+proof fn candidates_agree(one: State, other: State) {
+  require have_same_progress(one, other)
+  claim identical(candidates(one), candidates(other))
+
+  prove every pair: Pair {
+    identical(access.progress_of(one, pair), access.progress_of(other, pair))
+  }
+
+  prove identical(grid(one), grid(other))
+}
+
 // A claim can't catch a refusal, so these do.
 fn listed_round(db: State, number: Int, round: Round) -> Outcome<rounds.ListedRound> {
   outcome(() => rounds.listed(db, number, round))
@@ -193,6 +208,10 @@ fn board(db: State, user: User) -> Outcome<scoreboard.Board> {
 }
 
 fn grid(db: State) -> Outcome<List<fixtures.Fixture>> { outcome(() => fixtures.all(db)) }
+
+fn candidates(db: State) -> Outcome<List<planner.Candidate>> {
+  outcome(() => rounds.candidates_in(db))
+}
 
 fn shown(db: State, user: User, pair: Pair) -> Outcome<pairings.Pairing> {
   outcome(() => pairings.shown(db, access.viewer(user), pair))

@@ -1,9 +1,10 @@
 // Proposing the next round, and publishing it.
 import calls { Seen }
 import server/backend { Tx, User }
+import ../share/sheets { Step }
 import ../share/sides { Pair }
-import ./access
-import ./diagnosis { Finding }
+import ./access { Viewer }
+import ./cross_checks { Survey, Verdict }
 import ./event
 import ./faults
 import ./fixtures { Fixture }
@@ -13,7 +14,10 @@ import ./planner { Candidate }
 import ./roles
 import ./state { Round, State }
 
-pub type Reason = planner.Reason
+// `step` is the first that `suspect` failed with `rival`.
+pub data CrossCheck { suspect: Text, step: Step, rival: Text }
+
+pub type Reason = cross_check(CrossCheck) | untried | retest
 
 pub data ListedRound { key number: Int, published: Moment, bookings: List<Fixture> }
 
@@ -49,13 +53,14 @@ export query propose(user: User, db: State, kept: List<Pair>, left_out: List<Pai
   claim if succeeds { roles.is_official(user.role) }
 
   viewer = access.official(user)
-  everything = fixtures.all(db)
-  known = faults.findings(db, viewer)
-  candidates = everything.filter(it => obstacle(db, it) is none).map(it => candidate(known, it))
+  candidates = candidates_in(db)
   picked = planner.choose(candidates.filter(it => not left_out.has(it.pair)), kept)
   pairs = candidates.filter(it => picked.has(it)).map(it => it.pair)
-  suggestions =
-    candidates.map(it => Suggestion { fixture: fixtures.of(db, it.pair), reason: it.reason })
+  suggestions = candidates.map(it => Suggestion {
+    fixture: fixtures.of(db, it.pair),
+    reason: explained(db, viewer, it.reason),
+  })
+
   Proposal {
     plan: Plan { number: db.rounds.size() + 1, pairs },
     chosen: suggestions.filter(it => pairs.has(it.fixture.pair)),
@@ -64,13 +69,37 @@ export query propose(user: User, db: State, kept: List<Pair>, left_out: List<Pai
   }
 }
 
-fn candidate(known: [Finding], fixture: Fixture) -> Candidate {
+// This has no Viewer, so it can't read how a test failed.
+pub fn candidates_in(db: State) -> List<Candidate> {
+  everything = fixtures.all(db)
+  verdicts = everything.filter_map(it => cross_checks.verdict(it.pair, it.progress))
+  survey = cross_checks.survey(verdicts, db.machines.all().keys())
+  everything.filter(it => obstacle(db, it) is none).map(it => candidate(verdicts, survey, it))
+}
+
+fn candidate(verdicts: [Verdict], survey: Survey, fixture: Fixture) -> Candidate {
   pair = fixture.pair
-  turns = known.count(it => it.pair.clashes_with(pair))
+  turns = verdicts.count(it => it.pair.clashes_with(pair))
   if fixture.progress.is_retest_due { return Candidate { pair, reason: :retest, turns } }
-  question = diagnosis.cross_check(known, pair)
-    else return Candidate { pair, reason: :untried, turns }
-  Candidate { pair, reason: :cross_check(question), turns }
+  doubt = survey.doubt_for(pair) else return Candidate { pair, reason: :untried, turns }
+  Candidate { pair, reason: :cross_check(doubt), turns }
+}
+
+// The officials are also told the step that failed, which had no part in the choice.
+fn explained(db: State, official: Viewer, reason: planner.Reason) -> Reason {
+  match reason {
+    :cross_check(doubt) => {
+      step = faults.finding(db, official, doubt.failure)?.sheet.failed_steps().first()
+        else panic("a sheet that isn't a pass can only be signed with a failed step")
+      :cross_check(CrossCheck {
+        suspect: doubt.suspect,
+        step,
+        rival: doubt.failure.partner_of(doubt.suspect),
+      })
+    }
+    :untried => :untried
+    :retest => :retest
+  }
 }
 
 // Returns why this pair can't be in the next round, if it can't.

@@ -1,9 +1,11 @@
 import test_tabs { css }
 import server/scenarios { TestClient, wait }
 import ../share/sheets { Sheet, Step, clean_pass }
+import ./account { signed_in }
 import ./history { tripped }
 import ./main { play }
 import ./yard { v1_c1 }
+import ./sample
 
 with scenarios
 
@@ -90,8 +92,8 @@ test "a round cross-checks a failure, and the teams see its pairs but not its re
     expect office.is_visible("No round has been published yet.")
     office.click("Plan round 1")
     expect office.texts(css(".why small")) == [
-      "C1 failed to deliver power with V1. V2 is known to pass that step, so this tests whether the fault is C1's.",
-      "V1 failed to deliver power with C1. C2 is known to pass that step, so this tests whether the fault is V1's.",
+      "C1 failed to deliver power with V1. V2 has passed a test and not failed since, so this tests whether the fault is C1's.",
+      "V1 failed to deliver power with C1. C2 has passed a test and not failed since, so this tests whether the fault is V1's.",
     ]
     office.click("Publish round 1")
     expect office.address() == "/rounds"
@@ -171,5 +173,63 @@ test "a round is the same whichever step a rival failed" {
     field.settle(1, 1, sheets.ended_at(each(Step.all), "It gave up"))
     field.settle(2, 2, tripped)
     expect field.round() == ["V3 C2: untried"]
+  })
+}
+
+const refused_contract = sheets.ended_at(:authorized, "No contract")
+
+test "a lone failure is cross-checked against a partner that has passed" {
+  play(() => {
+    field = three_by_three("C2")
+    field.settle(1, 1, refused_contract)
+    field.settle(2, 2, clean_pass)
+    expect field.round() == ["V1 C2: V1 failed to authorize with C1"]
+  })
+}
+
+test "a machine that has passed since its failure no longer comes first" {
+  play(() => {
+    field = three_by_three("C3")
+    field.settle(1, 1, refused_contract)
+    field.settle(2, 3, clean_pass)
+    field.settle(1, 2, clean_pass)
+    expect field.round() == ["V3 C3: untried"]
+    expect described(field.office.send(Server.rounds.propose([], [])).others) == ["V1 C3: untried"]
+  })
+}
+
+test "a failure after a pass is cross-checked, until its partner has two recent failures" {
+  play(() => {
+    field = three_by_three("C3")
+    field.settle(1, 2, clean_pass)
+    field.settle(2, 3, clean_pass)
+    field.settle(1, 1, refused_contract)
+    expect field.round() == ["V1 C3: V1 failed to authorize with C1"]
+    field.settle(2, 1, tripped)
+    expect field.round() == ["V3 C3: untried"]
+  })
+}
+
+test "a cross-check goes by the result that scores now, and names its first failed step" {
+  play(() => {
+    field = three_by_three("C3")
+    field.settle(1, 1, refused_contract)
+    field.settle(2, 3, clean_pass)
+    field.settle(1, 2, clean_pass)
+    yard.sign(field.drivers[0], :asked_for_retest("New contract"))
+    expect field.round() == ["V3 C3: untried"]
+    field.settle(1, 1, Sheet { ..tripped, released: :failed })
+    expect field.round() == ["V1 C3: V1 failed to deliver power with C1"]
+  })
+}
+
+test "the sample has two cross-checks on offer" {
+  play(() => {
+    office = signed_in("admin")
+    office.send(Server.sample.load())
+    proposal = office.send(Server.rounds.propose([], []))
+    offered = (proposal.chosen + proposal.others).filter(it => it.reason is :cross_check(_))
+    expect described(offered).sorted()
+      == ["V2 C6: V2 failed to stop cleanly with C3", "V7 C5: C5 failed to deliver power with V6"]
   })
 }

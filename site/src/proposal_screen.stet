@@ -145,5 +145,5 @@ fn kind(suggestion: Suggestion) -> Text {
 fn explanation(suggestion: Suggestion) -> Text {
   :cross_check(question) = suggestion.reason else return ""
   reference = suggestion.fixture.pair.partner_of(question.suspect)
-  "{question.suspect} failed to {question.step.verb} with {question.rival}. {reference} is known to pass that step, so this tests whether the fault is {question.suspect}'s."
+  "{question.suspect} failed to {question.step.verb} with {question.rival}. {reference} has passed a test and not failed since, so this tests whether the fault is {question.suspect}'s."
 }
