@@ -1,7 +1,13 @@
-import test_tabs
-import server/scenarios
+import calls { Seen }
+import test_tabs { css }
+import server/scenarios { TestClient, becomes_true }
 import ../share/sheets { clean_pass }
+import ./crew
+import ./machines { Nameplate }
 import ./main { play }
+import ./people { id_of, invited }
+import ./records { TeamRecord }
+import ./teams
 import ./yard
 
 with scenarios
@@ -30,5 +36,89 @@ test "nothing is signed while the event is closed, and only an organizer reopens
 
     tab.click("Reopen the event")
     yard.sign(cast.cy, :confirmed(0))
+  })
+}
+
+// V1 and C1 have passed, V2 has no history, and Elm has no machines.
+fn closed_event() -> yard.Cast {
+  cast = yard.set_up()
+  yard.agree(cast.ann, cast.cy, clean_pass)
+  _ = cast.organizer.send(Server.teams.add(:vehicle, "Elm"))
+  cast.organizer.send(Server.event.set_closed(true))
+  cast
+}
+
+type Change =
+  | rename_v1
+  | move_v1
+  | rename_alder
+  | add_team
+  | add_machine
+  | remove_v2
+  | remove_elm
+  | move_event
+
+fn make(cast: yard.Cast, change: Change) {
+  (office, alder) = (cast.organizer, yard.team_id(cast.ann))
+  (listed, billing) =
+    (office.send(Server.machines.list()), office.send(Server.event.about()).billing)
+  v1 = listed.first_where(it => it.code == "V1")?.plate else never
+  match change {
+    :rename_v1 =>
+      _ = office.send(Server.machines.describe("V1", Edit.of(v1, Nameplate { ..v1, name: "Dart" })))
+    :move_v1 =>
+      _ = office.send(Server.machines.describe("V1", Edit.of(v1, Nameplate { ..v1, bay: "Bay 9" })))
+    :rename_alder => _ = office.send(Server.teams.rename(alder, Edit.of("Alder", "Aspen")))
+    :add_team => _ = office.send(Server.teams.add(:charger, "Flint"))
+    :add_machine => _ = office.send(Server.machines.add(alder, Nameplate { name: "Mule" }))
+    :remove_v2 => office.send(
+      Server.machines.remove(Seen.of(listed.first_where(it => it.code == "V2") else never))
+    )
+    :remove_elm => {
+      elm = office.send(Server.teams.list()).first_where(it => it.name == "Elm") else never
+      office.send(Server.teams.remove(Seen.of(elm)))
+    }
+    :move_event => _ =
+      office.send(Server.event.describe(Edit.of(billing, Billing { ..billing, venue: "Pier 2" })))
+  }
+}
+
+fn every_record(office: TestClient) -> (About, List<TeamRecord>) {
+  entered = office.send(Server.teams.list())
+  (office.send(Server.event.about()), entered.map(it => office.send(Server.records.of_team(it.id))))
+}
+
+test "the teams, the machines and the heading can't change until the event is reopened" {
+  play(() => {
+    cast = closed_event()
+    final = every_record(cast.organizer)
+    for change in Change.all {
+      expect make(cast, change) fails e and e.message.contains("Reopen the event first")
+      expect every_record(cast.organizer) == final
+    }
+
+    cast.organizer.send(Server.event.set_closed(false))
+    for change in Change.all {
+      before = every_record(cast.organizer)
+      make(cast, change)
+      expect every_record(cast.organizer) != before
+    }
+  })
+}
+
+test "a form that was opened before the event closed is refused, and keeps its typing"
+    with test_tabs {
+  play(() => {
+    cast = yard.set_up()
+    tab = cast.organizer.open_tab("/teams")
+    tab.click("Change V1")
+    tab.click("Edit")
+    tab.type("Model", "Dart")
+    invited("olga", :organizer).0.send(Server.event.set_closed(true))
+    expect becomes_true(15s, () => tab.screen().contains("These results are final."))
+    tab.click("Save")
+    expect tab.has_text(css("dialog"), "Reopen the event first") and tab.value("Model") == "Dart"
+    expect cast.ann.send(Server.machines.list())
+      .any(it => it.code == "V1" and it.plate.name == "Arrow")
   })
 }

@@ -8,6 +8,7 @@ import ./roles { Role }
 import ./yard
 import ./teams
 import ./scoreboard
+import ./event
 
 test "the sample's people sign only what real ones could" {
   var db = State {}, tx = saved_state.fake_tx("olga", Moment.epoch() + 24h, Role.organizer.rank())
@@ -49,5 +50,17 @@ test "the sample loads into an event whose only machine has been removed" with s
     office.send(Server.teams.remove(calls.Seen.of(office.send(Server.teams.list())[0])))
     office.send(Server.sample.load())
     expect office.send(Server.scoreboard.board()).counts.tested == 23
+  })
+}
+
+test "the sample is neither loaded nor cleared while the event is closed" with scenarios {
+  play(() => {
+    office = signed_in("admin")
+    for swap in [Server.sample.load(), Server.sample.clear()] {
+      office.send(Server.event.set_closed(true))
+      expect office.send(swap) fails e and e.message.contains("Reopen the event first")
+      office.send(Server.event.set_closed(false))
+      office.send(swap)
+    }
   })
 }
