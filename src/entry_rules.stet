@@ -48,6 +48,20 @@ pub fn machine_rules(before: State, after: State, edit tx: Tx) {
   proved require kept_owners
 }
 
+// With the rules about signatures in `State.rules`, this covers all that a team's record prints.
+pub fn closing_rules(before: State, after: State, edit tx: Tx) {
+  is_unchanged = after.billing == before.billing
+    and after.is_sample == before.is_sample
+    and after.teams.all_changes(before.teams, (_, _, _) => false)
+    and after.machines.all_changes(before.machines, (_, was, now) => was?.plate == now?.plate)
+
+  kept_final = tx.keeps_rule(
+    "the heading, the teams and the machines stay as they are while the event is closed",
+    not before.is_closed or is_unchanged,
+  )
+  proved require kept_final
+}
+
 pub fn people_rules(before: State, after: State, edit tx: Tx) {
   is_organizer = roles.is_organizer(tx.role)
   only_own_name =

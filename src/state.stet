@@ -81,7 +81,7 @@ pub State is saved_state.Stored {
       billing: _,
       is_closed: _,
       is_sample,
-      names: _,
+      names,
       teams: _,
       machines: _,
       crew: _,
@@ -95,6 +95,7 @@ pub State is saved_state.Stored {
     entry_rules.event_rules(before, after, edit tx)
     entry_rules.team_rules(before, after, edit tx)
     entry_rules.machine_rules(before, after, edit tx)
+    entry_rules.closing_rules(before, after, edit tx)
     entry_rules.people_rules(before, after, edit tx)
 
     // Loading the sample brings made-up signatures, and clearing it removes them.
@@ -138,9 +139,19 @@ pub State is saved_state.Stored {
     same_histories = histories.all_changes(before.histories, (_, _, _) => false)
     kept_closed = tx.keeps_rule(
       "nothing is signed while the event is closed",
-      swaps_sample or not before.is_closed or same_histories,
+      not before.is_closed or same_histories,
     )
     proved require kept_closed
+
+    // A record prints each signer's name as it is now.
+    keeps_signers = not before.is_closed or names.all_changes(before.names, (id, was, _) => {
+      was is none or histories.all().values().all(stored => {
+        stored.read(private_rows.read_as(stored.owner)) is some(entries)
+          and entries.all(it => it.person != id)
+      })
+    })
+
+    tx.guard_rule("nobody who has signed is renamed while the event is closed", keeps_signers)
 
     is_in_turn = histories.all_changes(before.histories, (_, _, now) => {
       later = now else return true

@@ -149,6 +149,43 @@ test "only an organizer closes the event, and then nothing is signed" {
   )
 }
 
+fn needs_an_open_event(before: State, make_edit: fn(edit State)) -> Bool {
+  var closed = copy before
+  closed.is_closed = true
+  is_allowed("olga", :organizer, before, make_edit)
+    and not is_allowed("olga", :organizer, closed, make_edit)
+}
+
+test "nothing that a record prints changes while the event is closed" {
+  var before = event_with(dispute)
+  before.teams.insert("elm", Team { name: "Elm", side: :vehicle })
+  before.machines.insert("V2", machine_of("alder"))
+  renamed = Machine { team_id: "alder", plate: Nameplate { name: "Pony" } }
+  expect needs_an_open_event(before, db => { db.billing.dates = "May 1" })
+  expect needs_an_open_event(before, db => db.teams.put(each("alder", "birch"), Team {
+    name: "Birch",
+    side: :vehicle,
+  }))
+
+  expect needs_an_open_event(before, db => db.teams.remove("elm"))
+  expect needs_an_open_event(before, db => db.machines.put(each("V1", "V3"), renamed))
+  expect needs_an_open_event(before, db => db.machines.remove("V2"))
+  expect needs_an_open_event(before, db => db.names.put("ann", "Annie"))
+  expect needs_an_open_event(before, db => db.names.remove("cy"))
+  expect needs_an_open_event(State {}, db => { db.is_sample = true })
+}
+
+test "accounts, who is on which team and readiness can change while the event is closed" {
+  var closed = State { ..event_with(dispute), is_closed: true }
+  closed.names.insert("obi", "obi")
+  expect is_allowed("olga", :organizer, closed, db => {
+    db.names.put("obi", "Obi")
+    db.names.put("pat", "Pat")
+    db.crew.put("obi", "alder")
+    db.machines.put("V1", machine_of("alder", is_ready: false))
+  })
+}
+
 test "only an organizer publishes a round" {
   round = Round { published: Moment.epoch(), pairs: [v1_c1] }
   expect is_only_for_organizers(db => db.rounds.put(1, round))
