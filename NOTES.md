@@ -1,7 +1,6 @@
 # Notes
 
 ## Open questions
-- **Should a machine's name be fixed once it has a result?** It isn't. An organizer can rename a machine or a team, or add one, even after closing, and records marked "Final" then show the new name with no trace of the old.
 - **Should real teams be refused while the sample is loaded?** They aren't, and clearing the sample deletes them and their results too, after a warning, even if the event is closed.
 
 ## Rules that must always hold
@@ -23,7 +22,7 @@
 9. Only an organizer enters teams and machines, decides who is on a team, publishes a round or closes the event.
 10. A machine never changes teams, and a team never changes sides.
 11. No machine is in two places in one round.
-12. Nothing is signed while the event is closed.
+12. Nothing is signed while the event is closed, and nothing on a team's record changes.
 13. Two events that look the same to an observer get the same proposed pairs, given the same choices by the organizer.
 
 The sample event is the one exception to 2 and 6. It comes with the signatures of made-up people, can only be loaded while there are no teams, and can be cleared as a whole, with whatever has been added to it. An event that didn't begin as the sample can't be cleared.
@@ -33,6 +32,8 @@ The sample event is the one exception to 2 and 6. It comes with the signatures o
 - Passed or No pass isn't a failure detail. How many steps passed is one, since "2 of 5" would name the step that failed.
 - Officials may be on teams, and then still see every rival's failures and rule on rivals' pairings. Organizers are trusted not to abuse changing teams, and the history names whoever signed.
 - A team brings vehicles or chargers. A company that brings both enters two teams.
+- Names can be corrected whenever the event is open.
+- While the event is closed, no team or machine is added, changed or removed, its name, venue and dates stay, and the sample is neither loaded nor cleared. The page says so before there's a form to fill in, and a form that was already open is refused. Both say to reopen the event first. Accounts, roles, who is on which team and readiness can still change.
 - Accept and Decline apply only to the request that the organizer was shown. If it has changed or been answered, nothing is saved.
 - Each step is passed, failed or not reached. A step can only be not reached after a failure, a pair that didn't connect can't have delivered power, and a failure needs notes.
 - A dispute is the other side's own version, with a reason. Until it's settled, either side may correct or withdraw its version, or accept the other's.

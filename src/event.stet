@@ -15,6 +15,7 @@ export query about(_: User, db: State) -> About {
 // allow(mass-assignment): The organizer is meant to set every part of the billing.
 export mutation describe(edit db: State, edit tx: Tx, billing: Edit<Billing>) -> Billing {
   access.check_organizer(tx)
+  check_editable(db)
   db.billing = billing.over(db.billing)
   db.billing
 }
@@ -27,5 +28,12 @@ export mutation set_closed(edit db: State, edit tx: Tx, is_closed: Bool) {
 pub fn check_open(db: State) {
   if db.is_closed {
     fail calls.invalid("The event has closed, so its results are final.")
+  }
+}
+
+// For an organizer's changes to the teams, the machines and the heading, which records print.
+pub fn check_editable(db: State) {
+  if db.is_closed {
+    fail calls.invalid("The event has closed, so its records are final. Reopen the event first.")
   }
 }

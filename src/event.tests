@@ -1,7 +1,9 @@
 import calls { Seen }
+import tasks
 import test_tabs { css }
 import server/scenarios { TestClient, becomes_true }
 import ../share/sheets { clean_pass }
+import ./account { signed_in }
 import ./crew
 import ./machines { Nameplate }
 import ./main { play }
@@ -120,5 +122,76 @@ test "a form that was opened before the event closed is refused, and keeps its t
     expect tab.has_text(css("dialog"), "Reopen the event first") and tab.value("Model") == "Dart"
     expect cast.ann.send(Server.machines.list())
       .any(it => it.code == "V1" and it.plate.name == "Arrow")
+  })
+}
+
+test "a latecomer joins a closed event's team, and reads the record as it was" with test_tabs {
+  play(() => {
+    cast = closed_event()
+    (office, alder) = (cast.organizer, yard.team_id(cast.ann))
+    address: Text = "/teams/{alder}/record"
+    final = cast.ann.open_tab(address).texts(css(".record"))
+    expect final[0].contains("Final.") and final[0].contains("With C1 Cube, Cobalt")
+
+    // None of these shows on a record.
+    cast.ann.send(Server.machines.set_ready("V1", false))
+    office.send(Server.people.set_role(id_of(office, "ann"), :referee))
+    office.send(Server.crew.assign(id_of(office, "ann"), none))
+    office.send(Server.people.set_disabled(id_of(office, "cy"), true))
+    office.send(Server.crew.assign(id_of(office, "obi"), alder))
+    (late, late_id) = invited("lee")
+    late.send(Server.crew.apply(alder))
+    office.send(Server.crew.accept(Seen.of(crew.Application {
+      person_id: late_id,
+      team_id: alder,
+    })))
+
+    for reader in [cast.observer, late] {
+      expect reader.open_tab(address).texts(css(".record")) == final
+    }
+  })
+}
+
+test "an organizer is told that the event is closed before there's a form to fill in"
+    with test_tabs {
+  play(() => {
+    cast = closed_event()
+    tab = cast.organizer.open_tab("/teams")
+    controls = ["Add a vehicle team", "Add a vehicle to Alder", "Change Alder", "Change V1"]
+    expect tab.texts(css(".alert")) == [
+      "Teams and machines can't be added, changed or removed while the event is closed. Reopen the event first.",
+    ]
+    expect not controls.any(it => tab.is_visible(it)) and tab.is_enabled("V1 is ready")
+    expect not cast.ann.open_tab("/teams").is_visible("Reopen the event first.")
+
+    tab.click("Reopen the event first.")
+    heading = ["Event name", "Venue", "Dates", "Save"]
+    expect tab.has_text(css(".alert"), "The heading can't be changed while the event is closed.")
+    expect heading.all(it => tab.is_disabled(it))
+    tab.click("Reopen the event")
+    expect heading.all(it => tab.is_enabled(it))
+    tab.visit("/teams")
+    expect controls.all(it => tab.is_visible(it)) and tab.count(css(".alert")) == 0
+  })
+}
+
+test "a rename that races with closing is either saved before it, or refused" {
+  play(() => {
+    (office, olga) = (signed_in("admin"), invited("olga", :organizer).0)
+    alder = office.send(Server.teams.add(:vehicle, "Alder"))
+    simulate(only: [], () => {
+      names = tasks.map_index(2, i => {
+        if i == 0 {
+          _ = office.post_call(Server.teams.rename(alder, Edit.of("Alder", "Aspen")))
+        } else {
+          olga.send(Server.event.set_closed(true))
+        }
+
+        olga.send(Server.records.of_team(alder)).team
+      })
+
+      // The second is what the record said as soon as it was final.
+      expect names[0] == names[1]
+    })
   })
 }

@@ -4,6 +4,7 @@ import calls { Edit, Seen }
 import server/backend { Tx, User }
 import ../share/sides { Side }
 import ./access
+import ./event
 import ./state { Machine, State }
 import ./teams
 
@@ -45,6 +46,7 @@ export query list(_: User, db: State) -> List<ListedMachine> { all(db) }
 
 export mutation add(edit db: State, edit tx: Tx, team_id: Text, plate: Nameplate) -> Text {
   access.check_organizer(tx)
+  event.check_editable(db)
   side = teams.find(db, team_id).side
   code = next_code(edit db, side)
   db.machines.insert(code, Machine { team_id, plate })
@@ -68,6 +70,7 @@ export mutation describe(
   plate: Edit<Nameplate>,
 ) -> Nameplate {
   access.check_organizer(tx)
+  event.check_editable(db)
   var machine = find(db, code)
   machine.plate = plate.over(machine.plate)
   db.machines.put(code, machine)
@@ -83,6 +86,7 @@ export mutation set_ready(edit db: State, edit tx: Tx, code: Text, is_ready: Boo
 
 export mutation remove(edit db: State, edit tx: Tx, seen: Seen<ListedMachine>) {
   access.check_organizer(tx)
+  event.check_editable(db)
   code = seen.value.code
   seen.check_unchanged(listed(db, code))
   if db.is_on_record(code) {

@@ -3,6 +3,7 @@ import calls
 import server/backend { Tx }
 import ../share/sides { Pair, Side }
 import ./access
+import ./event
 import ./history { Entry }
 import ./machines
 import ./sample_script
@@ -21,11 +22,12 @@ const made_up = "sample/"
 
 export mutation load(edit db: State, edit tx: Tx) {
   access.check_organizer(tx)
+  event.check_editable(db)
   if db.is_sample or not db.is_empty() {
     fail calls.invalid("The sample can only be loaded into an empty event.")
   }
 
-  (db.is_sample, db.is_closed, db.billing) = (true, false, billing)
+  (db.is_sample, db.billing) = (true, billing)
 
   // The script's codes begin at V1 and C1, even if machines were entered and removed before it.
   (db.vehicles_entered, db.chargers_entered) = (0, 0)
@@ -35,6 +37,7 @@ export mutation load(edit db: State, edit tx: Tx) {
 
 export mutation clear(edit db: State, edit tx: Tx) {
   access.check_organizer(tx)
+  event.check_editable(db)
   if not db.is_sample {
     fail calls.invalid("This isn't the sample event, so it can't be cleared.")
   }
@@ -50,7 +53,7 @@ export mutation clear(edit db: State, edit tx: Tx) {
   db.crew.clear()
   db.teams.clear()
   (db.vehicles_entered, db.chargers_entered) = (0, 0)
-  (db.is_sample, db.is_closed, db.billing) = (false, false, Billing {})
+  (db.is_sample, db.billing) = (false, Billing {})
 }
 
 // Returns the name of each machine's engineer, by its code.

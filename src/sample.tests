@@ -8,7 +8,6 @@ import ./roles { Role }
 import ./yard
 import ./teams
 import ./scoreboard
-import ./event
 
 test "the sample's people sign only what real ones could" {
   var db = State {}, tx = saved_state.fake_tx("olga", Moment.epoch() + 24h, Role.organizer.rank())
@@ -62,5 +61,22 @@ test "the sample is neither loaded nor cleared while the event is closed" with s
       office.send(Server.event.set_closed(false))
       office.send(swap)
     }
+  })
+}
+
+test "a closed event offers neither to load the sample nor to clear it, and says why"
+    with scenarios, test_tabs {
+  play(() => {
+    office = signed_in("admin")
+    office.send(Server.event.set_closed(true))
+    tab = office.open_tab("/")
+    expect tab.is_visible("Reopen the event first.") and not tab.is_visible("Load a sample event")
+
+    office.send(Server.event.set_closed(false))
+    office.send(Server.sample.load())
+    office.send(Server.event.set_closed(true))
+    tab.visit("/teams")
+    expect tab.is_visible("Reopen the event first to clear it.")
+      and not tab.is_visible("Clear the sample")
   })
 }

@@ -6,6 +6,7 @@ import ../share/sides { Side }
 import ./access
 import ./account
 import ./crew
+import ./event
 import ./state { Name, State, Team }
 
 pub data ListedTeam { key id: Text, name: Name, side: Side, engineers: List<Text> }
@@ -26,6 +27,7 @@ export query list(_: User, db: State) -> List<ListedTeam> {
 
 export mutation add(edit db: State, edit tx: Tx, side: Side, name: Name) -> Text {
   access.check_organizer(tx)
+  event.check_editable(db)
   id = tx.new_id()
   check_name_is_free(db, id, name)
   db.teams.insert(id, Team { name, side })
@@ -34,6 +36,7 @@ export mutation add(edit db: State, edit tx: Tx, side: Side, name: Name) -> Text
 
 export mutation rename(edit db: State, edit tx: Tx, id: Text, name: Edit<Name>) -> Name {
   access.check_organizer(tx)
+  event.check_editable(db)
   var team = find(db, id)
   team.name = name.over(team.name)
   check_name_is_free(db, id, team.name)
@@ -43,6 +46,7 @@ export mutation rename(edit db: State, edit tx: Tx, id: Text, name: Edit<Name>) 
 
 export mutation remove(edit db: State, edit tx: Tx, seen: Seen<ListedTeam>) {
   access.check_organizer(tx)
+  event.check_editable(db)
   id = seen.value.id
   seen.check_unchanged(listed(db, id))
   if db.has_machines(id) { fail calls.invalid("Remove the team's machines first.") }

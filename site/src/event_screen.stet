@@ -4,7 +4,7 @@ import widgets/dialog
 import widgets/toasts
 import ../../src/account
 import ../../src/event { Billing }
-import ./forms { Field }
+import ./forms { Field, ReopenFirst }
 import ./layout { Shell }
 
 view EventScreen() at "/event" in Shell {
@@ -15,7 +15,7 @@ view EventScreen() at "/event" in Shell {
   <div class="stack reading">
     <h1>"Event settings"</h1>
     if @me.is_organizer {
-      <BillingForm billing={@about.billing}/>
+      <BillingForm billing={@about.billing} is_closed={@about.is_closed}/>
       <Closing is_closed={@about.is_closed}/>
     } else {
       <p class="empty">"Only an organizer can change these."</p>
@@ -23,7 +23,7 @@ view EventScreen() at "/event" in Shell {
   </div>
 }
 
-view BillingForm(billing: Billing) {
+view BillingForm(billing: Billing, is_closed: Bool) {
   var draft = Draft.of(billing)
 
   <form
@@ -38,10 +38,11 @@ view BillingForm(billing: Billing) {
     <hgroup>
       <h2>"Heading"</h2><p>"This is on the scoreboard and on every team's record."</p>
     </hgroup>
-    <Field label="Event name" value={edit @draft.name} required/>
-    <Field label="Venue" value={edit @draft.venue}/>
-    <Field label="Dates" value={edit @draft.dates} placeholder="March 1–2"/>
-    <footer><button class="primary">"Save"</button></footer>
+    if is_closed { <ReopenFirst what="The heading can't be changed"/> }
+    <Field label="Event name" value={edit @draft.name} required disabled={is_closed}/>
+    <Field label="Venue" value={edit @draft.venue} disabled={is_closed}/>
+    <Field label="Dates" value={edit @draft.dates} placeholder="March 1–2" disabled={is_closed}/>
+    <footer><button class="primary" disabled={is_closed}>"Save"</button></footer>
   </form>
 }
 
@@ -58,7 +59,9 @@ view Closing(is_closed: Bool) {
       <h2>
         if is_closed { "The event is closed" } else { "The event is open" }
       </h2>
-      <p>"While it's closed, nothing can be signed, and the teams' records are marked final."</p>
+      <p>
+        "While it's closed, nothing can be signed, the teams, machines and heading can't be changed, and the teams' records are marked final."
+      </p>
     </hgroup>
     <div class="row">
       if is_closed {

@@ -21,3 +21,10 @@ pub view FormButtons(submit: Str, on.cancel) {
     <button class="primary">{submit}</button>
   </footer>
 }
+
+// Tells an organizer why there's no form to fill in.
+pub view ReopenFirst(what: Str) {
+  <p class="alert">
+    <span>"{what} while the event is closed. " <a href="/event">"Reopen the event first."</a></span>
+  </p>
+}

@@ -60,7 +60,9 @@ pub view Shell(children: view()) in Layout {
       <AccountMenu me={@me}/>
     </header>
     <main class="flow">
-      if @about.is_sample { <SampleBanner may_clear={@me.is_organizer}/> }
+      if @about.is_sample {
+        <SampleBanner is_organizer={@me.is_organizer} is_closed={@about.is_closed}/>
+      }
       if @about.is_closed {
         <p class="banner">"The event has closed. These results are final."</p>
       }
@@ -88,7 +90,7 @@ view AccountMenu(me: Me) {
   </menus.Menu>
 }
 
-view SampleBanner(may_clear: Bool) {
+view SampleBanner(is_organizer: Bool, is_closed: Bool) {
   fn clear() {
     detail = "Every team, machine and result goes, including any added since. Accounts stay."
     if await dialog.confirm(
@@ -104,7 +106,9 @@ view SampleBanner(may_clear: Bool) {
 
   <p class="banner">
     "This is a sample event, with made-up teams. "
-    if may_clear {
+    if is_organizer and is_closed {
+      <a href="/event">"Reopen the event first to clear it."</a>
+    } else if is_organizer {
       <button class="link" on.click={await clear()}>"Clear the sample"</button>
     }
   </p>

@@ -35,13 +35,14 @@ pub view MachineRow(machine: ListedMachine, may_set_ready: Bool, may_edit: Bool 
     } else if not machine.is_ready {
       <span class="badge">"Not ready"</span>
     }
-    if may_edit { <MachineMenu machine={machine}/> }
+    <MachineMenu machine={machine} may_edit={may_edit}/>
   </li>
 }
 
 pub fn caption(plate: Nameplate) -> Text { status_view.dotted([plate.bay, plate.rating]) }
 
-view MachineMenu(machine: ListedMachine) {
+// As with a team's menu, an open dialog outlasts `may_edit`.
+view MachineMenu(machine: ListedMachine, may_edit: Bool) {
   live decision = calls.deciding_on(machine)
   var is_editing = false
 
@@ -54,11 +55,13 @@ view MachineMenu(machine: ListedMachine) {
     }
   }
 
-  <menus.Menu class="ghost icon small" aria-label="Change {machine.code}">
-    view label() { <Icon name={icons.ellipsis}/> }
-    <menus.MenuItem on.click={@is_editing = true}>"Edit"</menus.MenuItem>
-    <menus.MenuItem on.click={remove()}>"Remove"</menus.MenuItem>
-  </menus.Menu>
+  if may_edit {
+    <menus.Menu class="ghost icon small" aria-label="Change {machine.code}">
+      view label() { <Icon name={icons.ellipsis}/> }
+      <menus.MenuItem on.click={@is_editing = true}>"Edit"</menus.MenuItem>
+      <menus.MenuItem on.click={remove()}>"Remove"</menus.MenuItem>
+    </menus.Menu>
+  }
   if @is_editing {
     <EditMachineDialog machine={machine} on.close={@is_editing = false}/>
   }

@@ -7,6 +7,7 @@ import ../../src/faults
 import ../../src/sample
 import ../../src/scoreboard { Counts, Standing }
 import ./faults_screen { FaultAlert }
+import ./forms { ReopenFirst }
 import ./grid { Grid }
 import ./layout { Shell }
 import ./status_view { MachineName }
@@ -23,7 +24,7 @@ view ScoreboardScreen() at "/" in Shell {
     <p>{status_view.dotted(["Official scoreboard", @about.billing.venue, @about.billing.dates])}</p>
   </hgroup>
   if @board.counts.possible == 0 {
-    <EmptyYard is_organizer={@me.is_organizer}/>
+    <EmptyYard is_organizer={@me.is_organizer} is_closed={@about.is_closed}/>
   } else {
     <Totals counts={@board.counts}/>
     <FaultAlert found={@found}/>
@@ -48,10 +49,12 @@ view ScoreboardScreen() at "/" in Shell {
   }
 }
 
-view EmptyYard(is_organizer: Bool) {
+view EmptyYard(is_organizer: Bool, is_closed: Bool) {
   <div class="empty">
     <p>"The grid appears once a vehicle and a charger have been entered."</p>
-    if is_organizer {
+    if is_organizer and is_closed {
+      <ReopenFirst what="No teams can be entered, and no sample loaded,"/>
+    } else if is_organizer {
       <div class="row">
         <a class="button primary" href="/teams">"Enter the teams"</a>
         <button on.click={await Server.sample.load()}>"Load a sample event"</button>

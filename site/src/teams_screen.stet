@@ -6,8 +6,10 @@ import widgets/menus
 import ../../share/sides { Side }
 import ../../src/account { Me }
 import ../../src/crew
+import ../../src/event
 import ../../src/machines { ListedMachine }
 import ../../src/teams { ListedTeam }
+import ./forms { ReopenFirst }
 import ./layout { Shell }
 import ./machine_row { MachineRow, NewMachineDialog }
 import ./team_forms { NewTeamDialog, RenameTeamDialog }
@@ -16,17 +18,22 @@ view TeamsScreen() at "/teams" in Shell {
   live me = await Server.account.me()
   live entered = await Server.teams.list()
   live yard = await Server.machines.list()
+  live about = await Server.event.about()
+  live may_edit = @me.is_organizer and not @about.is_closed
   var adding: Side? = none
 
   <title>"Teams"</title>
   <h1>"Teams and machines"</h1>
+  if @me.is_organizer and @about.is_closed {
+    <ReopenFirst what="Teams and machines can't be added, changed or removed"/>
+  }
   <div class="columns halves">
     for side in Side.all {
       on_side = @entered.filter(team => team.side == side)
       <section id="teams-{side.name}" class="stack">
         <header class="row">
           <h2>"{side.label} teams"</h2>
-          if @me.is_organizer {
+          if @may_edit {
             <button class="small end" on.click={@adding = side}>"Add a {side.name} team"</button>
           }
         </header>
@@ -34,7 +41,12 @@ view TeamsScreen() at "/teams" in Shell {
           <p class="empty">"No {side.name} teams have been entered yet."</p>
         }
         for team in on_side {
-          <TeamCard team={team} fleet={@yard.filter(it => it.team_id == team.id)} me={@me}/>
+          <TeamCard
+            team={team}
+            fleet={@yard.filter(it => it.team_id == team.id)}
+            me={@me}
+            may_edit={@may_edit}
+          />
         }
       </section>
     }
@@ -42,7 +54,7 @@ view TeamsScreen() at "/teams" in Shell {
   if @adding is some(side) { <NewTeamDialog side={side} on.close={@adding = none}/> }
 }
 
-view TeamCard(team: ListedTeam, fleet: List<ListedMachine>, me: Me) {
+view TeamCard(team: ListedTeam, fleet: List<ListedMachine>, me: Me, may_edit: Bool) {
   live is_mine = me.team?.id == team.id
 
   <article class="card team">
@@ -70,7 +82,7 @@ view TeamCard(team: ListedTeam, fleet: List<ListedMachine>, me: Me) {
           <Icon name={icons.printer}/>"Record"
         </a>
       }
-      if me.is_organizer { <TeamMenu team={team}/> }
+      <TeamMenu team={team} may_edit={may_edit}/>
     </header>
     if fleet.is_empty() { <p class="muted">"No {team.side.name}s yet."</p> }
     <ul class="list">
@@ -78,7 +90,7 @@ view TeamCard(team: ListedTeam, fleet: List<ListedMachine>, me: Me) {
         <MachineRow
           machine={machine}
           may_set_ready={me.is_organizer or @is_mine}
-          may_edit={me.is_organizer}
+          may_edit={may_edit}
         />
       }
     </ul>
@@ -88,7 +100,9 @@ view TeamCard(team: ListedTeam, fleet: List<ListedMachine>, me: Me) {
   </article>
 }
 
-view TeamMenu(team: ListedTeam) {
+// A dialog stays open if `may_edit` is lost meanwhile, so that its writer is told why and keeps
+// their typing.
+view TeamMenu(team: ListedTeam, may_edit: Bool) {
   live decision = calls.deciding_on(team)
   var is_renaming = false
   var is_adding = false
@@ -101,18 +115,20 @@ view TeamMenu(team: ListedTeam) {
     }
   }
 
-  <button
-    class="ghost small"
-    aria-label="Add a {team.side.name} to {team.name}"
-    on.click={@is_adding = true}
-  >
-    <Icon name={icons.plus}/>{team.side.label}
-  </button>
-  <menus.Menu class="ghost icon small" aria-label="Change {team.name}">
-    view label() { <Icon name={icons.ellipsis}/> }
-    <menus.MenuItem on.click={@is_renaming = true}>"Rename"</menus.MenuItem>
-    <menus.MenuItem on.click={remove()}>"Remove"</menus.MenuItem>
-  </menus.Menu>
+  if may_edit {
+    <button
+      class="ghost small"
+      aria-label="Add a {team.side.name} to {team.name}"
+      on.click={@is_adding = true}
+    >
+      <Icon name={icons.plus}/>{team.side.label}
+    </button>
+    <menus.Menu class="ghost icon small" aria-label="Change {team.name}">
+      view label() { <Icon name={icons.ellipsis}/> }
+      <menus.MenuItem on.click={@is_renaming = true}>"Rename"</menus.MenuItem>
+      <menus.MenuItem on.click={remove()}>"Remove"</menus.MenuItem>
+    </menus.Menu>
+  }
   if @is_adding {
     <NewMachineDialog team={team} on.close={@is_adding = false}/>
   }
