@@ -80,3 +80,28 @@ test "a closed event offers neither to load the sample nor to clear it, and says
       and not tab.is_visible("Clear the sample")
   })
 }
+
+test "no team or machine is entered until the sample has been cleared" with scenarios {
+  play(() => {
+    office = signed_in("admin")
+    office.send(Server.sample.load())
+    northwind =
+      office.send(Server.teams.list()).first_where(it => it.name == "Northwind Motors") else never
+    (adding_team, mule) =
+      (Server.teams.add(:vehicle, "Real Motors"), machines.Nameplate { name: "Mule" })
+    expect office.send(adding_team) fails e and e.message.contains("Clear the sample first")
+    expect office.send(Server.machines.add(northwind.id, mule)) fails e
+      and e.message.contains("Clear the sample first")
+
+    office.send(Server.event.set_closed(true))
+    expect office.send(adding_team) fails e
+      and e.message.contains("Reopen the event first")
+      and e.message.contains("clear the sample")
+    expect office.send(Server.sample.clear()) fails e
+      and e.message.contains("Reopen the event first")
+
+    office.send(Server.event.set_closed(false))
+    office.send(Server.sample.clear())
+    expect office.send(Server.machines.add(office.send(adding_team), mule)) == "V1"
+  })
+}
