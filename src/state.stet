@@ -96,6 +96,7 @@ pub State is saved_state.Stored {
     entry_rules.team_rules(before, after, edit tx)
     entry_rules.machine_rules(before, after, edit tx)
     entry_rules.closing_rules(before, after, edit tx)
+    entry_rules.sample_rules(before, after, edit tx)
     entry_rules.people_rules(before, after, edit tx)
 
     // Loading the sample brings made-up signatures, and clearing it removes them.

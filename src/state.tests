@@ -204,3 +204,17 @@ test "a real event can't be turned into the sample, nor the sample into a real o
   sample = State { ..event_with(dispute), is_sample: true }
   expect not is_allowed("olga", :organizer, sample, db => { db.is_sample = false })
 }
+
+test "the sample's teams and machines can be changed, but not added to" {
+  sample = State { ..small_event(), is_sample: true }
+  birch = Team { name: "Birch", side: :vehicle }
+  expect not is_allowed("olga", :organizer, sample, db => db.teams.put("birch", birch))
+  expect not is_allowed(
+    "olga",
+    :organizer,
+    sample,
+    db => db.machines.put("V2", machine_of("alder")),
+  )
+  expect is_allowed("olga", :organizer, sample, db => db.teams.put("alder", birch))
+  expect is_allowed("olga", :organizer, sample, db => db.machines.remove("V1"))
+}
