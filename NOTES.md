@@ -1,7 +1,7 @@
 # Notes
 
 ## Open questions
-- **Should real teams be refused while the sample is loaded?** They aren't, and clearing the sample deletes them and their results too, after a warning, even if the event is closed.
+There are none.
 
 ## Rules that must always hold
 | Who | Sees | Does |
@@ -24,8 +24,9 @@
 11. No machine is in two places in one round.
 12. Nothing is signed while the event is closed, and nothing on a team's record changes.
 13. Two events that look the same to an observer get the same proposed pairs, given the same choices by the organizer.
+14. No team or machine can be entered into the sample.
 
-The sample event is the one exception to 2 and 6. It comes with the signatures of made-up people, can only be loaded while there are no teams, and can be cleared as a whole, with whatever has been added to it. An event that didn't begin as the sample can't be cleared.
+The sample event is the one exception to 2 and 6. It comes with the signatures of made-up people, can only be loaded while there are no teams, and can be cleared as a whole while the event is open. An event that didn't begin as the sample can't be cleared.
 
 ## Other rules
 - Anyone with an account may observe, and anyone can make one unless `anyone_may_join` is false in share/joining.stet. Visitors see nothing.
@@ -52,3 +53,4 @@ The sample event is the one exception to 2 and 6. It comes with the signatures o
 - The next round leaves out machines that aren't ready, pairs whose result is being signed, and pairs that the current round is still waiting for. A booking that was never run can come back a round later.
 - A machine that has a history or has been in a round can't be removed, and its code is never given to another.
 - Loading or clearing the sample resets the event's name, venue and dates, and starts the machines' codes again. Clearing keeps accounts, but takes everyone off their teams.
+- While the sample is loaded, the page and the refusal to add a team or a machine both say to clear the sample first. A sample that was saved with additions keeps them until it's cleared, and the warning on clearing says that they go too.

@@ -37,3 +37,15 @@ pub fn check_editable(db: State) {
     fail calls.invalid("The event has closed, so its records are final. Reopen the event first.")
   }
 }
+
+// For entering a team or a machine, which would be deleted with the sample.
+pub fn check_takes_entries(db: State) {
+  if db.is_sample and db.is_closed {
+    fail calls.invalid("This sample has closed. Reopen the event first, and clear the sample.")
+  }
+
+  check_editable(db)
+  if db.is_sample {
+    fail calls.invalid("Nothing can be added to the sample event. Clear the sample first.")
+  }
+}

@@ -46,7 +46,7 @@ export query list(_: User, db: State) -> List<ListedMachine> { all(db) }
 
 export mutation add(edit db: State, edit tx: Tx, team_id: Text, plate: Nameplate) -> Text {
   access.check_organizer(tx)
-  event.check_editable(db)
+  event.check_takes_entries(db)
   side = teams.find(db, team_id).side
   code = next_code(edit db, side)
   db.machines.insert(code, Machine { team_id, plate })

@@ -1,3 +1,4 @@
+import calls { Edit }
 import test_tabs { css }
 import server/saved_state
 import server/scenarios
@@ -104,4 +105,40 @@ test "no team or machine is entered until the sample has been cleared" with scen
     office.send(Server.sample.clear())
     expect office.send(Server.machines.add(office.send(adding_team), mule)) == "V1"
   })
+}
+
+test "an organizer is told to clear the sample before there's a form to fill in"
+    with scenarios, test_tabs {
+  play(() => {
+    office = signed_in("admin")
+    office.send(Server.sample.load())
+    tab = office.open_tab("/teams")
+    expect tab.texts(css(".alert"))
+      == ["Teams and machines can't be added to the sample event. Clear the sample first."]
+    adding = ["Add a vehicle team", "Add a charger team", "Add a vehicle to Northwind Motors"]
+    expect not adding.any(it => tab.is_visible(it))
+    expect tab.is_visible("Change Northwind Motors") and tab.is_visible("Change V1")
+
+    tab.click("Clear the sample")
+    expect tab.is_visible(
+      "Every team, machine and result goes, including any added since. Accounts stay."
+    )
+    tab.click("Clear everything")
+    tab.click("Enter the teams")
+    expect tab.is_visible("Add a vehicle team") and tab.count(css(".alert")) == 0
+  })
+}
+
+test "a sample that was saved with additions keeps them until it's cleared" {
+  var db = State {}, tx = saved_state.fake_tx("olga", Moment.epoch() + 24h, Role.organizer.rank())
+  load(edit db, edit tx)
+  db.teams.insert("real", Team { name: "Real Motors", side: :vehicle })
+  db.machines.insert("V9", Machine { team_id: "real", plate: machines.Nameplate { name: "Mule" } })
+  saved = copy db
+  _ = teams.rename(edit db, edit tx, "real", Edit.of("Real Motors", "Real Cars"))
+  saved_state.run_rules(saved, db, edit tx)
+  expect tx.broken_rule is none and machines.listed(db, "V9").team == "Real Cars"
+
+  clear(edit db, edit tx)
+  expect db.is_empty()
 }

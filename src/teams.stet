@@ -27,7 +27,7 @@ export query list(_: User, db: State) -> List<ListedTeam> {
 
 export mutation add(edit db: State, edit tx: Tx, side: Side, name: Name) -> Text {
   access.check_organizer(tx)
-  event.check_editable(db)
+  event.check_takes_entries(db)
   id = tx.new_id()
   check_name_is_free(db, id, name)
   db.teams.insert(id, Team { name, side })

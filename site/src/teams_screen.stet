@@ -20,12 +20,15 @@ view TeamsScreen() at "/teams" in Shell {
   live yard = await Server.machines.list()
   live about = await Server.event.about()
   live may_edit = @me.is_organizer and not @about.is_closed
+  live may_add = @may_edit and not @about.is_sample
   var adding: Side? = none
 
   <title>"Teams"</title>
   <h1>"Teams and machines"</h1>
   if @me.is_organizer and @about.is_closed {
     <ReopenFirst what="Teams and machines can't be added, changed or removed"/>
+  } else if @me.is_organizer and @about.is_sample {
+    <p class="alert">"Teams and machines can't be added to the sample event. Clear the sample first."</p>
   }
   <div class="columns halves">
     for side in Side.all {
@@ -33,7 +36,7 @@ view TeamsScreen() at "/teams" in Shell {
       <section id="teams-{side.name}" class="stack">
         <header class="row">
           <h2>"{side.label} teams"</h2>
-          if @may_edit {
+          if @may_add {
             <button class="small end" on.click={@adding = side}>"Add a {side.name} team"</button>
           }
         </header>
@@ -46,6 +49,7 @@ view TeamsScreen() at "/teams" in Shell {
             fleet={@yard.filter(it => it.team_id == team.id)}
             me={@me}
             may_edit={@may_edit}
+            may_add={@may_add}
           />
         }
       </section>
@@ -54,7 +58,7 @@ view TeamsScreen() at "/teams" in Shell {
   if @adding is some(side) { <NewTeamDialog side={side} on.close={@adding = none}/> }
 }
 
-view TeamCard(team: ListedTeam, fleet: List<ListedMachine>, me: Me, may_edit: Bool) {
+view TeamCard(team: ListedTeam, fleet: List<ListedMachine>, me: Me, may_edit: Bool, may_add: Bool) {
   live is_mine = me.team?.id == team.id
 
   <article class="card team">
@@ -82,7 +86,7 @@ view TeamCard(team: ListedTeam, fleet: List<ListedMachine>, me: Me, may_edit: Bo
           <Icon name={icons.printer}/>"Record"
         </a>
       }
-      <TeamMenu team={team} may_edit={may_edit}/>
+      <TeamMenu team={team} may_edit={may_edit} may_add={may_add}/>
     </header>
     if fleet.is_empty() { <p class="muted">"No {team.side.name}s yet."</p> }
     <ul class="list">
@@ -102,7 +106,7 @@ view TeamCard(team: ListedTeam, fleet: List<ListedMachine>, me: Me, may_edit: Bo
 
 // A dialog stays open if `may_edit` is lost meanwhile, so that its writer is told why and keeps
 // their typing.
-view TeamMenu(team: ListedTeam, may_edit: Bool) {
+view TeamMenu(team: ListedTeam, may_edit: Bool, may_add: Bool) {
   live decision = calls.deciding_on(team)
   var is_renaming = false
   var is_adding = false
@@ -115,7 +119,7 @@ view TeamMenu(team: ListedTeam, may_edit: Bool) {
     }
   }
 
-  if may_edit {
+  if may_add {
     <button
       class="ghost small"
       aria-label="Add a {team.side.name} to {team.name}"
@@ -123,6 +127,8 @@ view TeamMenu(team: ListedTeam, may_edit: Bool) {
     >
       <Icon name={icons.plus}/>{team.side.label}
     </button>
+  }
+  if may_edit {
     <menus.Menu class="ghost icon small" aria-label="Change {team.name}">
       view label() { <Icon name={icons.ellipsis}/> }
       <menus.MenuItem on.click={@is_renaming = true}>"Rename"</menus.MenuItem>
