@@ -1,9 +1,10 @@
 import test_tabs { BrowserTab, css }
 import server/scenarios { becomes_true }
 import ../share/sheets { clean_pass }
-import ./account { joined }
+import ./account { joined, signed_in }
 import ./history { tripped }
 import ./main { play }
+import ./sample
 import ./yard { Cast }
 
 with scenarios
@@ -76,5 +77,19 @@ test "an empty event says what it's waiting for" with test_tabs {
     tab = joined("obi").open_tab("/")
     expect tab.is_visible("The grid appears once a vehicle and a charger have been entered.")
     expect not tab.is_visible("Enter the teams")
+  })
+}
+
+test "on a phone, the sample's standings show every name whole" with test_tabs {
+  play(() => {
+    office = signed_in("admin")
+    office.send(Server.sample.load())
+    tab = office.open_tab("/")
+    tab.resize(390, 844)
+    names = office.send(Server.scoreboard.board()).standings
+      .flat_map(it => [Text(it.machine.plate.name), it.machine.team])
+    expect names.size == 28 and tab.texts(css(".standings .named > *")) == names
+    expect not tab.overflows_horizontally(css(".standings .named"))
+    expect not tab.overflows_horizontally(css("html, .standings, .standings *"))
   })
 }
