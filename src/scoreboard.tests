@@ -1,3 +1,4 @@
+import calls { Edit }
 import test_tabs { BrowserTab, css }
 import server/scenarios { becomes_true }
 import ../share/sheets { clean_pass }
@@ -5,6 +6,7 @@ import ./account { joined, signed_in }
 import ./history { tripped }
 import ./main { play }
 import ./sample
+import ./teams
 import ./yard { Cast }
 
 with scenarios
@@ -91,5 +93,43 @@ test "on a phone, the sample's standings show every name whole" with test_tabs {
     expect names.size == 28 and tab.texts(css(".standings .named > *")) == names
     expect not tab.overflows_horizontally(css(".standings .named"))
     expect not tab.overflows_horizontally(css("html, .standings, .standings *"))
+  })
+}
+
+// Each is as long as a name can be: one word of wide letters, and several that differ at the end.
+fn longest_name(number: Int) -> Text {
+  beginning: Text = if number % 2 == 0 {
+    "W".repeat(38)
+  } else {
+    "Halcyon Grand Tourer Long Range, Mark "
+  }
+
+  "{beginning}{number.zero_pad(2)}"
+}
+
+test "no table of machines cuts a name short, or makes the page scroll sideways" with test_tabs {
+  set_time_limit(2m)
+  play(() => {
+    office = signed_in("admin")
+    office.send(Server.sample.load())
+    for number, team in office.send(Server.teams.list()) {
+      _ = office.send(Server.teams.rename(team.id, Edit.of(team.name, longest_name(number))))
+    }
+
+    for number, machine in office.send(Server.machines.list()) {
+      plate = machines.Nameplate { ..machine.plate, name: longest_name(number) }
+      _ = office.send(Server.machines.describe(machine.code, Edit.of(machine.plate, plate)))
+    }
+
+    tab = office.open_tab("/")
+    for width in [320, 390, 700, 900, 1280] {
+      tab.resize(width, 844)
+      for address in ["/rounds", "/rounds/next", "/"] {
+        tab.visit(address)
+        expect not tab.overflows_horizontally(css("html, .named, .named small, td:has(.named)"))
+      }
+
+      expect not tab.overflows_horizontally(css(".standings, .standings *"))
+    }
   })
 }
