@@ -47,6 +47,7 @@ The sample event is the one exception to 2 and 6. It comes with the signatures o
 - Once a side has signed 200 entries in one pairing, it can't submit, dispute or ask for a retest there. It can still confirm, withdraw, cancel and call the referee, so an open test can always be settled.
 - A person has one part in a pairing for good: its vehicle's side, its charger's, or referee.
 - A fault follows a machine once the same step has failed with two partners, in results that score now.
+- The standings, the grid and the rounds wrap a long machine's or team's name, and never cut it short. The standings don't scroll sideways. On a phone, the grid has only the codes.
 - Rounds are advice. Any pair may record a result at any time.
 - The reason for a cross-check names the machine, its partner in the failure and the first step that failed. Only the officials read it.
 - The order of preference is strict. Among rounds that fill as many bays, a cross-check and a retest beat two untried pairs.

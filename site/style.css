@@ -74,11 +74,7 @@
   color: var(--foreground);
 }
 .machine-name b { font-weight: 600 }
-.machine-name .named, .machine-name small {
-  max-width: 100%;
-  overflow: hidden;
-  text-overflow: ellipsis;
-}
+.machine-name .named { white-space: normal; overflow-wrap: anywhere }
 
 /* The scoreboard */
 .masthead { padding-bottom: .75rem; border-bottom: 3px double var(--foreground) }
@@ -119,6 +115,9 @@
 }
 .square.booked { border: 1.5px dashed var(--primary-text) }
 .square.booked small { color: var(--primary-text); font-weight: 600 }
+/* The data table leaves a wide gap after a column of numbers, and is too wide for a small phone. */
+.standings :is(th, td):nth-child(2) { padding-inline: .25rem 0 }
+.standings table { min-width: 0 }
 .points { font-size: 1.15rem }
 
 /* Lists of pairings */

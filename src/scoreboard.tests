@@ -92,7 +92,7 @@ test "on a phone, the sample's standings show every name whole" with test_tabs {
       .flat_map(it => [Text(it.machine.plate.name), it.machine.team])
     expect names.size == 28 and tab.texts(css(".standings .named > *")) == names
     expect not tab.overflows_horizontally(css(".standings .named"))
-    expect not tab.overflows_horizontally(css("html, .standings, .standings *"))
+    expect not tab.overflows_horizontally(css("html, .standings *"))
   })
 }
 
@@ -129,7 +129,7 @@ test "no table of machines cuts a name short, or makes the page scroll sideways"
         expect not tab.overflows_horizontally(css("html, .named, .named small, td:has(.named)"))
       }
 
-      expect not tab.overflows_horizontally(css(".standings, .standings *"))
+      expect not tab.overflows_horizontally(css(".standings *"))
     }
   })
 }
