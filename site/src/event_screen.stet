@@ -4,7 +4,7 @@ import widgets/dialog
 import widgets/toasts
 import ../../src/account
 import ../../src/event { Billing }
-import ./forms { Field, ReopenFirst }
+import ./forms { Field }
 import ./layout { Shell }
 
 view EventScreen() at "/event" in Shell {
@@ -38,7 +38,9 @@ view BillingForm(billing: Billing, is_closed: Bool) {
     <hgroup>
       <h2>"Heading"</h2><p>"This is on the scoreboard and on every team's record."</p>
     </hgroup>
-    if is_closed { <ReopenFirst what="The heading can't be changed"/> }
+    if is_closed {
+      <p class="alert">"The heading can't be changed while the event is closed. Reopen the event first, below."</p>
+    }
     <Field label="Event name" value={edit @draft.name} required disabled={is_closed}/>
     <Field label="Venue" value={edit @draft.venue} disabled={is_closed}/>
     <Field label="Dates" value={edit @draft.dates} placeholder="March 1–2" disabled={is_closed}/>
