@@ -62,13 +62,16 @@ pub fn closing_rules(before: State, after: State, edit tx: Tx) {
   proved require kept_final
 }
 
-// Whatever is in the sample is deleted with it. This is no invariant, since a sample that an earlier
-// release saved may have additions.
+// Whatever is in the sample is deleted with it. This isn't in `State.invariants`, since a sample
+// that an earlier release saved may have additions.
 pub fn sample_rules(before: State, after: State, edit tx: Tx) {
   enters_nothing = after.teams.all_changes(before.teams, (_, was, _) => was is not none)
     and after.machines.all_changes(before.machines, (_, was, _) => was is not none)
 
-  kept_sample = tx.keeps_rule("no team or machine is entered into the sample", not before.is_sample or enters_nothing)
+  kept_sample = tx.keeps_rule(
+    "no team or machine is entered into the sample",
+    not before.is_sample or enters_nothing,
+  )
   proved require kept_sample
 }
 

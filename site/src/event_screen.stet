@@ -39,7 +39,9 @@ view BillingForm(billing: Billing, is_closed: Bool) {
       <h2>"Heading"</h2><p>"This is on the scoreboard and on every team's record."</p>
     </hgroup>
     if is_closed {
-      <p class="alert">"The heading can't be changed while the event is closed. Reopen the event first, below."</p>
+      <p class="alert">
+        "The heading can't be changed while the event is closed. Reopen the event first, below."
+      </p>
     }
     <Field label="Event name" value={edit @draft.name} required disabled={is_closed}/>
     <Field label="Venue" value={edit @draft.venue} disabled={is_closed}/>

@@ -28,7 +28,9 @@ view TeamsScreen() at "/teams" in Shell {
   if @me.is_organizer and @about.is_closed {
     <ReopenFirst what="Teams and machines can't be added, changed or removed"/>
   } else if @me.is_organizer and @about.is_sample {
-    <p class="alert">"Teams and machines can't be added to the sample event. Clear the sample first."</p>
+    <p class="alert">
+      "Teams and machines can't be added to the sample event. Clear the sample first."
+    </p>
   }
   <div class="columns halves">
     for side in Side.all {
