@@ -6,8 +6,8 @@ There are none.
 ## Rules that must always hold
 | Who | Sees | Does |
 |-|-|-|
-| An observer, who is on no team | The grid, the counts, the standings, the teams and the rounds | Asks to join a team |
-| An engineer, who is on one team | Also everything about their team's pairings, the faults that follow its machines, and its record | Submits, confirms and disputes results, calls the referee, asks for retests, and says whether a machine is ready |
+| An observer, who is on no team | The grid, the counts, the standings, the teams, the rounds, every build's number and name, and the builds of each result that scores | Asks to join a team |
+| An engineer, who is on one team | Also everything about their team's pairings, the faults that follow its machines, its fixes, and its record | Submits, confirms and disputes results, calls the referee, asks for retests, logs fixes, and says whether a machine is ready |
 | A referee | Everything | Rules on results, and invites or disables participants |
 | An organizer | Everything | All that a referee does. Also enters teams and machines, puts people on teams, gives roles, publishes rounds and closes the event |
 
@@ -17,16 +17,20 @@ There are none.
 4. A referee rules only on a result that's disputed or that they've been called to, and never on a pairing of the team that they're on or one that they've signed for a team.
 5. A confirmed retest replaces the pairing's score. Until then the earlier score stands.
 6. Nothing in a pairing's history is ever changed or removed.
-7. Failure details reach only the two teams involved and the officials. Those are the steps, the notes, disputes, rulings and fixes.
+7. Failure details reach only the two teams involved and the officials. Those are the steps, the notes, disputes, rulings and the reasons for retests.
 8. A fault that follows a machine is shown only to its own team and the officials, since it tells of several partners' failures.
 9. Only an organizer enters teams and machines, decides who is on a team, publishes a round or closes the event.
 10. A machine never changes teams, and a team never changes sides.
 11. No machine is in two places in one round.
-12. Nothing is signed while the event is closed, and nothing on a team's record changes.
+12. Nothing is signed and no fix is logged while the event is closed, and nothing on a team's record changes.
 13. Two events that look the same to an observer get the same proposed pairs, given the same choices by the organizer.
 14. No team or machine can be entered into the sample.
+15. A result is credited only to the builds that both sides signed for, or that the referee ruled, whatever is logged afterwards.
+16. A fix's notes reach only its own team and the officials. Even partners don't get them.
+17. Only someone on a machine's team logs a fix to it, in their own name. A fix is never changed or removed.
+18. Every version and ruling names a build of each machine that exists when it's signed.
 
-The sample event is the one exception to 2 and 6. It comes with the signatures of made-up people, can only be loaded while there are no teams, and can be cleared as a whole while the event is open. An event that didn't begin as the sample can't be cleared.
+The sample event is the one exception to 2, 6 and 17. It comes with the signatures and a fix of made-up people, can only be loaded while there are no teams, and can be cleared as a whole while the event is open. An event that didn't begin as the sample can't be cleared.
 
 ## Other rules
 - Anyone with an account may observe, and anyone can make one unless `anyone_may_join` is false in share/joining.stet. Visitors see nothing.
@@ -46,12 +50,22 @@ The sample event is the one exception to 2 and 6. It comes with the signatures o
 - A settled pairing takes a new result only after either team has asked for a retest. The team that asked can cancel that while no result is waiting to be settled. The retest replaces the score even if it's worse.
 - Once a side has signed 200 entries in one pairing, it can't submit, dispute or ask for a retest there. It can still confirm, withdraw, cancel and call the referee, so an open test can always be settled.
 - A person has one part in a pairing for good: its vehicle's side, its charger's, or referee.
+- A machine starts on build 1, "As entered", and each fix adds the next, up to build 100. A fix needs a name of up to 40 characters and notes of up to 2,000, and neither may be blank. Names may repeat. It leaves readiness as it was.
+- Who logged a fix, and when, is as private as its notes. They're all read on the team's record.
+- The form for a fix lists the machine's pairings that have a score, with the No passes ticked. One where this person couldn't ask for a retest can't be ticked, and says why. Saving signs an ordinary request in each ticked pairing, with a reason such as "Build 2: Firmware 2.4".
+- If a ticked pairing has changed since it was shown, or the machine has had another fix, nothing is saved and the form keeps what was typed. A change to a pairing that isn't ticked stops nothing.
+- A version may name an earlier build, and versions that differ only in a build are different. A new test's form starts on the latest builds, a correction on the side's own version, a dispute on the other side's, and a ruling on the older of the versions that stand. A fix that's logged meanwhile doesn't move an open form's choice.
+- A result is outdated once either machine has a later build than it names. It still scores.
 - A fault follows a machine once the same step has failed with two partners, in results that score now.
+- A fault whose failures are all outdated is marked "Awaiting retests", comes after the others, and is left out of the scoreboard's alert. That's so whichever side logged the fixes, and whether or not a retest has been asked for.
+- On a record, each machine's part opens with a table of its scores, in the order of the partners' codes. Its fixes follow, oldest first, and then each pairing in full.
 - The standings, the grid and the rounds wrap a long machine's or team's name, and never cut it short. The standings don't scroll sideways. On a phone, the grid has only the codes.
 - Rounds are advice. Any pair may record a result at any time.
 - The reason for a cross-check names the machine, its partner in the failure and the first step that failed. Only the officials read it.
-- The order of preference is strict. Among rounds that fill as many bays, a cross-check and a retest beat two untried pairs.
+- A fix check is a retest that's due for an outdated No pass, whoever asked for it, where the pair has been in fewer than three published rounds, run or not. Its reason names each machine that has a later build, and its latest.
+- The order of preference is strict, and fix checks and cross-checks count alike. Among rounds that fill as many bays, one of those and a plain retest beat two untried pairs.
 - The next round leaves out machines that aren't ready, pairs whose result is being signed, and pairs that the current round is still waiting for. A booking that was never run can come back a round later.
-- A machine that has a history or has been in a round can't be removed, and its code is never given to another.
+- A machine that has a history or a fix, or has been in a round, can't be removed, and its code is never given to another.
+- In an event that was saved before there were builds, every machine and result is on build 1.
 - Loading or clearing the sample resets the event's name, venue and dates, and starts the machines' codes again. Clearing keeps accounts, but takes everyone off their teams.
 - While the sample is loaded, the page and the refusal to add a team or a machine both say to clear the sample first. A sample that was saved with additions keeps them until it's cleared, and the warning on clearing says that they go too.
