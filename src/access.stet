@@ -41,6 +41,11 @@ pub fn check_keeper(db: State, tx: Tx, code: Str) {
   }
 }
 
+// Not even an organizer speaks for a machine's team without being on it.
+pub fn check_engineer(db: State, asker: Viewer, code: Str) {
+  if not db.works_on(asker.id, code) { fail calls.forbidden("That isn't your team's machine.") }
+}
+
 // Whether this person may see all of a team's results together.
 pub fn may_see_team(db: State, asker: Viewer, team_id: Str) -> Bool {
   claim result == (asker.is_official or (db.crew.row(asker.id) is some(own) and own == team_id))

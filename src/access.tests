@@ -25,6 +25,7 @@ test "each route keeps users apart" with scenarios {
     :shared("/_calls/teams/list"),
     :shared("/_calls/crew/apply"),
     :shared("/_calls/machines/list"),
+    :shared("/_calls/fixes/builds"),
     :shared("/_calls/event/about"),
     :shared("/_calls/pairings/get"),
     :shared_input("POST /_calls/pairings/sign", "charger"),  // A vehicle may try any charger.

@@ -54,9 +54,11 @@ pub fn closing_rules(before: State, after: State, edit tx: Tx) {
     and after.is_sample == before.is_sample
     and after.teams.all_changes(before.teams, (_, _, _) => false)
     and after.machines.all_changes(before.machines, (_, was, now) => was?.plate == now?.plate)
+    and after.fix_names.all_changes(before.fix_names, (_, _, _) => false)
+    and after.fixes.all_changes(before.fixes, (_, _, _) => false)
 
   kept_final = tx.keeps_rule(
-    "the heading, the teams and the machines stay as they are while the event is closed",
+    "the heading, the teams, the machines and their fixes stay as they are while the event is closed",
     not before.is_closed or is_unchanged,
   )
   proved require kept_final

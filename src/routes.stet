@@ -7,6 +7,7 @@ import ./crew
 import ./desk
 import ./event
 import ./faults
+import ./fixes
 import ./machines
 import ./pairings
 import ./records
@@ -32,6 +33,7 @@ pub fn add(edit router: backend.Router) {
   desk.add_routes(edit router)
   event.add_routes(edit router)
   faults.add_routes(edit router)
+  fixes.add_routes(edit router)
   machines.add_routes(edit router)
   pairings.add_routes(edit router)
   people.add_routes(edit router)

@@ -47,6 +47,8 @@ export mutation clear(edit db: State, edit tx: Tx) {
   }
 
   db.histories.clear()
+  db.fixes.clear()
+  db.fix_names.clear()
   db.rounds.clear()
   db.machines.clear()
   db.applications.clear()

@@ -5,6 +5,7 @@ import server/members
 import server/private_rows { Private }
 import server/saved_state
 import server/store
+import ../share/builds { Build, as_entered }
 import ../share/sides { Pair, Side }
 import ./entry_rules
 import ./history { Entry }
@@ -33,6 +34,12 @@ pub data Nameplate { name: Name, rating: Caption = "", bay: Caption = "" }
 // A machine that isn't ready, as when it's being repaired, is left out of new rounds.
 pub data Machine { team_id: Text, plate: Nameplate, is_ready: Bool = true }
 
+pub type FixNotes = Text
+  where not it.is_blank() and it.char_count() <= 2_000, "Enter notes of up to 2,000 characters."
+
+// The part of a fix that's only for its team and the officials.
+pub data Fix { person: Text, at: Moment, notes: FixNotes }
+
 pub data Round { published: Moment, pairs: List<Pair> } where sides.can_run_together(pairs)
 
 pub type State {
@@ -52,6 +59,11 @@ pub type State {
 
   // These hold every failure's details, so only access.stet and the rules can look inside them.
   pub histories: store.Table<Pair, Private<List<Entry>>> = store.Table(),
+
+  // Everyone sees the names of a machine's fixes, which are those of its builds from 2 on. The
+  // rest may tell of several partners' failures, so it's guarded as the histories are.
+  pub fix_names: store.Table<Text, List<Name>> = store.Table(),       // by code
+  pub fixes: store.Table<(Text, Int), Private<Fix>> = store.Table(),  // by code and build
 }
 
 pub State is store.Tables
@@ -88,6 +100,8 @@ pub State is saved_state.Stored {
       applications: _,
       rounds: _,
       histories,
+      fix_names,
+      fixes,
       vehicles_entered: _,
       chargers_entered: _,
     } = after
@@ -99,7 +113,7 @@ pub State is saved_state.Stored {
     entry_rules.sample_rules(before, after, edit tx)
     entry_rules.people_rules(before, after, edit tx)
 
-    // Loading the sample brings made-up signatures, and clearing it removes them.
+    // Loading the sample brings made-up signatures and a fix, and clearing it removes them.
     swaps_sample = is_sample != before.is_sample
     is_clean_swap = roles.is_organizer(tx.role)
       and if is_sample { before.is_empty() } else { after.is_empty() }
@@ -107,7 +121,8 @@ pub State is saved_state.Stored {
       tx.keeps_rule("the sample never mixes with a real event", not swaps_sample or is_clean_swap)
     proved require kept_apart
 
-    // The rules about histories stay in this function, since no helper may look inside one.
+    // The rules about histories and fixes stay in this function, since no helper may look inside
+    // one.
     only_grows = histories.all_changes(before.histories, (_, was, now) => {
       (earlier, later) = (was else return true, now else return false)
       old_entries = earlier.read(private_rows.read_as(earlier.owner)) else return true
@@ -144,7 +159,7 @@ pub State is saved_state.Stored {
     )
     proved require kept_closed
 
-    // A record prints each signer's name as it is now.
+    // A record prints each of these names as it is now.
     keeps_signers = not before.is_closed or names.all_changes(before.names, (id, was, _) => {
       was is none or histories.all().values().all(stored => {
         stored.read(private_rows.read_as(stored.owner)) is some(entries)
@@ -154,6 +169,14 @@ pub State is saved_state.Stored {
 
     tx.guard_rule("nobody who has signed is renamed while the event is closed", keeps_signers)
 
+    keeps_loggers = not before.is_closed or names.all_changes(before.names, (id, was, _) => {
+      was is none or fixes.all().values().all(stored => {
+        stored.read(private_rows.read_as(stored.owner))?.person != id
+      })
+    })
+
+    tx.guard_rule("nobody who has logged a fix is renamed while the event is closed", keeps_loggers)
+
     is_in_turn = histories.all_changes(before.histories, (_, _, now) => {
       later = now else return true
       entries = later.read(private_rows.read_as(later.owner)) else return false
@@ -162,6 +185,35 @@ pub State is saved_state.Stored {
 
     kept_turns = tx.keeps_rule("nobody signs out of turn", swaps_sample or is_in_turn)
     proved require kept_turns
+
+    only_adds_builds = fix_names.all_changes(before.fix_names, (code, was, now) => {
+      (earlier, later) = (was else [], now else return false)
+      later.size == earlier.size + 1
+        and later[..earlier.size] == earlier
+        and fixes.has((code, later.size + 1))
+    })
+
+    kept_builds = tx.keeps_rule(
+      "a build comes with a fix, and is never renamed or removed",
+      swaps_sample or only_adds_builds,
+    )
+    proved require kept_builds
+
+    only_adds_own_fixes = fixes.all_changes(before.fixes, ((code, build), was, now) => {
+      stored = now else return false
+      fix = stored.read(private_rows.read_as(stored.owner)) else return false
+      was is none
+        and before.latest_build(code) < build <= after.latest_build(code)
+        and before.works_on(tx.user_id, code)
+        and fix.person == tx.user_id
+        and fix.at == tx.now
+    })
+
+    kept_fixes = tx.keeps_rule(
+      "people log fixes only as themselves, for their own team, and none is changed or removed",
+      swaps_sample or only_adds_own_fixes,
+    )
+    proved require kept_fixes
   }
 
   fn invariants(before: State, after: State, edit checks: saved_state.Checks) {
@@ -193,7 +245,9 @@ pub State is saved_state.Stored {
   }
 }
 
-pub fn State.is_empty(self) -> Bool { @teams.size() == 0 and @histories.size() == 0 }
+pub fn State.is_empty(self) -> Bool {
+  @teams.size() == 0 and @histories.size() == 0 and @fix_names.size() == 0 and @fixes.size() == 0
+}
 
 pub fn State.has_machines(self, team_id: Str) -> Bool {
   @machines.all().values().any(machine => machine.team_id == team_id)
@@ -222,13 +276,31 @@ fn State.side_of_machine(self, code: Str) -> Side? {
 }
 
 pub fn State.is_on_record(self, code: Str) -> Bool {
-  @histories.all().keys().any(pair => pair.has(code))
+  @fix_names.has(code)
+    or @histories.all().keys().any(pair => pair.has(code))
     or @rounds.all().values().any(round => round.pairs.any(pair => pair.has(code)))
 }
 
 // A history has two teams, so its owner is the pairing, and access.stet says who belongs to that.
 pub fn State.put_history(edit self, pair: Pair, take entries: List<Entry>) {
   @histories.put(pair, Private("{pair.vehicle}/{pair.charger}", entries))
+}
+
+pub fn State.latest_build(self, code: Str) -> Int {
+  1 + (@fix_names.read(code, names => Int(names.size)) else 0)
+}
+
+// The oldest comes first.
+pub fn State.builds_of(self, code: Str) -> List<Build> {
+  names = @fix_names.get(code) else []
+  [as_entered] + List.filled_by(names.size, i => Build { number: i + 2, name: names[i] })
+}
+
+pub fn State.add_fix(edit self, code: Str, team_id: Str, name: Name, take fix: Fix) {
+  var names = @fix_names.get(code) else []
+  names.push(name)
+  @fixes.insert((code, names.size + 1), Private(team_id, fix))
+  @fix_names.put(code, names)
 }
 
 fn State.may_sign(self, tx: saved_state.Tx, pair: Pair, entry: Entry) -> Bool {

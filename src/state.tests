@@ -218,3 +218,49 @@ test "the sample's teams and machines can be changed, but not added to" {
   expect is_allowed("olga", :organizer, sample, db => db.teams.put("alder", birch))
   expect is_allowed("olga", :organizer, sample, db => db.machines.remove("V1"))
 }
+
+fn log_fix(edit db: State, person: Str = "ann", at: Moment = Moment.epoch()) {
+  db.add_fix("V1", "alder", "Firmware 2.4", Fix { person, at, notes: "Added the roots" })
+}
+
+fn fixed_event() -> State {
+  var db = small_event()
+  log_fix(edit db)
+  db
+}
+
+test "people log fixes only as themselves, for their own team, and at the real time" {
+  expect is_allowed("ann", db => log_fix(edit db))
+  expect not is_allowed("cy", db => log_fix(edit db, "cy"))
+  expect not is_allowed("olga", :organizer, db => log_fix(edit db, "olga"))
+  expect not is_allowed("ann", db => log_fix(edit db, "amy"))
+  expect not is_allowed("ann", db => log_fix(edit db, at: Moment.epoch() + 1h))
+}
+
+test "a build and its fix come together, and neither is changed or removed, nor is its machine" {
+  other = Private("alder", Fix { person: "ann", at: Moment.epoch(), notes: "Something else" })
+  expect not is_allowed("ann", db => db.fix_names.put("V1", ["Firmware 2.4"]))
+  expect not is_allowed("ann", db => db.fixes.put(("V1", 2), other))
+
+  before = fixed_event()
+  expect is_allowed("ann", :organizer, before, db => log_fix(edit db))
+  expect not is_allowed("ann", :organizer, before, db => db.fix_names.put("V1", ["Renamed"]))
+  expect not is_allowed("ann", :organizer, before, db => {
+    db.fix_names.put("V1", ["Renamed"])
+    log_fix(edit db)
+  })
+
+  expect not is_allowed("ann", :organizer, before, db => db.fix_names.remove("V1"))
+  expect not is_allowed("ann", :organizer, before, db => db.fixes.put(("V1", 2), other))
+  expect not is_allowed("ann", :organizer, before, db => db.fixes.remove(("V1", 2)))
+  expect not is_allowed("ann", :organizer, before, db => db.machines.remove("V1"))
+}
+
+test "while the event is closed, no fix is logged, and nobody who has logged one is renamed" {
+  expect not is_allowed(
+    "ann",
+    before: State { ..small_event(), is_closed: true },
+    db => log_fix(edit db),
+  )
+  expect needs_an_open_event(fixed_event(), db => db.names.put("ann", "Annie"))
+}
