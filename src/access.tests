@@ -13,7 +13,7 @@ import ./pairings
 import ./people { invited }
 import ./sample
 import ./teams
-import ./yard
+import ./yard { v1_with }
 
 // This fails if a user can see or change what's another's, or use what's only for staff. It finds
 // each export by itself, and what everyone is meant to see is listed here.
@@ -111,8 +111,6 @@ test "no outsider can tell what was withdrawn, disputed, voided or ruled, or how
     }
   })
 }
-
-fn v1_with(charger: Str) -> Pair { Pair { vehicle: "V1", charger } }
 
 // C1 isn't tried, C3 is being signed, C4 passes, and C5 doesn't and is due a retest.
 fn calm_day(cast: yard.Cast) -> Reply {

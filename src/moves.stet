@@ -52,7 +52,8 @@ pub fn refusal(entries: [Entry], entry: Entry) -> Text? {
   flaw(history.status_of(entries), entry)
 }
 
-fn move_refusal(entries: [Entry], person: Str, side: Side?, move: Move) -> Text? {
+// Returns why this person can't make that move now, whatever they'd write in it.
+pub fn move_refusal(entries: [Entry], person: Str, side: Side?, move: Move) -> Text? {
   if entries.any(earlier => earlier.person == person and earlier.side != side) {
     return "You've taken part in this pairing in another role, so someone else has to do this."
   }

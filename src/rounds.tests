@@ -1,10 +1,10 @@
 import test_tabs { css }
-import server/scenarios { TestClient, wait }
+import server/scenarios { TestClient }
 import ../share/sheets { Sheet, Step, clean_pass }
 import ./account { signed_in }
 import ./history { tripped }
 import ./main { play }
-import ./yard { v1_c1 }
+import ./yard { Field, refused_contract, v1_c1 }
 import ./sample
 
 with scenarios
@@ -122,32 +122,16 @@ test "an organizer includes and leaves out pairs, and the rest is planned round 
   })
 }
 
-// V1 to V3 and C1 to C3, each on its own team.
-data Field { office: TestClient, drivers: List<TestClient>, operators: List<TestClient> }
-
-fn three_by_three(only_ready: Str) -> Field {
-  cast = yard.set_up()
-  office = cast.organizer
-  drivers: List<TestClient> = [
-    cast.ann,
-    cast.bo,
-    yard.engineer(office, "ed", :vehicle, "Elm", "Estate"),
-  ]
-  operators: List<TestClient> = [
-    cast.cy,
-    cast.di,
-    yard.engineer(office, "flo", :charger, "Flint", "Flash"),
-  ]
+fn open_only(field: Field, ready: Str) {
   for code in ["C1", "C2", "C3"] {
-    office.send(Server.machines.set_ready(code, code == only_ready))
+    field.cast.organizer.send(Server.machines.set_ready(code, code == ready))
   }
-
-  Field { office, drivers, operators }
 }
 
-fn Field.settle(self, vehicle: Int, charger: Int, sheet: Sheet) {
-  wait(1m)
-  yard.agree(@drivers[vehicle - 1], @operators[charger - 1], sheet)
+fn three_by_three(only_ready: Str) -> Field {
+  field = yard.three_by_three()
+  open_only(field, only_ready)
+  field
 }
 
 fn described(suggestions: [Suggestion]) -> List<Text> {
@@ -163,8 +147,8 @@ fn described(suggestions: [Suggestion]) -> List<Text> {
   })
 }
 
-fn Field.round(self) -> List<Text> {
-  described(@office.send(Server.rounds.propose([], [])).chosen)
+fn round(field: Field) -> List<Text> {
+  described(field.cast.organizer.send(Server.rounds.propose([], [])).chosen)
 }
 
 test "a round is the same whichever step a rival failed" {
@@ -172,18 +156,16 @@ test "a round is the same whichever step a rival failed" {
     field = three_by_three("C2")
     field.settle(1, 1, sheets.ended_at(each(Step.all), "It gave up"))
     field.settle(2, 2, tripped)
-    expect field.round() == ["V3 C2: untried"]
+    expect round(field) == ["V3 C2: untried"]
   })
 }
-
-const refused_contract = sheets.ended_at(:authorized, "No contract")
 
 test "a lone failure is cross-checked against a partner that has passed" {
   play(() => {
     field = three_by_three("C2")
     field.settle(1, 1, refused_contract)
     field.settle(2, 2, clean_pass)
-    expect field.round() == ["V1 C2: V1 failed to authorize with C1"]
+    expect round(field) == ["V1 C2: V1 failed to authorize with C1"]
   })
 }
 
@@ -193,8 +175,9 @@ test "a machine that has passed since its failure no longer comes first" {
     field.settle(1, 1, refused_contract)
     field.settle(2, 3, clean_pass)
     field.settle(1, 2, clean_pass)
-    expect field.round() == ["V3 C3: untried"]
-    expect described(field.office.send(Server.rounds.propose([], [])).others) == ["V1 C3: untried"]
+    expect round(field) == ["V3 C3: untried"]
+    expect described(field.cast.organizer.send(Server.rounds.propose([], [])).others)
+      == ["V1 C3: untried"]
   })
 }
 
@@ -204,9 +187,9 @@ test "a failure after a pass is cross-checked, until its partner has two recent 
     field.settle(1, 2, clean_pass)
     field.settle(2, 3, clean_pass)
     field.settle(1, 1, refused_contract)
-    expect field.round() == ["V1 C3: V1 failed to authorize with C1"]
+    expect round(field) == ["V1 C3: V1 failed to authorize with C1"]
     field.settle(2, 1, tripped)
-    expect field.round() == ["V3 C3: untried"]
+    expect round(field) == ["V3 C3: untried"]
   })
 }
 
@@ -217,9 +200,9 @@ test "a cross-check goes by the result that scores now, and names its first fail
     field.settle(2, 3, clean_pass)
     field.settle(1, 2, clean_pass)
     yard.sign(field.drivers[0], :asked_for_retest("New contract"))
-    expect field.round() == ["V3 C3: untried"]
+    expect round(field) == ["V3 C3: untried"]
     field.settle(1, 1, Sheet { ..tripped, released: :failed })
-    expect field.round() == ["V1 C3: V1 failed to deliver power with C1"]
+    expect round(field) == ["V1 C3: V1 failed to deliver power with C1"]
   })
 }
 

@@ -1,11 +1,12 @@
 // The small event that most scenes begin with.
 import calls { ExportCall, Seen }
-import server/scenarios { TestClient }
+import server/scenarios { TestClient, wait }
 import ../share/progress { Outcome }
-import ../share/sheets { Sheet }
+import ../share/sheets { Sheet, clean_pass }
 import ../share/sides { Pair, Side }
 import ./account { joined, signed_in }
 import ./crew
+import ./fixes
 import ./machines { Nameplate }
 import ./pairings { Act }
 import ./people { id_of, invited }
@@ -74,3 +75,45 @@ pub fn agree(driver: TestClient, operator: TestClient, sheet: Sheet) {
   details = operator.send(Server.pairings.get(pair)).details else panic("they're an outsider")
   sign(operator, :confirmed(details.lines.size - 1), pair: pair)
 }
+
+// The call that this person's form for a fix would make now, with the ticks as they're offered.
+pub fn fixing(person: TestClient, name: Str = "Firmware 2.4", notes: Str = fix_notes) -> ExportCall<()> {
+  code = machine_of(person)
+  offer = person.send(Server.fixes.offer(code))
+  ticked = offer.choices.filter(it => it.outcome is :no_pass and it.obstacle is none)
+  basis = fixes.Basis { code, build: offer.latest.number, ticked: ticked.map(it => it.place) }
+  Server.fixes.log(Seen.of(basis), name, notes)
+}
+
+pub fn fix(person: TestClient, name: Str = "Firmware 2.4") { person.send(fixing(person, name)) }
+
+pub const fix_notes = "Added the roots that C1 and C2 use"
+pub const refused_contract = sheets.ended_at(:authorized, "No contract")
+
+// V1 to V3 and C1 to C3, each on its own team.
+pub data Field { cast: Cast, drivers: List<TestClient>, operators: List<TestClient> }
+
+pub fn three_by_three() -> Field {
+  cast = set_up()
+  Field {
+    drivers: [cast.ann, cast.bo, engineer(cast.organizer, "ed", :vehicle, "Elm", "Estate")],
+    operators: [cast.cy, cast.di, engineer(cast.organizer, "flo", :charger, "Flint", "Flash")],
+    cast,
+  }
+}
+
+pub fn Field.settle(self, vehicle: Int, charger: Int, sheet: Sheet) {
+  wait(1m)
+  agree(@drivers[vehicle - 1], @operators[charger - 1], sheet)
+}
+
+// V1 has failed to authorize with C1 and with C2, and then passed with C3.
+pub fn troubled_field() -> Field {
+  field = three_by_three()
+  field.settle(1, 1, refused_contract)
+  field.settle(1, 2, refused_contract)
+  field.settle(1, 3, clean_pass)
+  field
+}
+
+pub fn v1_with(charger: Str) -> Pair { Pair { vehicle: "V1", charger } }
