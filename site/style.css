@@ -60,6 +60,15 @@
 .team > .list { margin-block: .25rem 0 }
 .machine > div { flex: 1 }
 .machine > label { flex: none }
+.machine { flex-wrap: wrap; row-gap: .25rem }
+.machine > .machine-builds { flex: 1 0 100%; align-items: baseline; font-size: .875rem }
+.machine-builds > :first-child {
+  flex: 1 1 8rem;
+  border: 0;
+  color: var(--muted-foreground);
+  overflow-wrap: anywhere;
+}
+.machine-builds summary { padding-block: 0 }
 
 .code.ours {
   border-color: var(--primary);
@@ -149,6 +158,11 @@
 .fault-alert svg { color: var(--fail) }
 .fault-alert span { flex: 1 1 16rem }
 .fault-alert b { color: var(--primary-text); font-weight: 600 }
+
+/* The form for a fix */
+.hint { margin-top: -.75rem; color: var(--muted-foreground) }
+.retests label { display: flex; align-items: start; width: 100% }
+.retests .named { flex: 1; overflow-wrap: anywhere }
 
 /* A pairing */
 .reading { width: 100%; max-width: 48rem; margin-inline: auto }

@@ -77,7 +77,11 @@ pub fn agree(driver: TestClient, operator: TestClient, sheet: Sheet) {
 }
 
 // The call that this person's form for a fix would make now, with the ticks as they're offered.
-pub fn fixing(person: TestClient, name: Str = "Firmware 2.4", notes: Str = fix_notes) -> ExportCall<()> {
+pub fn fixing(
+  person: TestClient,
+  name: Str = "Firmware 2.4",
+  notes: Str = fix_notes,
+) -> ExportCall<()> {
   code = machine_of(person)
   offer = person.send(Server.fixes.offer(code))
   ticked = offer.choices.filter(it => it.outcome is :no_pass and it.obstacle is none)

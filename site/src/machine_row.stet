@@ -4,13 +4,21 @@ import editing { Draft }
 import icons { Icon }
 import widgets/dialog
 import widgets/menus
+import ../../share/builds { Build }
 import ../../share/sides { Side }
 import ../../src/machines { ListedMachine, Nameplate }
 import ../../src/teams { ListedTeam }
 import ./forms { Field, FormButtons, FormDialog }
 import ./status_view
 
-pub view MachineRow(machine: ListedMachine, may_set_ready: Bool, may_edit: Bool = false) {
+// `children` go beside the machine's builds.
+pub view MachineRow(
+  machine: ListedMachine,
+  builds: List<Build>,
+  may_set_ready: Bool,
+  may_edit: Bool = false,
+  children: view(),
+) {
   // The switch shows what's being saved until the server replies.
   live is_ready =
     Server.machines.set_ready.pending_for(machine.code)?.is_ready else machine.is_ready
@@ -36,7 +44,25 @@ pub view MachineRow(machine: ListedMachine, may_set_ready: Bool, may_edit: Bool 
       <span class="badge">"Not ready"</span>
     }
     <MachineMenu machine={machine} may_edit={may_edit}/>
+    <div class="row machine-builds">
+      <BuildList builds={builds}/>
+      children()
+    </div>
   </li>
+}
+
+// Shows the latest, which opens to show the earlier ones.
+view BuildList(builds: List<Build>) {
+  latest = builds.last() else return
+
+  if builds.size == 1 {
+    <span>{latest.label()}</span>
+  } else {
+    <details>
+      <summary>{latest.label()}</summary>
+      for build in builds[..builds.size - 1].reversed() { <p>{build.label()}</p> }
+    </details>
+  }
 }
 
 pub fn caption(plate: Nameplate) -> Text { status_view.dotted([plate.bay, plate.rating]) }

@@ -1,17 +1,23 @@
 // How a machine and the progress of a pairing are shown, on every screen.
-import ../../share/progress { Progress }
+import ../../share/progress { Outcome, Progress }
 import ../../src/machines { ListedMachine }
 
 pub view ProgressBadges(progress: Progress) {
   <span class="row badges">
-    match progress.outcome {
-      :passed => <span class="badge success">"Passed"</span>
-      :no_pass => <span class="badge danger">"No pass"</span>
-      :untried => if not progress.is_unsettled { <span class="badge">"Not tried"</span> }
+    if progress.outcome is not :untried or not progress.is_unsettled {
+      <OutcomeBadge outcome={progress.outcome}/>
     }
     if progress.is_unsettled { <span class="badge warning">"Being signed"</span> }
     if progress.is_retest_due { <span class="badge primary">"Retest due"</span> }
   </span>
+}
+
+pub view OutcomeBadge(outcome: Outcome) {
+  match outcome {
+    :passed => <span class="badge success">"Passed"</span>
+    :no_pass => <span class="badge danger">"No pass"</span>
+    :untried => <span class="badge">"Not tried"</span>
+  }
 }
 
 pub view MachineName(machine: ListedMachine, is_ours: Bool = false) {

@@ -3,12 +3,15 @@ import calls
 import icons { Icon }
 import widgets/dialog
 import widgets/menus
+import ../../share/builds { Build }
 import ../../share/sides { Side }
 import ../../src/account { Me }
 import ../../src/crew
 import ../../src/event
+import ../../src/fixes
 import ../../src/machines { ListedMachine }
 import ../../src/teams { ListedTeam }
+import ./fix_form { FixButton, FixDialog }
 import ./forms { ReopenFirst }
 import ./layout { Shell }
 import ./machine_row { MachineRow, NewMachineDialog }
@@ -18,10 +21,12 @@ view TeamsScreen() at "/teams" in Shell {
   live me = await Server.account.me()
   live entered = await Server.teams.list()
   live yard = await Server.machines.list()
+  live builds = await Server.fixes.builds()
   live about = await Server.event.about()
   live may_edit = @me.is_organizer and not @about.is_closed
   live may_add = @may_edit and not @about.is_sample
   var adding: Side? = none
+  var fixing: Text? = none
 
   <title>"Teams"</title>
   <h1>"Teams and machines"</h1>
@@ -49,18 +54,31 @@ view TeamsScreen() at "/teams" in Shell {
           <TeamCard
             team={team}
             fleet={@yard.filter(it => it.team_id == team.id)}
+            builds={@builds}
             me={@me}
+            is_closed={@about.is_closed}
             may_edit={@may_edit}
             may_add={@may_add}
+            on.fix={@fixing = value}
           />
         }
       </section>
     }
   </div>
   if @adding is some(side) { <NewTeamDialog side={side} on.close={@adding = none}/> }
+  if @fixing is some(code) { <FixDialog code={code} on.close={@fixing = none}/> }
 }
 
-view TeamCard(team: ListedTeam, fleet: List<ListedMachine>, me: Me, may_edit: Bool, may_add: Bool) {
+view TeamCard(
+  team: ListedTeam,
+  fleet: List<ListedMachine>,
+  builds: Map<Text, List<Build>>,
+  me: Me,
+  is_closed: Bool,
+  may_edit: Bool,
+  may_add: Bool,
+  on.fix: Text,
+) {
   live is_mine = me.team?.id == team.id
 
   <article class="card team">
@@ -93,11 +111,22 @@ view TeamCard(team: ListedTeam, fleet: List<ListedMachine>, me: Me, may_edit: Bo
     if fleet.is_empty() { <p class="muted">"No {team.side.name}s yet."</p> }
     <ul class="list">
       for machine in fleet {
+        own_builds = builds.get(machine.code) else []
         <MachineRow
           machine={machine}
+          builds={own_builds}
           may_set_ready={me.is_organizer or @is_mine}
           may_edit={may_edit}
-        />
+        >
+          if @is_mine {
+            <FixButton
+              code={machine.code}
+              latest_build={own_builds.size}
+              is_closed={is_closed}
+              on.click={on.fix(machine.code)}
+            />
+          }
+        </MachineRow>
       }
     </ul>
     if not team.engineers.is_empty() {
