@@ -1,4 +1,5 @@
 // A test sheet: how each of the five steps of a charging session went.
+import ./builds { Builds, first_builds }
 
 // `verb` follows "failed to", and `noun` fits in a square of the grid.
 pub table Step | label: Str          | verb: Str          | noun: Str {
@@ -24,6 +25,7 @@ pub data Sheet {
   stopped: Mark,
   released: Mark,
   notes: Notes = "",
+  builds: Builds = first_builds,  // The default is for sheets from before there were builds.
 }
 
 pub const clean_pass = Sheet {
@@ -67,7 +69,7 @@ pub fn Sheet.mark(self, step: Step) -> Mark {
 }
 
 pub fn Sheet.is_pass(self) -> Bool {
-  claim result == (Sheet { ..self, notes: "" } == clean_pass)
+  claim result == (Sheet { ..self, notes: "", builds: first_builds } == clean_pass)
 
   Step.all.all(step => @mark(step) is :passed)
 }

@@ -204,7 +204,18 @@
   font-size: .85rem;
 }
 .marks b { display: flex; gap: .25rem; align-items: center; color: var(--ink) }
-.marks .differs { outline: 2px solid var(--foreground); outline-offset: -2px }
+.builds {
+  display: flex;
+  flex-wrap: wrap;
+  gap: .25rem 1.25rem;
+  margin: 0;
+  padding: 0;
+  font-size: .85rem;
+  list-style: none;
+}
+.builds li { margin: 0; overflow-wrap: anywhere }
+.builds .differs { padding-inline: .5rem; border-radius: 4px }
+:is(.marks, .builds) .differs { outline: 2px solid var(--foreground); outline-offset: -2px }
 .notes {
   padding-inline-start: .75rem;
   border-inline-start: 3px solid var(--border);
@@ -222,9 +233,15 @@
 .history { display: grid; gap: 1rem; margin: 0; padding-inline-start: 1.75rem }
 .history > li { margin: 0 }
 .history > li > small { display: block; color: var(--muted-foreground) }
-.history :is(.marks, .notes) { margin-top: .4rem }
+.history :is(.builds, .marks, .notes) { margin-top: .4rem }
 .history .marks li { padding: .2rem .5rem; font-size: .75rem; gap: 0 }
 
+.build-choices {
+  display: grid;
+  grid-template-columns: repeat(auto-fit, minmax(min(14rem, 100%), 1fr));
+  gap: .75rem;
+}
+.build-choices select { width: 100%; min-width: 0 }
 .step-choice {
   display: grid;
   grid-template-columns: 1.4fr repeat(3, 1fr);

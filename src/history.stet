@@ -20,6 +20,13 @@ pub type Act =
 // `side` is none for a referee.
 pub data Entry { person: Text, side: Side?, at: Moment, act: Act }
 
+pub fn Act.sheet(self) -> Sheet? {
+  match self {
+    :submitted(sheet) | :disputed(sheet) | :ruled(sheet) => sheet
+    else => none
+  }
+}
+
 pub data Version { position: Int, person: Text, sheet: Sheet }
 
 // `position` is that of the confirmation or the ruling that settled it.
@@ -82,6 +89,7 @@ pub fn progress_of(entries: [Entry]) -> Progress {
   Progress {
     outcome: if score.sheet.is_pass() { :passed } else { :no_pass },
     settled_at: entries[score.position].at,
+    builds: score.sheet.builds,
     is_unsettled,
     is_retest_due: status.retest_for is not none and not is_unsettled,
   }

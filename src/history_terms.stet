@@ -187,17 +187,18 @@ pub spec fn is_explained(entries: [Entry], entry: Entry) -> Bool {
 
 // This fixes every field, so that none can tell of a dispute, a ruling or the step that failed.
 pub spec fn is_progress(entries: [Entry], progress: Progress) -> Bool {
-  Progress { outcome, settled_at, is_unsettled, is_retest_due } = progress
+  Progress { outcome, settled_at, builds, is_unsettled, is_retest_due } = progress
   end = entries.size
   shows_score = if is_settled(entries, end) {
     every score: Score {
       if is_score(entries, end, score) {
         settled_at == entries[score.position].at
+          and builds == score.sheet.builds
           and outcome == if score.sheet.is_pass() { :passed } else { :no_pass }
       }
     }
   } else {
-    outcome is :untried and settled_at is none
+    outcome is :untried and settled_at is none and builds is none
   }
 
   shows_score

@@ -1,6 +1,7 @@
 // Reading a pairing, and signing the next entry in its history.
 import calls { Seen }
 import server/backend { Tx, User }
+import ../share/builds { Builds, Catalog }
 import ../share/progress { Progress }
 import ../share/sheets { Sheet }
 import ../share/sides { Pair, Side }
@@ -40,6 +41,7 @@ pub data Details {
 pub data Pairing {
   vehicle: ListedMachine,
   charger: ListedMachine,
+  catalog: Catalog,
   progress: Progress,
   details: Details?,
 }
@@ -80,8 +82,18 @@ export mutation sign(edit db: State, edit tx: Tx, seen: Seen<Place>, act: Act) {
 
   entry = Entry { person: tx.user_id, side: db.side_of(tx.user_id, pair), at: tx.now, act }
   if moves.refusal(entries, entry) is some(reason) { fail calls.invalid(reason) }
+  if act.sheet() is some(sheet) { check_builds(db, pair, sheet.builds) }
   entries.push(entry)
   db.put_history(pair, entries)
+}
+
+fn check_builds(db: State, pair: Pair, builds: Builds) {
+  for side in Side.all {
+    (code, number) = (pair.machine(side), builds.of(side))
+    if not (1 <= number <= db.latest_build(code)) {
+      fail calls.invalid("{code} has no build {number}.")
+    }
+  }
 }
 
 pub fn check_exists(db: State, pair: Pair) {
@@ -92,6 +104,11 @@ pub fn shown(db: State, viewer: Viewer, pair: Pair) -> Pairing {
   Pairing {
     vehicle: machines.listed(db, pair.vehicle),
     charger: machines.listed(db, pair.charger),
+    catalog: Catalog {
+      pair,
+      vehicle: db.builds_of(pair.vehicle),
+      charger: db.builds_of(pair.charger),
+    },
     progress: access.progress_of(db, pair),
     details: access.history_of(db, viewer, pair).map(entries => details(db, viewer, pair, entries)),
   }

@@ -5,7 +5,7 @@ import server/members
 import server/private_rows { Private }
 import server/saved_state
 import server/store
-import ../share/builds { Build, as_entered }
+import ../share/builds { Build, Builds, as_entered }
 import ../share/sides { Pair, Side }
 import ./entry_rules
 import ./history { Entry }
@@ -185,6 +185,21 @@ pub State is saved_state.Stored {
 
     kept_turns = tx.keeps_rule("nobody signs out of turn", swaps_sample or is_in_turn)
     proved require kept_turns
+
+    // Otherwise a result could come to be credited to a fix that's logged later.
+    names_real_builds = histories.all_changes(before.histories, (pair, _, now) => {
+      later = now else return true
+      entries = later.read(private_rows.read_as(later.owner)) else return false
+      Builds { vehicle, charger } = entries.last()?.act.sheet()?.builds else return true
+      1 <= vehicle <= before.latest_build(pair.vehicle)
+        and 1 <= charger <= before.latest_build(pair.charger)
+    })
+
+    kept_real_builds = tx.keeps_rule(
+      "a version or a ruling names only builds that exist",
+      swaps_sample or names_real_builds,
+    )
+    proved require kept_real_builds
 
     only_adds_builds = fix_names.all_changes(before.fix_names, (code, was, now) => {
       (earlier, later) = (was else [], now else return false)

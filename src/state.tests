@@ -264,3 +264,13 @@ test "while the event is closed, no fix is logged, and nobody who has logged one
   )
   expect needs_an_open_event(fixed_event(), db => db.names.put("ann", "Annie"))
 }
+
+test "a version or a ruling names only builds that exist" {
+  var before = event_with(dispute)
+  log_fix(edit before)
+  (vehicle, charger) = (each(0..=3), each(0..=2))
+  sheet = yard.on_builds(tripped, vehicle, charger)
+  entry = each(by_vehicle(:submitted(sheet)), by_referee(:ruled(sheet)))
+  expect is_allowed(entry.person, :referee, before, db => db.put_history(v1_c1, dispute + [entry]))
+    == (vehicle is (1 | 2) and charger == 1)
+}

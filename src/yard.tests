@@ -1,6 +1,7 @@
 // The small event that most scenes begin with.
 import calls { ExportCall, Seen }
 import server/scenarios { TestClient, wait }
+import ../share/builds { Builds }
 import ../share/progress { Outcome }
 import ../share/sheets { Sheet, clean_pass }
 import ../share/sides { Pair, Side }
@@ -121,3 +122,7 @@ pub fn troubled_field() -> Field {
 }
 
 pub fn v1_with(charger: Str) -> Pair { Pair { vehicle: "V1", charger } }
+
+pub fn on_builds(sheet: Sheet, vehicle: Int, charger: Int = 1) -> Sheet {
+  Sheet { ..sheet, builds: Builds { vehicle, charger } }
+}

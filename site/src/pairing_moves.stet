@@ -1,11 +1,12 @@
 // The buttons under a pairing, and the forms that they open. The server says which to offer.
 import calls
 import widgets/toasts
+import ../../share/builds { Catalog }
 import ../../share/sheets { Sheet }
 import ../../src/pairings { Act, Details, Move }
 import ./sheet_form { ReasonForm, SheetForm }
 
-pub view Moves(details: Details) {
+pub view Moves(details: Details, catalog: Catalog) {
   live decision = calls.deciding_on(details.place)
   live ours = details.offered.first_where(it => it.signature.side == details.own_side)
   live theirs = details.offered.first_where(it => it.signature.side != details.own_side)
@@ -44,6 +45,8 @@ pub view Moves(details: Details) {
       start={
         if @is_dispute { @theirs.map(it => Sheet { ..it.sheet, notes: "" }) } else { @ours?.sheet }
       }
+      start_builds={(if @is_dispute { @theirs } else { @ours })?.sheet.builds}
+      catalog={catalog}
       on.sign={await sign(if @is_dispute { :disputed(value) } else { :submitted(value) })}
       on.cancel={@writing = none}
     >
@@ -66,6 +69,8 @@ pub view Moves(details: Details) {
       hint="What is the ruling based on?"
       submit="Sign the ruling"
       start={none}
+      start_builds={details.offered.first()?.sheet.builds}
+      catalog={catalog}
       on.sign={await sign(:ruled(value))}
       on.cancel={@writing = none}
     />

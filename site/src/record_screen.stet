@@ -61,10 +61,13 @@ view PartnerResult(pairing: Pairing, partner: ListedMachine) {
   <article class="stack">
     <div class="row">
       <h3>"With {partner.code} {partner.plate.name}, {partner.team}"</h3>
-      <ProgressBadges progress={pairing.progress}/>
+      <ProgressBadges
+        progress={pairing.progress}
+        is_outdated={pairing.progress.is_outdated(pairing.catalog.latest())}
+      />
     </div>
     if details.settled is some(settled) {
-      <Marks sheet={settled.sheet}/>
+      <Marks sheet={settled.sheet} catalog={pairing.catalog}/>
       <div class="signatures">
         for line in settled.signatures { <Signature line={line}/> }
       </div>
@@ -74,7 +77,7 @@ view PartnerResult(pairing: Pairing, partner: ListedMachine) {
 
     // The history is left out when the signatures above are all that it has.
     if details.lines.size > (details.settled?.signatures.size else 0) {
-      <History lines={details.lines}/>
+      <History lines={details.lines} catalog={pairing.catalog}/>
     }
   </article>
 }

@@ -1,10 +1,13 @@
 // How a test sheet and its signatures are drawn.
 import icons { Icon }
 import locale
+import ../../share/builds { Builds, Catalog }
 import ../../share/sheets { Mark, Sheet, Step }
+import ../../share/sides { Side }
 import ../../src/pairings { Line }
 
-pub view Marks(sheet: Sheet, differs_from: Sheet? = none) {
+pub view Marks(sheet: Sheet, catalog: Catalog, differs_from: Sheet? = none) {
+  <TestedBuilds builds={sheet.builds} catalog={catalog} differs_from={differs_from?.builds}/>
   <ol class="marks">
     for step in Step.all {
       mark = sheet.mark(step)
@@ -18,6 +21,16 @@ pub view Marks(sheet: Sheet, differs_from: Sheet? = none) {
     }
   </ol>
   if not sheet.notes.is_blank() { <p class="notes">{sheet.notes}</p> }
+}
+
+pub view TestedBuilds(builds: Builds, catalog: Catalog, differs_from: Builds? = none) {
+  <ul class="builds">
+    for side in Side.all {
+      <li class.differs={differs_from is some(other) and other.of(side) != builds.of(side)}>
+        <b>{catalog.pair.machine(side)}</b>" {catalog.named(builds, side).label()}"
+      </li>
+    }
+  </ul>
 }
 
 pub view MarkIcon(mark: Mark) {
@@ -39,14 +52,17 @@ pub view Signature(line: Line) {
   </p>
 }
 
-pub view History(lines: List<Line>) {
+pub view History(lines: List<Line>, catalog: Catalog) {
   <ol class="history">
     for line in lines {
       <li>
         <b>{headline(line)}</b>
         <small>"{line.name}, {capacity(line)}, {locale.date_time(line.at)}"</small>
         match line.act {
-          :submitted(sheet) | :disputed(sheet) | :ruled(sheet) => <Marks sheet={sheet}/>
+          :submitted(sheet) | :disputed(sheet) | :ruled(sheet) => <Marks
+            sheet={sheet}
+            catalog={catalog}
+          />
           :asked_for_retest(text) | :voided(text) => <p class="notes">{text}</p>
           else => {}
         }

@@ -2,11 +2,12 @@
 import ../../share/progress { Outcome, Progress }
 import ../../src/machines { ListedMachine }
 
-pub view ProgressBadges(progress: Progress) {
+pub view ProgressBadges(progress: Progress, is_outdated: Bool = false) {
   <span class="row badges">
     if progress.outcome is not :untried or not progress.is_unsettled {
       <OutcomeBadge outcome={progress.outcome}/>
     }
+    if is_outdated { <span class="badge">"Outdated"</span> }
     if progress.is_unsettled { <span class="badge warning">"Being signed"</span> }
     if progress.is_retest_due { <span class="badge primary">"Retest due"</span> }
   </span>
