@@ -7,6 +7,7 @@ import ./event
 import ./fixes
 import ./main { play }
 import ./people { id_of }
+import ./rounds
 import ./scoreboard
 import ./yard { fix_notes, v1_with }
 
@@ -98,6 +99,8 @@ test "a form that has been overtaken is refused once, and keeps what was typed" 
 
     tab.click("Save the fix")
     expect saved(cast.ann) == (2, ["C1", "C2"])
+    proposal = cast.referee.send(Server.rounds.propose([], []))
+    expect (proposal.chosen + proposal.others).count(it => it.reason is :fix_check(_)) == 2
     if has_heard { wait(15s) }
     teammate.click("Save the fix")
     wait(1m)

@@ -1,5 +1,6 @@
 // A pairing as a row in a list, such as a round's. It has only what outsiders may know.
 import fields
+import ../share/builds { Builds }
 import ../share/progress { Progress }
 import ../share/sides { Pair }
 import ./access
@@ -9,6 +10,10 @@ import ./state { State }
 pub data Fixture { pair: Pair, vehicle: ListedMachine, charger: ListedMachine, progress: Progress }
 
 pub Fixture is fields.Fields
+
+pub fn Fixture.is_outdated(self) -> Bool {
+  @progress.is_outdated(Builds { vehicle: @vehicle.latest_build, charger: @charger.latest_build })
+}
 
 pub fn of(db: State, pair: Pair) -> Fixture {
   Fixture {

@@ -17,6 +17,7 @@ pub data ListedMachine {
   team: Text,
   plate: Nameplate,
   is_ready: Bool,
+  latest_build: Int,
 }
 
 pub fn find(db: State, code: Str) -> Machine {
@@ -26,7 +27,15 @@ pub fn find(db: State, code: Str) -> Machine {
 pub fn listed(db: State, code: Str) -> ListedMachine {
   Machine { team_id, plate, is_ready } = find(db, code)
   team = teams.find(db, team_id)
-  ListedMachine { code, side: team.side, team_id, team: team.name, plate, is_ready }
+  ListedMachine {
+    code,
+    side: team.side,
+    team_id,
+    team: team.name,
+    plate,
+    is_ready,
+    latest_build: db.latest_build(code),
+  }
 }
 
 // Shorter codes come first, so that V10 follows V9.

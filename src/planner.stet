@@ -4,14 +4,14 @@ import graph
 import ../share/sides { Pair }
 import ./cross_checks { Doubt }
 
-pub type Reason = cross_check(Doubt) | untried | retest
+pub type Reason = fix_check | cross_check(Doubt) | untried | retest
 
 // `turns` is how many pairings the two machines have had between them.
 pub data Candidate { pair: Pair, reason: Reason, turns: Size }
 
 // Fills as many bays as it can, round any of `kept` that are candidates. Among the ways to do that,
-// it favors cross-checks, then other untried pairs, then retests, and last the machines that have
-// had the fewest turns.
+// it favors fix checks and cross-checks alike, then other untried pairs, then other retests, and
+// last the machines that have had the fewest turns.
 pub fn choose(candidates: [Candidate], kept: [Pair]) -> List<Candidate> {
   var chosen = List<Candidate>(), left: List<Candidate> = copy candidates
   for pair in kept {
@@ -40,7 +40,7 @@ fn prices_for(bays: Int) -> Prices {
 
 fn Prices.cost(self, candidate: Candidate) -> Int {
   for_reason = match candidate.reason {
-    :cross_check(_) => 0
+    :fix_check | :cross_check(_) => 0
     :untried => @untried
     :retest => @retest
   }

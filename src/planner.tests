@@ -17,6 +17,12 @@ test "a bay goes to a cross-check, then to the untried pair with the fewest turn
   for size in 1..=4 { expect choose(queue[..size], []) == [queue[size - 1]] }
 }
 
+test "a fix check and a cross-check count alike, so the fewest turns decides between them" {
+  (first, second) = each((Reason.fix_check, revealing), (revealing, Reason.fix_check))
+  offered = [candidate(1, 1, second, 5), candidate(2, 1, first, 4), candidate(3, 1)]
+  expect choose(offered, []) == [offered[1]]
+}
+
 test "two busy bays beat one cross-check, unless the organizer insists" {
   offered = [candidate(1, 1, revealing), candidate(1, 2, :retest), candidate(2, 1, :retest)]
   expect choose(offered, []) == offered[1..]
@@ -48,7 +54,7 @@ test "one cross-check outweighs everything below it, in a large yard too" {
 fn merit(round: [Candidate]) -> (Int, Int, Int, Int) {
   (
     round.size,
-    round.count(it => it.reason is :cross_check(_)),
+    round.count(it => it.reason is (:fix_check | :cross_check(_))),
     round.count(it => it.reason is :untried),
     -round.sum(it => Int(it.turns)),
   )
@@ -81,7 +87,7 @@ test "no machine is booked twice, and no round would be better" (
 // Most squares are on offer here, so that pairs compete for their machines in several bays at once.
 test "a crowded round keeps what the organizer chose, and is the best that does" (seed: u32) {
   var rng = random.new(seed), offered = List<Candidate>()
-  reasons = [revealing, :untried, :untried, :retest, :retest]
+  reasons = [revealing, :fix_check, :untried, :untried, :retest, :retest]
   (vehicles, chargers) = (2 + rng.below(4), 2 + rng.below(4))
   for vehicle in 0..vehicles {
     for charger in 0..chargers {

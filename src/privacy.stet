@@ -90,7 +90,10 @@ pub fn hidden_from_rounds(one: State, other: State, user: User) -> ProofOnly<Boo
 
 // The two events agree on this much of what an observer sees, and may differ in everything else.
 spec fn have_same_progress(one: State, other: State) -> Bool {
-  identical((one.teams, one.machines, one.rounds), (other.teams, other.machines, other.rounds))
+  identical(
+    (one.teams, one.machines, one.fix_names, one.rounds),
+    (other.teams, other.machines, other.fix_names, other.rounds),
+  )
     and every pair: Pair {
       history.progress_of(saved_history(one, pair))
         == history.progress_of(saved_history(other, pair))

@@ -1,8 +1,9 @@
 // Proposing the next round, and publishing it.
 import calls { Seen }
 import server/backend { Tx, User }
+import ../share/builds { Build }
 import ../share/sheets { Step }
-import ../share/sides { Pair }
+import ../share/sides { Pair, Side }
 import ./access { Viewer }
 import ./cross_checks { Survey, Verdict }
 import ./event
@@ -14,10 +15,17 @@ import ./planner { Candidate }
 import ./roles
 import ./state { Round, State }
 
+// A pair that has been in this many rounds is no longer a fix check, so it can't hold a bay all
+// day.
+const fix_check_rounds = 3
+
+// A machine that has a later build than the one that failed.
+pub data Mended { code: Text, latest: Build }
+
 // `step` is the first that `suspect` failed with `rival`.
 pub data CrossCheck { suspect: Text, step: Step, rival: Text }
 
-pub type Reason = cross_check(CrossCheck) | untried | retest
+pub type Reason = fix_check(List<Mended>) | cross_check(CrossCheck) | untried | retest
 
 pub data ListedRound { key number: Int, published: Moment, bookings: List<Fixture> }
 
@@ -58,7 +66,7 @@ export query propose(user: User, db: State, kept: List<Pair>, left_out: List<Pai
   pairs = candidates.filter(it => picked.has(it)).map(it => it.pair)
   suggestions = candidates.map(it => Suggestion {
     fixture: fixtures.of(db, it.pair),
-    reason: explained(db, viewer, it.reason),
+    reason: explained(db, viewer, it),
   })
 
   Proposal {
@@ -74,20 +82,45 @@ pub fn candidates_in(db: State) -> List<Candidate> {
   everything = fixtures.all(db)
   verdicts = everything.filter_map(it => cross_checks.verdict(it.pair, it.progress))
   survey = cross_checks.survey(verdicts, db.machines.all().keys())
-  everything.filter(it => obstacle(db, it) is none).map(it => candidate(verdicts, survey, it))
+  bookings = count_bookings(db.rounds.all().values())
+  everything
+    .filter(it => obstacle(db, it) is none)
+    .map(it => candidate(verdicts, survey, bookings, it))
 }
 
-fn candidate(verdicts: [Verdict], survey: Survey, fixture: Fixture) -> Candidate {
+// How many of these rounds each pair has been in.
+fn count_bookings(published: [Round]) -> Map<Pair, Int> {
+  var counts = Map<Pair, Int>()
+  for round in published {
+    for pair in round.pairs { counts.get_or_insert(pair, 0) += 1 }
+  }
+
+  counts
+}
+
+fn candidate(
+  verdicts: [Verdict],
+  survey: Survey,
+  bookings: Map<Pair, Int>,
+  fixture: Fixture,
+) -> Candidate {
   pair = fixture.pair
   turns = verdicts.count(it => it.pair.clashes_with(pair))
-  if fixture.progress.is_retest_due { return Candidate { pair, reason: :retest, turns } }
+  if fixture.progress.is_retest_due {
+    is_fix_check = fixture.progress.outcome is :no_pass
+      and fixture.is_outdated()
+      and (bookings.get(pair) else 0) < fix_check_rounds
+    return Candidate { pair, reason: if is_fix_check { :fix_check } else { :retest }, turns }
+  }
+
   doubt = survey.doubt_for(pair) else return Candidate { pair, reason: :untried, turns }
   Candidate { pair, reason: :cross_check(doubt), turns }
 }
 
 // The officials are also told the step that failed, which had no part in the choice.
-fn explained(db: State, official: Viewer, reason: planner.Reason) -> Reason {
-  match reason {
+fn explained(db: State, official: Viewer, offered: Candidate) -> Reason {
+  match offered.reason {
+    :fix_check => :fix_check(mended(db, offered.pair))
     :cross_check(doubt) => {
       step = faults.finding(db, official, doubt.failure)?.sheet.failed_steps().first()
         else panic("a sheet that isn't a pass can only be signed with a failed step")
@@ -100,6 +133,15 @@ fn explained(db: State, official: Viewer, reason: planner.Reason) -> Reason {
     :untried => :untried
     :retest => :retest
   }
+}
+
+fn mended(db: State, pair: Pair) -> List<Mended> {
+  tested = access.progress_of(db, pair).builds else panic("a fix check has a score")
+  Side.all.filter_map(side => {
+    code = pair.machine(side)
+    latest = db.builds_of(code).last() else never
+    if latest.number > tested.of(side) { Mended { code, latest } } else { none }
+  })
 }
 
 // Returns why this pair can't be in the next round, if it can't.

@@ -1,5 +1,5 @@
 import test_tabs { css }
-import server/scenarios { TestClient }
+import server/scenarios { TestClient, wait }
 import ../share/sheets { Sheet, Step, clean_pass }
 import ./account { signed_in }
 import ./history { tripped }
@@ -137,6 +137,8 @@ fn three_by_three(only_ready: Str) -> Field {
 fn described(suggestions: [Suggestion]) -> List<Text> {
   suggestions.map(it => {
     why: Text = match it.reason {
+      :fix_check(mended) =>
+        "fix check of {mended.map(one => "{one.code} {one.latest.label()}").join(" and ")}"
       :cross_check(question) =>
         "{question.suspect} failed to {question.step.verb} with {question.rival}"
       :untried => "untried"
@@ -214,5 +216,81 @@ test "the sample has two cross-checks on offer" {
     offered = (proposal.chosen + proposal.others).filter(it => it.reason is :cross_check(_))
     expect described(offered).sorted()
       == ["V2 C6: V2 failed to stop cleanly with C3", "V7 C5: C5 failed to deliver power with V6"]
+  })
+}
+
+fn others(field: Field) -> List<Text> {
+  described(field.cast.organizer.send(Server.rounds.propose([], [])).others)
+}
+
+test "a fixed failure comes before untried pairs, and a retest of an outdated pass after them" {
+  play(() => {
+    field = yard.troubled_field()
+    yard.fix(field.cast.ann)
+    open_only(field, "C1")
+    expect round(field) == ["V1 C1: fix check of V1 Build 2: Firmware 2.4"]
+
+    yard.sign(field.cast.ann, :asked_for_retest("To be sure"), pair: yard.v1_with("C3"))
+    open_only(field, "C3")
+    expect round(field) is (["V2 C3: untried"] | ["V3 C3: untried"])  // Those two tie.
+    expect others(field).has("V1 C3: retest")
+  })
+}
+
+test "a fix check needs a later build and a request, whichever side each comes from"
+    with test_tabs {
+  play(() => {
+    field = three_by_three("C1")
+    (ann, cy) = (field.cast.ann, field.cast.cy)
+    yard.fix(ann, "Firmware 2.3")
+    field.settle(1, 1, yard.on_builds(refused_contract, 2))
+    yard.sign(ann, :asked_for_retest("Try again"))
+    expect others(field).has("V1 C1: retest")
+
+    yard.fix(cy, "New roots")
+    expect round(field) == ["V1 C1: fix check of C1 Build 2: New roots"]
+    yard.sign(ann, :canceled_retest)
+    expect not (round(field) + others(field)).any(it => it.starts_with("V1 C1"))
+
+    yard.fix(ann)
+    yard.fix(ann, "Firmware 2.5")
+    expect field.cast.referee.open_tab("/rounds/next").texts(css(".why > *")) == [
+      "Fix check",
+      "V1 is now on build 4, “Firmware 2.5”. C1 is now on build 2, “New roots”. This tests whether that mends their No pass.",
+    ]
+  })
+}
+
+test "a pair that has been in three rounds is no longer a fix check" {
+  play(() => {
+    field = three_by_three("C1")
+    (office, ann) = (field.cast.organizer, field.cast.ann)
+    office.send(Server.machines.set_ready("V3", false))
+    for number in 1..=3 {
+      if number > 1 {
+        expect round(field) == ["V1 C1: fix check of V1 Build {number}: Firmware 2.4"]
+      }
+
+      wait(1m)
+      office.send(publishing(number, [v1_c1]))
+      field.settle(1, 1, yard.on_builds(refused_contract, number))
+      yard.fix(ann)
+    }
+
+    expect round(field) == ["V2 C1: untried"] and others(field) == ["V1 C1: retest"]
+  })
+}
+
+test "only the pair's own rounds count toward that limit, whether or not they were run" {
+  play(() => {
+    field = yard.troubled_field()
+    yard.fix(field.cast.ann)
+    for index, charger in ["C2", "C1", "C2", "C1", "C2"] {
+      field.cast.organizer.send(publishing(index + 1, [yard.v1_with(charger)]))
+    }
+
+    field.cast.organizer.send(publishing(6, [Pair { vehicle: "V2", charger: "C1" }]))
+    expect (round(field) + others(field)).filter(it => it.starts_with("V1")).sorted()
+      == ["V1 C1: fix check of V1 Build 2: Firmware 2.4", "V1 C2: retest"]
   })
 }

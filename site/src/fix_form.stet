@@ -5,17 +5,18 @@ import widgets/toasts
 import ../../share/builds { most_builds }
 import ../../share/sides { Pair }
 import ../../src/fixes { Basis, Choice, FixNotes, Name, Offer }
+import ../../src/machines { ListedMachine }
 import ./forms { Field, FormButtons, FormDialog }
 import ./status_view { OutcomeBadge }
 
-// Takes the place of a form that would be refused with the reason.
-pub view FixButton(code: Str, latest_build: Int, is_closed: Bool, on.click) {
+// Where the form would be refused, this gives the reason in place of a button.
+pub view FixButton(machine: ListedMachine, is_closed: Bool, on.click) {
   if is_closed {
     <small class="muted">"No fix can be logged while the event is closed."</small>
-  } else if latest_build >= most_builds {
+  } else if machine.latest_build >= most_builds {
     <small class="muted">"No fix can be logged after build {most_builds}."</small>
   } else {
-    <button class="small" aria-label="Log a fix to {code}" on.click={on.click()}>
+    <button class="small" aria-label="Log a fix to {machine.code}" on.click={on.click()}>
       <Icon name={icons.wrench}/>"Log a fix"
     </button>
   }

@@ -31,7 +31,7 @@ view ProposalScreen() at "/rounds/next" in Shell {
       <hgroup>
         <h1>"Proposal for round {proposal.plan.number}"</h1>
         <p>
-          "It fills as many bays as it can, and favors pairs that would show which side has a fault, then other untried pairs, then retests. The reasons aren't published."
+          "It fills as many bays as it can, and favors pairs that would check a fix or show which side has a fault, then other untried pairs, then other retests. The reasons aren't published."
         </p>
       </hgroup>
       if not (@kept.is_empty() and @left_out.is_empty()) {
@@ -136,6 +136,7 @@ fn described(suggestion: Suggestion) -> Text {
 
 fn kind(suggestion: Suggestion) -> Text {
   match suggestion.reason {
+    :fix_check(_) => "Fix check"
     :cross_check(_) => "Cross-check"
     :untried => "Untried"
     :retest => "Retest"
@@ -143,6 +144,11 @@ fn kind(suggestion: Suggestion) -> Text {
 }
 
 fn explanation(suggestion: Suggestion) -> Text {
+  if suggestion.reason is :fix_check(mended) {
+    changes = mended.map(it => "{it.code} is now on build {it.latest.number}, “{it.latest.name}”.")
+    return "{changes.join(" ")} This tests whether that mends their No pass."
+  }
+
   :cross_check(question) = suggestion.reason else return ""
   reference = suggestion.fixture.pair.partner_of(question.suspect)
   "{question.suspect} failed to {question.step.verb} with {question.rival}. {reference} has passed a test and not failed since, so this tests whether the fault is {question.suspect}'s."

@@ -111,20 +111,14 @@ view TeamCard(
     if fleet.is_empty() { <p class="muted">"No {team.side.name}s yet."</p> }
     <ul class="list">
       for machine in fleet {
-        own_builds = builds.get(machine.code) else []
         <MachineRow
           machine={machine}
-          builds={own_builds}
+          builds={builds.get(machine.code) else []}
           may_set_ready={me.is_organizer or @is_mine}
           may_edit={may_edit}
         >
           if @is_mine {
-            <FixButton
-              code={machine.code}
-              latest_build={own_builds.size}
-              is_closed={is_closed}
-              on.click={on.fix(machine.code)}
-            />
+            <FixButton machine={machine} is_closed={is_closed} on.click={on.fix(machine.code)}/>
           }
         </MachineRow>
       }
