@@ -142,6 +142,9 @@
   align-items: start;
 }
 .fault { border-top: 4px solid var(--fail) }
+.fault.awaiting { border-top-color: var(--open) }
+.fault li { flex-wrap: wrap; row-gap: .25rem }
+.fault li > div { flex: 1 1 10rem }
 .fault-alert {
   display: flex;
   flex-wrap: wrap;

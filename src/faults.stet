@@ -11,16 +11,23 @@ import ./roles
 import ./state { State }
 
 // `passes_elsewhere` is on the public grid, so it tells nothing of another team's failures.
-pub data Witness { pair: Pair, partner: ListedMachine, notes: Text, passes_elsewhere: Bool }
+pub data Witness {
+  pair: Pair,
+  partner: ListedMachine,
+  notes: Text,
+  passes_elsewhere: Bool,
+  is_outdated: Bool,
+}
 
 pub data Fault {
   machine: ListedMachine,
   step: Step,
   witnesses: List<Witness>,
   passed_with: List<Text>,
+  awaits_retests: Bool,  // All of its failures are outdated.
 }
 
-// Those with the most witnesses come first.
+// Those that await retests come last. Otherwise, those with the most witnesses come first.
 export query list(user: User, db: State) -> List<Fault> {
   // A fault is shown only to the officials, and to the team whose machine it follows.
   claim if succeeds { are_for(db, user, result) }
@@ -52,7 +59,7 @@ fn faults_of(suspects: [ListedMachine], known: [Finding], grid: [Fixture]) -> Li
     }
   }
 
-  found.sorted_by(it => -Int(it.witnesses.size))
+  found.sorted_by(it => (it.awaits_retests, -Int(it.witnesses.size)))
 }
 
 spec fn are_for(db: State, user: User, shown: [Fault]) -> Bool {
@@ -82,8 +89,15 @@ fn fault(known: [Finding], grid: [Fixture], machine: ListedMachine, evidence: Ev
       partner: if machine.side is :vehicle { fixture.charger } else { fixture.vehicle },
       notes: failure.sheet.notes,
       passes_elsewhere: grid.any(it => it.pair.has(partner) and it.progress.outcome is :passed),
+      is_outdated: fixture.is_outdated(),
     }
   })
 
-  Fault { machine, step: evidence.step, witnesses, passed_with: evidence.passed_with }
+  Fault {
+    machine,
+    step: evidence.step,
+    witnesses,
+    passed_with: evidence.passed_with,
+    awaits_retests: witnesses.all(it => it.is_outdated),
+  }
 }

@@ -1,4 +1,4 @@
-import test_tabs { css }
+import test_tabs { BrowserTab, css }
 import server/scenarios
 import ../share/sheets { clean_pass }
 import ./history { tripped }
@@ -115,5 +115,64 @@ test "each reading of a fault is true whichever passes a retest has replaced" wi
     }
 
     expect cast.ann.open_tab("/faults").texts(css(".fault hgroup p")) == [reading]
+  })
+}
+
+fn outdated_on(tab: BrowserTab) -> List<Text> {
+  tab.texts(css(".fault li"))
+    .filter(it => it.contains("Outdated"))
+    .map(it => Text(it.first_bytes(2)))
+}
+
+test "a fix that's logged from Faults, on a phone, leaves the fault awaiting retests"
+    with test_tabs {
+  play(() => {
+    cast = yard.troubled_field().cast
+    expect not cast.referee.open_tab("/faults").is_visible("Log a fix to V1")
+    tab = cast.ann.open_tab("/")
+    tab.resize(320, 640)
+    tab.click(css(".fault-alert"))
+    expect outdated_on(tab).is_empty() and not tab.is_visible("Awaiting retests")
+    tab.click("Log a fix to V1")
+    tab.type("Build name", "Firmware 2.4")
+    tab.type("Notes", yard.fix_notes)
+    expect not tab.overflows_horizontally(css("html, dialog"))
+    tab.click("Save the fix")
+    expect tab.is_visible("Awaiting retests") and outdated_on(tab) == ["C1", "C2"]
+    for reader in [cast.ann, cast.referee] {
+      expect reader.open_tab("/").count(css(".fault-alert")) == 0
+    }
+  })
+}
+
+test "a retest that passes clears the fault, and one that fails puts it back in the alert"
+    with test_tabs {
+  play(() => {
+    field = yard.troubled_field()
+    yard.fix(field.cast.ann)
+    sheet = each(clean_pass, yard.refused_contract)
+    field.settle(1, 1, yard.on_builds(sheet, 2))
+    tab = field.cast.ann.open_tab("/")
+    if sheet.is_pass() {
+      expect field.cast.ann.send(Server.faults.list()).is_empty()
+      return
+    }
+
+    expect tab.is_visible("V1 failed to authorize with 2 of 3 chargers.")
+    tab.click(css(".fault-alert"))
+    expect outdated_on(tab) == ["C2"] and not tab.is_visible("Awaiting retests")
+  })
+}
+
+test "a form for a fix outlasts the fault that it was opened from" with test_tabs {
+  play(() => {
+    field = yard.troubled_field()
+    tab = field.cast.ann.open_tab("/faults")
+    tab.click("Log a fix to V1")
+    tab.type("Notes", yard.fix_notes)
+    yard.sign(field.cast.cy, :asked_for_retest("New roots"))
+    field.settle(1, 1, clean_pass)
+    scenarios.wait(15s)
+    expect tab.count(css(".fault")) == 0 and tab.value("Notes") == yard.fix_notes
   })
 }

@@ -4,10 +4,12 @@ import calls { Seen }
 import random
 import server/backend { fake_user }
 import server/saved_state
+import ../share/builds { Builds }
 import ../share/sheets { Mark, Sheet, Step, clean_pass }
 import ../share/sides { Pair, Side }
 import ./access
 import ./faults
+import ./fixes
 import ./history { Act }
 import ./pairings { Place }
 import ./records
@@ -16,15 +18,16 @@ import ./scoreboard
 import ./state { Machine, Nameplate, State, Team }
 
 // A team's one engineer has its name. V1 and V10 catch a code that's matched by its beginning.
-data Entrant { code: Text, side: Side, team: Text }
+// `builds` is how many the machine has.
+data Entrant { code: Text, side: Side, team: Text, builds: Int = 1 }
 
 const entrants: List<Entrant> = [
   Entrant { code: "C1", side: :charger, team: "cobalt" },
   Entrant { code: "C2", side: :charger, team: "dynamo" },
-  Entrant { code: "C3", side: :charger, team: "cobalt" },
-  Entrant { code: "V1", side: :vehicle, team: "alder" },
+  Entrant { code: "C3", side: :charger, team: "cobalt", builds: 2 },
+  Entrant { code: "V1", side: :vehicle, team: "alder", builds: 3 },
   Entrant { code: "V2", side: :vehicle, team: "alder" },
-  Entrant { code: "V3", side: :vehicle, team: "birch" },
+  Entrant { code: "V3", side: :vehicle, team: "birch", builds: 2 },
   Entrant { code: "V10", side: :vehicle, team: "cedar" },
 ]
 
@@ -49,6 +52,11 @@ fn Meeting.is_retest_due(self) -> Bool {
   not @results.is_empty() and @ending is (:retest_due | :voided)
 }
 
+fn Meeting.is_outdated(self) -> Bool {
+  @results.last() is some(sheet)
+    and sheet.builds != Builds { vehicle: @vehicle.builds, charger: @charger.builds }
+}
+
 fn Meeting.partner(self, machine: Entrant) -> Entrant {
   if @vehicle == machine { @charger } else { @vehicle }
 }
@@ -65,17 +73,27 @@ fn marks(sheet: Sheet) -> List<Mark> {
 
 fn draw_event(seed: u32) -> (List<Meeting>, State) {
   var rng = random.new(seed), meetings = List<Meeting>(), db = State {}
-  for Entrant { code, side, team } in entrants {
+  for Entrant { code, side, team, builds } in entrants {
     db.teams.put(team, Team { name: team, side })
     db.crew.put(team, team)
     db.machines.insert(code, Machine { team_id: team, plate: Nameplate { name: code } })
+    for build in 1..builds {
+      var tx = saved_state.fake_tx(team, Moment.epoch(), roles.Role.participant.rank())
+      fixes.log(edit db, edit tx, Seen.of(fixes.Basis { code, build }), "Fix", "{code} {build + 1}")
+    }
   }
 
   for charger in entrants.filter(it => it.side is :charger) {
     for vehicle in entrants.filter(it => it.side is :vehicle) {
       var results = List<Sheet>()
       for turn in 0..rng.below(3) {
-        results.push(sheet_numbered(rng.below(6), "{vehicle.code} {charger.code} {turn}"))
+        sheet = sheet_numbered(rng.below(6), "{vehicle.code} {charger.code} {turn}")
+        builds = Builds {
+          vehicle: 1 + rng.below(vehicle.builds),
+          charger: 1 + rng.below(charger.builds),
+        }
+
+        results.push(Sheet { ..sheet, builds })
       }
 
       meeting = Meeting { vehicle, charger, results, ending: Ending.all[rng.below(5)] }
@@ -175,6 +193,7 @@ test "the counts, the standings and the squares follow from each pairing's lates
       cell = cells.first_where(it => it.pair == meeting.pair()) else panic("a square is missing")
       is_insider = person == meeting.vehicle.team or person == meeting.charger.team
       expect (cell.progress.outcome is :passed) == meeting.is_pass()
+      expect cell.progress.builds == meeting.results.last()?.builds
       expect cell.failed_steps
         == Step.all.filter(step => is_insider and meeting.scores(step, :failed))
       expect cell.needs_referee == (is_insider and meeting.ending is :disputed)
@@ -200,7 +219,10 @@ test "a team is shown each step that one of its machines has failed with two par
           expect witness.partner.code == partner.code
             and failures[i].results.last()?.notes == witness.notes
           expect witness.passes_elsewhere == (points(meetings, partner).0 > 0)
+          expect witness.is_outdated == failures[i].is_outdated()
         }
+
+        expect fault.awaits_retests == failures.all(it => it.is_outdated())
 
         passes = meetings.filter(it => it.has(machine) and it.scores(step, :passed))
         expect fault.passed_with == passes.map(it => it.partner(machine).code)
@@ -208,8 +230,13 @@ test "a team is shown each step that one of its machines has failed with two par
     }
 
     expect shown.size == count
-    sizes = shown.map(it => it.witnesses.size)
-    expect sizes == sizes.sorted().reversed()
+    (current, awaiting) =
+      (shown.filter(it => not it.awaits_retests), shown.filter(it => it.awaits_retests))
+    expect shown == current + awaiting
+    for group in [current, awaiting] {
+      sizes = group.map(it => it.witnesses.size)
+      expect sizes == sizes.sorted().reversed()
+    }
   }
 }
 

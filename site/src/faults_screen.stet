@@ -1,13 +1,17 @@
 // The failures that follow one machine, with the evidence for each.
 import icons { Icon }
 import ../../src/account
+import ../../src/event
 import ../../src/faults { Fault }
+import ./fix_form { FixButton, FixDialog }
 import ./layout { Shell }
 import ./status_view { MachineName }
 
 view FaultsScreen() at "/faults" in Shell {
   live found = await Server.faults.list()
   live me = await Server.account.me()
+  live about = await Server.event.about()
+  var fixing: Text? = none
 
   <title>"Faults"</title>
   <hgroup>
@@ -28,8 +32,21 @@ view FaultsScreen() at "/faults" in Shell {
     </p>
   }
   <div class="cards">
-    for fault in @found key "{fault.machine.code} {fault.step.name}" { <FaultCard fault={fault}/> }
+    for fault in @found key "{fault.machine.code} {fault.step.name}" {
+      <FaultCard fault={fault}>
+        if fault.machine.team_id == @me.team?.id {
+          <div class="row">
+            <FixButton
+              machine={fault.machine}
+              is_closed={@about.is_closed}
+              on.click={@fixing = fault.machine.code}
+            />
+          </div>
+        }
+      </FaultCard>
+    }
   </div>
+  if @fixing is some(code) { <FixDialog code={code} on.close={@fixing = none}/> }
 }
 
 fn headline(fault: Fault) -> Text {
@@ -49,9 +66,12 @@ fn reading(fault: Fault) -> Text {
   }
 }
 
-view FaultCard(fault: Fault) {
-  <article class="card stack fault">
-    <MachineName machine={fault.machine}/>
+view FaultCard(fault: Fault, children: view()) {
+  <article class="card stack fault" class.awaiting={fault.awaits_retests}>
+    <div class="row">
+      <MachineName machine={fault.machine}/>
+      if fault.awaits_retests { <span class="badge warning end">"Awaiting retests"</span> }
+    </div>
     <hgroup><h2>{headline(fault)}</h2><p>{reading(fault)}</p></hgroup>
     <ul class="list">
       for witness in fault.witnesses key witness.partner.code {
@@ -62,19 +82,23 @@ view FaultCard(fault: Fault) {
             </a>
             <small>{witness.notes}</small>
           </div>
+          if witness.is_outdated { <span class="badge">"Outdated"</span> }
           if witness.passes_elsewhere { <span class="badge">"Works elsewhere"</span> }
         </li>
       }
     </ul>
+    children()
   </article>
 }
 
-// Points the faults out on another screen.
+// Points the faults out on another screen, but for those that await retests.
 pub view FaultAlert(found: List<Fault>) {
-  if found.is_empty() { return }
+  live pressing = found.filter(it => not it.awaits_retests)
+
+  if @pressing.is_empty() { return }
   <a class="fault-alert" href="/faults">
     <Icon name={icons.triangle_alert}/>
-    <span>{found.map(fault => "{headline(fault)}.").join(" ")}</span>
+    <span>{@pressing.map(fault => "{headline(fault)}.").join(" ")}</span>
     <b>"See the evidence"</b>
   </a>
 }
