@@ -316,6 +316,8 @@
   border-bottom: 1px solid var(--border);
   break-inside: avoid;
 }
+.record > h3 { break-after: avoid }
+.scores td, .fix { overflow-wrap: anywhere }
 .record .signature b { font-size: 1rem }
 
 @media print {

@@ -7,7 +7,7 @@ import ../share/sides { Pair }
 import ./history { Entry }
 import ./history_terms
 import ./roles
-import ./state { State }
+import ./state { Fix, State }
 
 // Whoever is asking. Only this module can make one, so no query can ask as someone else.
 pub check Viewer { pub readonly id: Text, is_official: Bool }
@@ -70,6 +70,22 @@ pub fn history_of(db: State, asker: Viewer, pair: Pair) -> List<Entry>? {
   stored.read(private_rows.read_as(stored.owner))
 }
 
+// Returns none if there's no such fix, or if it isn't this person's to see.
+pub fn fix_of(db: State, asker: Viewer, code: Str, build: Int) -> Fix? {
+  // A fix's notes reach the officials and its own team, and nobody else.
+  claim (result is not none)
+    == (db.fixes.row((code, build)) is not none
+      and db.machines.row(code) is some(machine)
+      and (asker.is_official or db.crew.row(asker.id) == machine.team_id))
+
+  // They're that fix's notes, and not another's.
+  claim if result is not none { result == saved_fix(db, code, build) }
+
+  if not may_see_team(db, asker, (try db.machines.get(code)).team_id) { return none }
+  stored = try db.fixes.get((code, build))
+  stored.read(private_rows.read_as(stored.owner))
+}
+
 // Anyone who has signed in may see this much.
 pub fn progress_of(db: State, pair: Pair) -> Progress {
   claim history_terms.is_progress(saved_history(db, pair), result)
@@ -81,4 +97,9 @@ pub fn progress_of(db: State, pair: Pair) -> Progress {
 pub spec fn saved_history(db: State, pair: Pair) -> [Entry] {
   stored = db.histories.row(pair) else return []
   stored.read(private_rows.read_as(stored.owner)) else []
+}
+
+pub spec fn saved_fix(db: State, code: Str, build: Int) -> Fix? {
+  stored = try db.fixes.row((code, build))
+  stored.read(private_rows.read_as(stored.owner))
 }

@@ -6,6 +6,7 @@ import ../share/sheets { clean_pass }
 import ../share/sides { Pair }
 import ./account { joined, signed_in }
 import ./crew
+import ./fixes
 import ./history { tripped }
 import ./machines
 import ./main { play }
@@ -67,6 +68,23 @@ test "no outsider can tell how a test failed, or what was said about it" with sc
   })
 }
 
+// The fix asks for retests with Cy's and Di's chargers, and they're outsiders to it all the same.
+test "not even a partner can tell what a fix's notes say" with scenarios {
+  set_time_limit(5m)
+  two_worlds.run(play, worlds => {
+    cast = yard.set_up()
+    for operator in [cast.cy, cast.di] { yard.agree(cast.ann, operator, tripped) }
+    outsiders = [cast.bo, cast.cy, cast.di, cast.observer, anonymous()]
+    _ = worlds.secretly_either(
+      owner: cast.ann,
+      outsiders: outsiders,
+      () => cast.ann.post_call(yard.fixing(cast.ann, notes: "C1 and C2 both tripped us")),
+      () => cast.ann.post_call(yard.fixing(cast.ann, notes: "Only a loose wire")),
+    )
+    try_to_clear(outsiders)
+  })
+}
+
 // Takes V1 and C1 through a ruling and a retest, and leaves that with the referee too.
 fn quarrel(cast: yard.Cast, sheet: sheets.Sheet, objection: history.Act) -> Reply {
   objector = if objection is :disputed(_) { cast.cy } else { cast.ann }
@@ -107,6 +125,10 @@ test "no outsider can tell what was withdrawn, disputed, voided or ruled, or how
         _ = outsider.post_call(Server.pairings.get(pair))
         seen = calls.Seen.of(pairings.Place { pair, entry_count: 0 })
         _ = outsider.post_call(Server.pairings.sign(seen, :submitted(clean_pass)))
+        for code in ["V1", "V2", "C2"] {
+          basis = calls.Seen.of(fixes.Basis { code, build: 1, ticked: [seen.value] })
+          _ = outsider.post_call(Server.fixes.log(basis, "Firmware 2.4", "A guess"))
+        }
       }
     }
   })
@@ -185,6 +207,7 @@ fn set_up_users(name: Str) -> Customer {
   _ = admin.send(Server.machines.add(partner, machines.Nameplate { name: "{name} dock" }))
   admin.send(Server.crew.assign(clerk_id, partner))
   sign_every_way(admin, user, clerk, name)
+  log_fixes(user, name)
   Customer {
     people: [user],
     staff: [copy admin, copy clerk],  // They may see every user's data.
@@ -234,4 +257,13 @@ fn sign_every_way(admin: TestClient, user: TestClient, operator: TestClient, nam
   yard.sign(user, :confirmed(9), pair: pair)
   yard.sign(user, :asked_for_retest("{name} has new firmware"), pair: pair)
   yard.sign(user, :canceled_retest, pair: pair)
+}
+
+// Shows the access test a fix working, both with a retest and without, and gives it notes to find.
+fn log_fixes(user: TestClient, name: Str) {
+  (code, notes) = (yard.machine_of(user), Text("{name} changed the fuse"))
+  free = user.send(Server.fixes.offer(code)).choices.filter(it => it.obstacle is none)
+  basis = fixes.Basis { code, build: 1, ticked: free.map(it => it.place) }
+  user.send(Server.fixes.log(calls.Seen.of(basis), "Firmware 2.4", notes))
+  user.send(yard.fixing(user, notes: notes))
 }

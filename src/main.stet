@@ -19,8 +19,9 @@ import ./privacy  // the same
 import ./routes
 import ./state { database }
 
-// Nothing else can look inside a pairing's history.
+// Nothing else can look inside a pairing's history or a fix.
 claim never uses private_rows.read_as except [
+  access.fix_of,
   access.history_of,
   access.progress_of,
   state.State.rules,

@@ -1,7 +1,9 @@
 // The record that a team takes home.
 import calls
 import server/backend { User }
+import ../share/builds { Build }
 import ./access
+import ./account
 import ./fixtures
 import ./pairings { Pairing }
 import ./roles
@@ -9,8 +11,11 @@ import ./scoreboard { Standing }
 import ./state { State }
 import ./teams
 
-// `pairings` has those in which anything was recorded, whether or not it scores.
-pub data MachineRecord { standing: Standing, pairings: List<Pairing> }
+pub data LoggedFix { build: Build, notes: Text, logged_by: Text, at: Moment }
+
+// `pairings` has those in which anything was recorded, whether or not it scores, in the order of
+// the partners' codes. The oldest fix comes first.
+pub data MachineRecord { standing: Standing, pairings: List<Pairing>, fixes: List<LoggedFix> }
 
 pub data TeamRecord { team: Text, machines: List<MachineRecord> }
 
@@ -27,7 +32,15 @@ export query of_team(user: User, db: State, id: Text) -> TeamRecord {
   }
 
   own = scoreboard.board(user, db).standings.filter(it => it.machine.team_id == id)
-  TeamRecord { team: team.name, machines: grouped(own, pairings_of(db, viewer, id)) }
+  shown = pairings_of(db, viewer, id)
+  TeamRecord {
+    team: team.name,
+    machines: own.map(standing => MachineRecord {
+      standing,
+      pairings: begun_by(standing.machine.code, shown),
+      fixes: fixes_of(db, viewer, standing.machine.code),
+    }),
+  }
 }
 
 pub fn pairings_of(db: State, viewer: access.Viewer, team_id: Str) -> List<Pairing> {
@@ -36,13 +49,17 @@ pub fn pairings_of(db: State, viewer: access.Viewer, team_id: Str) -> List<Pairi
     .map(it => pairings.shown(db, viewer, it.pair))
 }
 
-fn grouped(own: [Standing], shown: [Pairing]) -> List<MachineRecord> {
-  own.map(standing => MachineRecord {
-    standing,
-    pairings: shown.filter(it => {
-      it.details is some(details)
-        and details.place.pair.has(standing.machine.code)
-        and not details.lines.is_empty()
-    }),
+fn begun_by(code: Str, shown: [Pairing]) -> List<Pairing> {
+  shown.filter(it => {
+    it.details is some(details) and details.place.pair.has(code) and not details.lines.is_empty()
   })
+}
+
+pub fn fixes_of(db: State, viewer: access.Viewer, code: Str) -> List<LoggedFix> {
+  db.builds_of(code).map(build => logged(db, viewer, code, build)).filter_map(it => it)
+}
+
+fn logged(db: State, viewer: access.Viewer, code: Str, build: Build) -> LoggedFix? {
+  fix = try access.fix_of(db, viewer, code, build.number)
+  LoggedFix { build, notes: fix.notes, logged_by: account.name_of(db, fix.person), at: fix.at }
 }

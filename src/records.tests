@@ -1,5 +1,5 @@
-import test_tabs { css }
-import server/scenarios
+import test_tabs { BrowserTab, css }
+import server/scenarios { TestClient }
 import ../share/sheets { clean_pass }
 import ../share/sides { Pair }
 import ./history { tripped }
@@ -8,6 +8,7 @@ import ./people { id_of }
 import ./yard
 import ./event
 import ./crew
+import ./machines
 
 with scenarios
 
@@ -25,7 +26,7 @@ test "a record has the team's signed results, its retests, and what never scored
     tab.click("Record for Alder")
     expect tab.texts(css(".record-machine p"))
       == ["Passed with 1 of 1 partner tested. Rank 2 among vehicles."]
-    expect tab.texts(css(".record h3, .record .badge"))
+    expect tab.texts(css(".record article :is(h3, .badge)"))
       == ["With C1 Cube, Cobalt", "Passed", "With C2 Dock, Dynamo", "Being signed"]
     expect tab.texts(css(".signature b")) == ["ann", "cy"]
     expect tab.texts(css(".history .notes")) == ["Tripped at 90 kW", "New fuse"]
@@ -46,5 +47,70 @@ test "a record is only for the officials, and for people while they're on the te
     for outsider in [cast.ann, cast.cy, cast.observer] {
       expect outsider.send(reading) fails e and e.kind is :forbidden
     }
+  })
+}
+
+fn record_for(person: TestClient) -> BrowserTab {
+  person.open_tab("/teams/{yard.team_id(person)}/record")
+}
+
+fn score_rows(tab: BrowserTab) -> List<Text> {
+  cells =
+    tab.texts(css(".scores .code, .scores td:not(:has(.code))")).filter(it => not it.is_empty())
+  cells.chunks(5).map(row => row.join(" | "))
+}
+
+test "a machine's part opens with its scores and their builds, and then has its fixes"
+    with test_tabs {
+  play(() => {
+    field = yard.troubled_field()
+    cast = field.cast
+    yard.fix(cast.ann)
+    field.settle(1, 1, yard.on_builds(clean_pass, 2))
+    tab = record_for(cast.ann)
+    expect tab.screen().contains("Passed with 2 of 3 partners tested.")
+    expect score_rows(tab) == [
+      "C1 | Passed | Build 2: Firmware 2.4 | Build 1: As entered | Current",
+      "C2 | No pass | Build 1: As entered | Build 1: As entered | Outdated, retest due",
+      "C3 | Passed | Build 1: As entered | Build 1: As entered | Outdated",
+    ]
+
+    scenarios.wait(2h)
+    cast.ann.send(yard.fixing(cast.ann, "Firmware 2.5", "Dropped an expired root"))
+    rita = cast.referee.open_tab(tab.address())
+    expect rita.texts(css(".fix b, .fix .notes")) == [
+      "Build 2: Firmware 2.4",
+      yard.fix_notes,
+      "Build 3: Firmware 2.5",
+      "Dropped an expired root",
+    ]
+    logged = rita.texts(css(".fix small"))
+    expect logged.all(it => it.starts_with("Logged by ann, Mar 1, 2027"))
+    expect logged[0].contains(" 9:03") and logged[1].contains(" 11:04")
+
+    partner = record_for(cast.cy)
+    expect score_rows(partner)
+      == ["V1 | Passed | Build 1: As entered | Build 2: Firmware 2.4 | Outdated"]
+    expect partner.count(css(".fix")) == 0 and not partner.received_text().contains(yard.fix_notes)
+  })
+}
+
+// A data table draws only the rows that are in view, which mustn't leave any off the paper.
+test "a long table of scores is printed whole, in the order of the partners' codes" with test_tabs {
+  set_time_limit(2m)
+  play(() => {
+    cast = yard.set_up()
+    for _ in 0..120 {
+      charger = cast.organizer.send(Server.machines.add(yard.team_id(cast.cy), machines.Nameplate {
+        name: "Cube",
+      }))
+
+      yard.sign(cast.ann, :submitted(clean_pass), pair: yard.v1_with(charger))
+      yard.sign(cast.cy, :confirmed(0), pair: yard.v1_with(charger))
+    }
+
+    tab = record_for(cast.ann)
+    tab.set_printing(true)
+    expect tab.texts(css(".scores .code")) == List.filled_by(120, i => Text("C{i + 3}"))
   })
 }

@@ -249,6 +249,8 @@ test "a record has the team's own machines, and each pairing that it has signed 
       == table_for(meetings, own[0].side).filter(row => own.any(it => it.code == row.0))
     for machine in own {
       page = record.machines.first_where(it => it.standing.machine.code == machine.code) else never
+      expect page.fixes.map(it => (it.build.number, it.notes))
+        == List.filled_by(machine.builds - 1, i => (i + 2, Text("{machine.code} {i + 2}")))
       begun = meetings.filter(
         it => it.has(machine)
           and (not it.results.is_empty() or it.ending is not (:nothing | :retest_due))

@@ -1,12 +1,18 @@
 // A team's record, laid out for paper.
+import fields
 import icons { Icon }
+import locale
+import extra/data_table
+import ../../share/builds { Build }
+import ../../share/progress { Progress }
+import ../../share/sides { Side }
 import ../../src/event
 import ../../src/machines { ListedMachine }
 import ../../src/pairings { Pairing }
-import ../../src/records { MachineRecord }
+import ../../src/records { LoggedFix, MachineRecord }
 import ./layout { Shell }
 import ./sheet_view { History, Marks, Signature }
-import ./status_view { ProgressBadges }
+import ./status_view { MachineName, OutcomeBadge, ProgressBadges }
 
 view RecordScreen(id: Text) at "/teams/{id}/record" in Shell {
   live record = await Server.records.of_team(id)
@@ -47,11 +53,84 @@ view MachineResults(entry: MachineRecord) {
       "Passed with {@standing.passed} of {@standing.tested.with_noun("partner", "partners")} tested. Rank {@standing.rank} among {@machine.side.name}s."
     </p>
   </hgroup>
-  for pairing in entry.pairings key "{pairing.vehicle.code} {pairing.charger.code}" {
-    <PartnerResult
-      pairing={pairing}
-      partner={if @machine.side is :vehicle { pairing.charger } else { pairing.vehicle }}
+  if @standing.tested > 0 {
+    <Scores
+      machine={@machine}
+      rows={entry.pairings.filter_map(it => score_row(it, @machine.side))}
     />
+  }
+  if not entry.fixes.is_empty() { <Fixes logged={entry.fixes}/> }
+  for pairing in entry.pairings key "{pairing.vehicle.code} {pairing.charger.code}" {
+    <PartnerResult pairing={pairing} partner={partner_in(pairing, @machine.side)}/>
+  }
+}
+
+fn partner_in(pairing: Pairing, own_side: Side) -> ListedMachine {
+  if own_side is :vehicle { pairing.charger } else { pairing.vehicle }
+}
+
+data ScoreRow {
+  partner: ListedMachine,
+  progress: Progress,
+  ours: Build,
+  theirs: Build,
+  is_outdated: Bool,
+}
+
+ScoreRow is fields.Fields
+
+fn score_row(pairing: Pairing, own_side: Side) -> ScoreRow? {
+  Pairing { progress, catalog, .. } = pairing
+  tested = try progress.builds
+  ScoreRow {
+    partner: partner_in(pairing, own_side),
+    progress,
+    ours: catalog.named(tested, own_side),
+    theirs: catalog.named(tested, own_side.other()),
+    is_outdated: progress.is_outdated(catalog.latest()),
+  }
+}
+
+view Scores(machine: ListedMachine, rows: List<ScoreRow>) {
+  live columns = [
+    data_table.column("partner", "Partner", has_data: false),
+    data_table.column("outcome", "Result", has_data: false),
+    data_table.column("ours", "{machine.code}'s build", cell_class: "wrap", has_data: false),
+    data_table.column("theirs", "Partner's build", cell_class: "wrap", has_data: false),
+    data_table.column("status", "Status", cell_class: "wrap", has_data: false),
+  ]
+  live table = data_table.table(rows, row => row.partner.code, @columns, is_paged: false)
+
+  <data_table.Table table={@table} label="{machine.code}'s scores" class="scores">
+    view cell(row, field) {
+      match field {
+        "partner" => <MachineName machine={row.partner}/>
+        "outcome" => <OutcomeBadge outcome={row.progress.outcome}/>
+        "ours" => "{row.ours.label()}"
+        "theirs" => "{row.theirs.label()}"
+        else => "{status(row.is_outdated, row.progress.is_retest_due)}"
+      }
+    }
+  </data_table.Table>
+}
+
+table status(is_outdated: Bool, is_retest_due: Bool) -> Str {
+  true  | true  => "Outdated, retest due"
+  true  | false => "Outdated"
+  false | true  => "Retest due"
+  false | false => "Current"
+}
+
+view Fixes(logged: List<LoggedFix>) {
+  <h3>"Fixes"</h3>
+  for fix in logged key fix.build.number {
+    <article class="stack fix">
+      <div class="named">
+        <b>{fix.build.label()}</b>
+        <small>"Logged by {fix.logged_by}, {locale.date_time(fix.at)}"</small>
+      </div>
+      <p class="notes">{fix.notes}</p>
+    </article>
   }
 }
 
