@@ -7,7 +7,7 @@ import ./event
 import ./history { Entry }
 import ./machines
 import ./sample_script
-import ./state { Billing, Machine, Round, State, Team }
+import ./state { Billing, Fix, Machine, Round, State, Team }
 
 const billing = Billing {
   name: "Harborside Interop Days",
@@ -86,13 +86,24 @@ fn replay(edit db: State, engineers: Map<Text, Text>, now: Moment) {
         name = signer(engineers, pair, side)
         person: Text = "{made_up}{name}"
         db.names.put(person, name)
-        histories.get_or_insert(pair, [])
-          .push(Entry { person, side, at: began + 20m + 7m * turn, act })
+        at = began + 20m + 7m * turn
+        histories.get_or_insert(pair, []).push(Entry { person, side, at, act })
+        if act == sample_script.fix_request { log_fix(edit db, charger, person, at) }
       }
     }
   }
 
   for pair, entries in histories { db.put_history(pair, entries) }
+}
+
+fn log_fix(edit db: State, code: Str, person: Str, at: Moment) {
+  team_id =
+    db.machines.get(code)?.team_id else panic("the script names a machine that it didn't enter")
+  db.add_fix(code, team_id, sample_script.fix_name, Fix {
+    person,
+    at,
+    notes: sample_script.fix_notes,
+  })
 }
 
 fn signer(engineers: Map<Text, Text>, pair: Pair, side: Side?) -> Text {

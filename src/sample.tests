@@ -3,8 +3,12 @@ import test_tabs { css }
 import server/saved_state
 import server/scenarios
 import ./account { signed_in }
+import ./faults
+import ./fixes
 import ./main { play }
 import ./moves
+import ./records
+import ./rounds
 import ./roles { Role }
 import ./yard
 import ./teams
@@ -141,4 +145,28 @@ test "a sample that was saved with additions keeps them until it's cleared" {
 
   clear(edit db, edit tx)
   expect db.is_empty()
+}
+
+test "the sample shows a fix, with its fault and its fix check, and clearing it removes that"
+    with scenarios {
+  play(() => {
+    office = signed_in("admin")
+    office.send(Server.sample.load())
+    found = office.send(Server.faults.list())
+    expect found.map(it => "{it.machine.code} {it.awaits_retests}") == ["V3 false", "C4 true"]
+    [fix] =
+      office.send(Server.records.of_team(found[1].machine.team_id)).machines[0].fixes else never
+    expect fix.build.label() == "Build 2: Discharge board B" and fix.logged_by == "Hana Sato"
+    checks =
+      office.send(Server.rounds.propose([], [])).chosen.filter(it => it.reason is :fix_check(_))
+    expect checks.map(it => it.fixture.pair) == [Pair { vehicle: "V7", charger: "C4" }]
+
+    office.send(Server.sample.clear())
+    team_id = office.send(Server.teams.add(:charger, "Real Power"))
+    for _ in 0..4 {
+      _ = office.send(Server.machines.add(team_id, machines.Nameplate { name: "Post" }))
+    }
+
+    expect office.send(Server.fixes.builds()).get("C4")?.size == 1
+  })
 }

@@ -1,9 +1,9 @@
 // The made-up teams of the sample event, and what happened on its first day. V3 can't authorize,
-// and C4 won't let go of a plug.
+// and C4 wouldn't let go of a plug until its team logged a fix.
 import ../share/sheets { clean_pass, ended_at, Sheet }
 import ../share/sides { Side }
 import ./history { Act }
-import ./state { Caption, Name, Nameplate }
+import ./state { Caption, FixNotes, Name, Nameplate }
 
 pub data Entrant { side: Side, name: Name, engineer: Text, fleet: List<Nameplate> }
 
@@ -50,7 +50,14 @@ const unanswered: Story = [
   (:charger, :submitted(Sheet { ..clean_pass, notes: "Held 148 kW for ten minutes." })),
 ]
 
-const lock_mended: Story = [(:charger, :asked_for_retest("Fitted a new discharge resistor."))]
+// The sample's one fix is logged as this request is signed.
+pub const fix_request = Act.asked_for_retest("Build 2: {fix_name}")
+pub const fix_name: Name = "Discharge board B"
+
+pub const fix_notes: FixNotes =
+  "Fitted a new discharge resistor. The old one left V4, V5 and V7 locked in."
+
+const lock_mended: Story = [(:charger, fix_request)]
 
 const retested: Story = [
   (:charger, :asked_for_retest("Firmware 2.4.1 widens the precharge window.")),

@@ -64,7 +64,7 @@ view Closing(is_closed: Bool) {
         if is_closed { "The event is closed" } else { "The event is open" }
       </h2>
       <p>
-        "While it's closed, nothing can be signed, the teams, machines and heading can't be changed, and the teams' records are marked final."
+        "While it's closed, nothing can be signed, no fix can be logged, the teams, machines and heading can't be changed, and the teams' records are marked final."
       </p>
     </hgroup>
     <div class="row">
