@@ -8,7 +8,7 @@ import ../share/sides { Pair }
 import ./account { signed_in }
 import ./fixes
 import ./history { tripped }
-import ./main { play }
+import ./main { play_with }
 import ./pairings
 import ./rounds
 import ./scoreboard
@@ -27,7 +27,7 @@ fn play_old_event(scene: fn()) {
     ("data/state.end", journal_end),
   ]
 
-  play(files: files, () => {
+  play_with(files, () => {
     // Every scene has the same clock and the same idempotency keys as the one that saved this, so
     // a call would be taken for a repeat until the server has forgotten those.
     wait(48h)
