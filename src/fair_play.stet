@@ -2,10 +2,10 @@
 // one is. These claims don't use the rule about turns, so they'd notice a mistake in it. Nothing
 // calls this code.
 import ../share/sides { Side }
-import ./history { Entry }
+import ./history { Entry, Score }
 import ./history_terms {
-  closes, has_called, has_version, is_in_turn, is_retest_wanted, is_settled, is_with_referee,
-  settles, stands,
+  closes, has_called, has_version, is_in_turn, is_retest_wanted, is_score, is_settled,
+  is_with_referee, settles, stands,
 }
 import ./moves
 
@@ -64,6 +64,14 @@ pub proof fn no_retest_is_unasked(entries: [Entry], position: Int) {
   prove is_settled(entries, position + 1) and not is_retest_wanted(entries, position + 1)
   prove every side: Side { not has_version(entries, side, position + 1) }
   prove is_in_turn(entries, position + 1, entries[position + 1])
+}
+
+// A request is all that a fix adds to a history, so a fix never moves a result to another build.
+pub proof fn a_request_changes_no_score(entries: [Entry], end: Int, found: Score?) {
+  require end == entries.size - 1 and entries.last()?.act is some(:asked_for_retest(_))
+  claim is_score(entries, entries.size, found) == is_score(entries[..end], end, found)
+
+  later_entries_change_nothing(entries, end, end)
 }
 
 // ## Lemmas

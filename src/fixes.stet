@@ -5,10 +5,10 @@ import ../share/builds { Build, most_builds }
 import ../share/progress { Outcome }
 import ../share/sheets { Notes }
 import ../share/sides { Pair }
-import ./access { Viewer }
+import ./access { Viewer, saved_history }
 import ./event
-import ./fixtures
-import ./history { Act }
+import ./fixtures { Fixture }
+import ./history { Act, Entry }
 import ./machines { ListedMachine }
 import ./moves
 import ./pairings { Place }
@@ -34,27 +34,61 @@ export query builds(_: User, db: State) -> Map<Text, List<Build>> {
 export query offer(user: User, db: State, code: Text) -> Offer {
   viewer = access.viewer(user)
   access.check_engineer(db, viewer, code)
-  own = fixtures.pairs(db).filter(pair => pair.has(code))
+  own = fixtures.all(db).filter(it => it.pair.has(code) and it.progress.outcome is not :untried)
   Offer {
     latest: db.builds_of(code).last() else never,
-    choices: own.map(pair => choice(db, viewer, code, pair)).filter_map(it => it),
+    choices: own.map(fixture => choice(db, viewer, code, fixture)).filter_map(it => it),
   }
 }
 
-fn choice(db: State, viewer: Viewer, code: Str, pair: Pair) -> Choice? {
-  outcome = access.progress_of(db, pair).outcome
-  if outcome is :untried { return none }
+pub fn choice(db: State, viewer: Viewer, code: Str, fixture: Fixture) -> Choice? {
+  Fixture { pair, vehicle, charger, progress } = fixture
   entries = try access.history_of(db, viewer, pair)
   Choice {
     place: Place { pair, entry_count: entries.size },
-    partner: machines.listed(db, pair.partner_of(code)),
-    outcome,
+    partner: if pair.vehicle == code { charger } else { vehicle },
+    outcome: progress.outcome,
     obstacle: moves.move_refusal(entries, viewer.id, db.side_of(viewer.id, pair), :ask_for_retest),
   }
 }
 
 // allow(mass-assignment): A Pair is only a key, which the caller is meant to choose.
 export mutation log(edit db: State, edit tx: Tx, seen: Seen<Basis>, name: Name, notes: FixNotes) {
+  // It adds the build after the one that its writer saw, with the name and the notes that they
+  // sent.
+  spec basis = seen.value
+  claim if succeeds {
+    (old db).latest_build(basis.code) == basis.build
+      and db.latest_build(basis.code) == basis.build + 1 <= 100
+      and db.fix_names.row(basis.code)?.last() == name
+      and access.saved_fix(db, basis.code, basis.build + 1)?.notes == notes
+  }
+
+  // Each ticked pairing is this machine's, and is as it was shown but for one more request. That
+  // has nothing of the notes.
+  spec reason = "Build {basis.build + 1}: {name}"
+  claim if succeeds {
+    every place in basis.ticked {
+      place.pair.has(basis.code)
+        and saved_history(old db, place.pair).size == place.entry_count
+        and adds_request(saved_history(old db, place.pair), saved_history(db, place.pair), reason)
+    }
+  }
+
+  // Nothing else changes, such as another pairing or the machine's readiness.
+  claim if succeeds {
+    identical(db, State {
+      ..old db,
+      histories: db.histories,
+      fix_names: db.fix_names,
+      fixes: db.fixes,
+    })
+      and every pair: Pair {
+        basis.ticked.any(it => it.pair == pair)
+          or identical(saved_history(db, pair), saved_history(old db, pair))
+      }
+  }
+
   (code, ticked) = (seen.value.code, seen.value.ticked)
   access.check_engineer(db, access.signer(tx), code)
   event.check_open(db)
@@ -70,11 +104,18 @@ export mutation log(edit db: State, edit tx: Tx, seen: Seen<Basis>, name: Name, 
 
   // Partners read the reason, so it has only what everyone sees.
   request = Act.asked_for_retest(Notes(Build { number: latest + 1, name }.label()))
-  for place in ticked {
-    if not place.pair.has(code) { fail calls.invalid("That isn't one of {code}'s pairings.") }
-    pairings.sign(edit db, edit tx, Seen.of(place), request)
+  if not ticked.all(it => it.pair.has(code)) {
+    fail calls.invalid("That isn't one of {code}'s pairings.")
   }
 
+  pairings.sign_each(edit db, tx, ticked, request)
   fix = Fix { person: tx.user_id, at: tx.now, notes }
   db.add_fix(code, machines.find(db, code).team_id, name, fix)
+}
+
+spec fn adds_request(before: [Entry], after: [Entry], reason: Str) -> Bool {
+  after.size == before.size + 1
+    and identical(after[..before.size], before)
+    and after[before.size].act is :asked_for_retest(given)
+    and given == reason
 }

@@ -162,7 +162,7 @@ test "nothing is saved if a ticked pairing has changed, even if it has changed b
     cast = yard.troubled_field().cast
     stale = yard.fixing(cast.ann)
     yard.sign(cast.di, :asked_for_retest("New roots"), pair: v1_with("C2"))
-    expect cast.ann.send(stale) fails e and e.message.contains("Look at it again")
+    expect cast.ann.send(stale) fails e and e.message.contains("just added to V1 with C2.")
     yard.sign(cast.di, :canceled_retest, pair: v1_with("C2"))
     expect cast.ann.send(stale) fails e and e.message.contains("Look at it again")
     expect labels(cast.ann).size == 1 and due(cast.ann).is_empty()

@@ -1,4 +1,5 @@
-// Proves that an outsider is sent nothing of a pairing but its progress. Nothing calls this code.
+// Proves that an outsider is sent nothing of a pairing but its progress, and nothing of a fix but
+// its build's number and name. Nothing calls this code.
 import calls { CallError }
 import error
 import server/backend { User }
@@ -6,6 +7,7 @@ import ../share/sides { Pair }
 import ./access { saved_history }
 import ./desk
 import ./faults
+import ./fixes
 import ./fixtures
 import ./history
 import ./pairings
@@ -16,11 +18,11 @@ import ./scoreboard
 import ./state { Round, State }
 import ./planner
 
-// The two events are the same, but for the histories of other teams' pairings. Those may differ in
-// any way that leaves their progress the same, even in whether there's a history at all.
+// The two events are the same, but for other teams' fixes and the histories of their pairings. A
+// history may differ in any way that leaves its progress the same, even in whether it's there.
 spec fn differ_only_in_secrets(one: State, other: State, user: User) -> Bool {
   not roles.is_official(user.role)
-    and identical(one, State { ..other, histories: one.histories })
+    and identical(one, State { ..other, histories: one.histories, fixes: one.fixes })
     and every pair: Pair {
       if one.works_on(user.id, pair.vehicle) or one.works_on(user.id, pair.charger) {
         identical(saved_history(one, pair), saved_history(other, pair))
@@ -29,10 +31,15 @@ spec fn differ_only_in_secrets(one: State, other: State, user: User) -> Bool {
           == history.progress_of(saved_history(other, pair))
       }
     }
+    and every code: Text, build: Int {
+      if one.works_on(user.id, code) {
+        identical(access.saved_fix(one, code, build), access.saved_fix(other, code, build))
+      }
+    }
 }
 
-// Then each query that reads a history gives that person the same reply in both, or the same
-// refusal. Add a function here for each new one. If it refuses all but the officials, as
+// Then each query that reads a history or a fix gives that person the same reply in both, or the
+// same refusal. Add a function here for each new one. If it refuses all but the officials, as
 // `rounds.propose` does, add one for whatever they go on to publish from it.
 
 pub fn hidden_from_pairing(one: State, other: State, user: User, pair: Pair) -> ProofOnly<Bool> {
@@ -76,6 +83,7 @@ pub fn hidden_from_record(one: State, other: State, user: User, id: Text) -> Pro
   proof access_agrees(one, other, user)
   proof board_agrees(one, other, user)
   proof team_pairings_agree(one, other, user, id)
+  proof fixes_agree(one, other, user)
   agree(() => records.of_team(user, one, id), () => records.of_team(user, other, id))
 }
 
@@ -86,6 +94,23 @@ pub fn hidden_from_rounds(one: State, other: State, user: User) -> ProofOnly<Boo
   proof access_agrees(one, other, user)
   proof each_round_agrees(one, other, user)
   agree(() => rounds.list(user, one), () => rounds.list(user, other))
+}
+
+pub fn hidden_from_builds(one: State, other: State, user: User) -> ProofOnly<Bool> {
+  proved require differ_only_in_secrets(one, other, user)
+  claim result
+
+  agree(() => fixes.builds(user, one), () => fixes.builds(user, other))
+}
+
+pub fn hidden_from_fix_form(one: State, other: State, user: User, code: Text) -> ProofOnly<Bool> {
+  proved require differ_only_in_secrets(one, other, user)
+  claim result
+
+  proof access_agrees(one, other, user)
+  proof grid_agrees(one, other, user)
+  proof each_choice_agrees(one, other, user, code)
+  agree(() => fixes.offer(user, one, code), () => fixes.offer(user, other, code))
 }
 
 // The two events agree on this much of what an observer sees, and may differ in everything else.
@@ -143,18 +168,36 @@ fn outcome<T>(query: fn() -> T fails CallError | error.Error) -> Outcome<T> {
 
 // The two functions that open a history give this person the same answers in both events.
 spec fn look_alike(one: State, other: State, user: User) -> Bool {
-  identical(one, State { ..other, histories: one.histories }) and every pair: Pair {
-    identical(access.progress_of(one, pair), access.progress_of(other, pair))
-      and identical(
-        access.history_of(one, access.viewer(user), pair),
-        access.history_of(other, access.viewer(user), pair),
-      )
-  }
+  identical(one, State { ..other, histories: one.histories, fixes: one.fixes })
+    and every pair: Pair {
+      identical(access.progress_of(one, pair), access.progress_of(other, pair))
+        and identical(
+          access.history_of(one, access.viewer(user), pair),
+          access.history_of(other, access.viewer(user), pair),
+        )
+    }
 }
 
 proof fn access_agrees(one: State, other: State, user: User) {
   require differ_only_in_secrets(one, other, user)
   claim look_alike(one, other, user)
+}
+
+proof fn fixes_agree(one: State, other: State, user: User) {
+  require differ_only_in_secrets(one, other, user)
+  claim every code: Text {
+    identical(
+      records.fixes_of(one, access.viewer(user), code),
+      records.fixes_of(other, access.viewer(user), code),
+    )
+  }
+
+  prove every code: Text, build: Int {
+    identical(
+      access.fix_of(one, access.viewer(user), code, build),
+      access.fix_of(other, access.viewer(user), code, build),
+    )
+  }
 }
 
 proof fn grid_agrees(one: State, other: State, user: User) {
@@ -177,6 +220,16 @@ proof fn each_round_agrees(one: State, other: State, user: User) {
   }
 }
 
+proof fn each_choice_agrees(one: State, other: State, user: User, code: Text) {
+  require look_alike(one, other, user)
+  claim every fixture: fixtures.Fixture {
+    identical(
+      fixes.choice(one, access.viewer(user), code, fixture),
+      fixes.choice(other, access.viewer(user), code, fixture),
+    )
+  }
+}
+
 proof fn board_agrees(one: State, other: State, user: User) {
   require look_alike(one, other, user)
   claim identical(board(one, user), board(other, user))
@@ -187,7 +240,12 @@ proof fn team_pairings_agree(one: State, other: State, user: User, id: Text) {
   claim identical(team_pairings(one, user, id), team_pairings(other, user, id))
 
   grid_agrees(one, other, user)
-  prove every pair: Pair { identical(shown(one, user, pair), shown(other, user, pair)) }
+  prove every fixture: fixtures.Fixture {
+    identical(
+      pairings.shown(one, access.viewer(user), fixture),
+      pairings.shown(other, access.viewer(user), fixture),
+    )
+  }
 }
 
 proof fn candidates_agree(one: State, other: State) {
@@ -214,10 +272,6 @@ fn grid(db: State) -> Outcome<List<fixtures.Fixture>> { outcome(() => fixtures.a
 
 fn candidates(db: State) -> Outcome<List<planner.Candidate>> {
   outcome(() => rounds.candidates_in(db))
-}
-
-fn shown(db: State, user: User, pair: Pair) -> Outcome<pairings.Pairing> {
-  outcome(() => pairings.shown(db, access.viewer(user), pair))
 }
 
 fn team_pairings(db: State, user: User, id: Text) -> Outcome<List<pairings.Pairing>> {

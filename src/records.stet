@@ -46,7 +46,7 @@ export query of_team(user: User, db: State, id: Text) -> TeamRecord {
 pub fn pairings_of(db: State, viewer: access.Viewer, team_id: Str) -> List<Pairing> {
   fixtures.all(db)
     .filter(it => it.vehicle.team_id == team_id or it.charger.team_id == team_id)
-    .map(it => pairings.shown(db, viewer, it.pair))
+    .map(it => pairings.shown(db, viewer, it))
 }
 
 fn begun_by(code: Str, shown: [Pairing]) -> List<Pairing> {

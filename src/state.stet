@@ -302,14 +302,13 @@ pub fn State.put_history(edit self, pair: Pair, take entries: List<Entry>) {
 }
 
 pub fn State.latest_build(self, code: Str) -> Int {
+  // The rules and the mutations both call this, so no rule's proof would notice a mistake in it.
+  claim result == if @fix_names.row(code) is some(names) { names.size + 1 } else { 1 }
+
   1 + (@fix_names.read(code, names => Int(names.size)) else 0)
 }
 
-// The oldest comes first.
-pub fn State.builds_of(self, code: Str) -> List<Build> {
-  names = @fix_names.get(code) else []
-  [as_entered] + List.filled_by(names.size, i => Build { number: i + 2, name: names[i] })
-}
+pub fn State.builds_of(self, code: Str) -> List<Build> { numbered(@fix_names.get(code) else []) }
 
 pub fn State.add_fix(edit self, code: Str, team_id: Str, name: Name, take fix: Fix) {
   var names = @fix_names.get(code) else []
@@ -318,7 +317,7 @@ pub fn State.add_fix(edit self, code: Str, team_id: Str, name: Name, take fix: F
   @fix_names.put(code, names)
 }
 
-fn State.may_sign(self, tx: saved_state.Tx, pair: Pair, entry: Entry) -> Bool {
+pub fn State.may_sign(self, tx: saved_state.Tx, pair: Pair, entry: Entry) -> Bool {
   (has_vehicle, has_charger) =
     (@works_on(tx.user_id, pair.vehicle), @works_on(tx.user_id, pair.charger))
   has_standing = match entry.side {
@@ -328,6 +327,11 @@ fn State.may_sign(self, tx: saved_state.Tx, pair: Pair, entry: Entry) -> Bool {
   }
 
   has_standing and entry.person == tx.user_id and entry.at == tx.now
+}
+
+// The oldest comes first.
+fn numbered(fix_names: [Name]) -> List<Build> {
+  [as_entered] + List.filled_by(fix_names.size, i => Build { number: i + 2, name: fix_names[i] })
 }
 
 fn continues(entries: [Entry], earlier: [Entry]) -> Bool {
