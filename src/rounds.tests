@@ -294,3 +294,13 @@ test "only the pair's own rounds count toward that limit, whether or not they we
       == ["V1 C1: fix check of V1 Build 2: Firmware 2.4", "V1 C2: retest"]
   })
 }
+
+test "a search for retests finds a fix check that's on offer" with test_tabs {
+  play(() => {
+    cast = yard.troubled_field().cast
+    yard.fix(cast.ann)
+    office = cast.organizer.open_tab("/rounds/next")
+    office.type("Include another pairing", "retest")
+    expect office.texts(test_tabs.role(:option)).map(it => it.ends_with("· Fix check")) == [true]
+  })
+}

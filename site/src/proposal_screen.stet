@@ -92,9 +92,8 @@ view Chosen(proposal: Proposal, on.leave_out: Pair) {
 
 view PairPicker(others: List<Suggestion>, on.pick: Pair) {
   var typed = ""
-  live matches = others.filter(
-    it => @typed.words().list().all(word => text_search.contains(described(it), word))
-  )
+  live matches =
+    others.filter(it => @typed.words().list().all(word => text_search.contains(searched(it), word)))
 
   <label class="short-form">
     "Include another pairing"
@@ -132,6 +131,11 @@ view PublishButton(plan: Plan) {
 fn described(suggestion: Suggestion) -> Text {
   (vehicle, charger) = (suggestion.fixture.vehicle, suggestion.fixture.charger)
   "{vehicle.code} {vehicle.plate.name} with {charger.code} {charger.plate.name} · {kind(suggestion)}"
+}
+
+// A fix check is a retest too.
+fn searched(suggestion: Suggestion) -> Text {
+  described(suggestion) + if suggestion.reason is :fix_check(_) { " retest" } else { "" }
 }
 
 fn kind(suggestion: Suggestion) -> Text {
