@@ -69,6 +69,7 @@
   overflow-wrap: anywhere;
 }
 .machine-builds summary { padding-block: 0 }
+.machine-builds summary::after { flex: none }
 
 .code.ours {
   border-color: var(--primary);
@@ -132,7 +133,7 @@
 /* Lists of pairings */
 .last { flex-wrap: nowrap; width: 100% }
 .last > :is(a, button) { flex: none }
-.why { flex: 1; line-height: 1.3 }
+.why { flex: 1; line-height: 1.3; overflow-wrap: anywhere }
 
 /* Faults */
 .cards {
@@ -163,9 +164,10 @@
 .fault-alert b { color: var(--primary-text); font-weight: 600 }
 
 /* The form for a fix */
+.fix-form { overflow-wrap: anywhere }
 .hint { margin-top: -.75rem; color: var(--muted-foreground) }
 .retests label { display: flex; align-items: start; width: 100% }
-.retests .named { flex: 1; overflow-wrap: anywhere }
+.retests .named { flex: 1 }
 
 /* A pairing */
 .reading { width: 100%; max-width: 48rem; margin-inline: auto }
@@ -318,6 +320,7 @@
 }
 .record > h3 { break-after: avoid }
 .scores td, .fix { overflow-wrap: anywhere }
+.scores .named { min-width: 7rem }
 .record .signature b { font-size: 1rem }
 
 @media print {

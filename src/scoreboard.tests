@@ -8,6 +8,7 @@ import ./main { play }
 import ./sample
 import ./teams
 import ./yard { Cast }
+import ./people
 
 with scenarios
 
@@ -131,5 +132,45 @@ test "no table of machines cuts a name short, or makes the page scroll sideways"
 
       expect not tab.overflows_horizontally(css(".standings *"))
     }
+  })
+}
+
+test "no screen cuts the longest name of a build short, or scrolls sideways for it" with test_tabs {
+  set_time_limit(2m)
+  play(() => {
+    field = yard.troubled_field()
+    ann = field.cast.ann
+    field.cast.organizer.send(
+      Server.people.set_role(people.id_of(field.cast.organizer, "ann"), :referee)
+    )
+    yard.fix(ann, longest_name(0))
+    yard.fix(field.cast.cy, longest_name(2))
+    field.settle(1, 1, yard.on_builds(yard.refused_contract, 2, 2))
+    ann.send(yard.fixing(ann, longest_name(4), "W".repeat(2_000)))
+
+    tab = signed_in("ann").open_tab("/")
+    parts = css(
+      "html, dialog, dialog p, .named, .builds li, .machine-builds > *, .scores, .scores td, .notes"
+    )
+    for width in [320, 390, 700, 1280] {
+      tab.resize(width, 844)
+      for (address, button) in [
+        (Text("/teams"), Text("Log a fix to V1")),
+        ("/pairings/V1/C1", "Record the result"),
+        ("/faults", ""),
+        ("/rounds/next", ""),
+        ("/teams/{yard.team_id(ann)}/record", ""),
+      ] {
+        tab.visit(address)
+        if not button.is_empty() { tab.click(button) }
+        expect not tab.overflows_horizontally(parts)
+      }
+    }
+
+    // On paper, the builds leave room for the partners' names.
+    tab.resize(700, 844)
+    tab.set_printing(true)
+    expect not tab.overflows_horizontally(parts)
+    expect tab.bounding_boxes(css(".scores .named")).all(it => it.width > 100.0)
   })
 }
