@@ -173,7 +173,7 @@ pub fn check_exists(db: State, pair: Pair) {
   if not db.has_pair(pair) { fail calls.not_found("That pairing isn't in the event.") }
 }
 
-pub fn shown(db: State, viewer: Viewer, fixture: Fixture) -> Pairing {
+fn shown(db: State, viewer: Viewer, fixture: Fixture) -> Pairing {
   Fixture { pair, vehicle, charger, progress } = fixture
   Pairing {
     vehicle,
@@ -184,8 +184,12 @@ pub fn shown(db: State, viewer: Viewer, fixture: Fixture) -> Pairing {
       charger: db.builds_of(pair.charger),
     },
     progress,
-    details: access.history_of(db, viewer, pair).map(entries => details(db, viewer, pair, entries)),
+    details: details_for(db, viewer, pair),
   }
+}
+
+pub fn details_for(db: State, viewer: Viewer, pair: Pair) -> Details? {
+  access.history_of(db, viewer, pair).map(entries => details(db, viewer, pair, entries))
 }
 
 fn details(db: State, viewer: Viewer, pair: Pair, entries: [Entry]) -> Details {

@@ -240,10 +240,10 @@ proof fn team_pairings_agree(one: State, other: State, user: User, id: Text) {
   claim identical(team_pairings(one, user, id), team_pairings(other, user, id))
 
   grid_agrees(one, other, user)
-  prove every fixture: fixtures.Fixture {
+  prove every pair: Pair {
     identical(
-      pairings.shown(one, access.viewer(user), fixture),
-      pairings.shown(other, access.viewer(user), fixture),
+      pairings.details_for(one, access.viewer(user), pair),
+      pairings.details_for(other, access.viewer(user), pair),
     )
   }
 }
@@ -274,6 +274,6 @@ fn candidates(db: State) -> Outcome<List<planner.Candidate>> {
   outcome(() => rounds.candidates_in(db))
 }
 
-fn team_pairings(db: State, user: User, id: Text) -> Outcome<List<pairings.Pairing>> {
+fn team_pairings(db: State, user: User, id: Text) -> Outcome<List<records.Pairing>> {
   outcome(() => records.pairings_of(db, access.viewer(user), id))
 }

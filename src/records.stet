@@ -4,8 +4,9 @@ import server/backend { User }
 import ../share/builds { Build }
 import ./access
 import ./account
-import ./fixtures
-import ./pairings { Pairing }
+import ./fixes
+import ./fixtures { Fixture }
+import ./pairings { Details }
 import ./roles
 import ./scoreboard { Standing }
 import ./state { State }
@@ -13,11 +14,14 @@ import ./teams
 
 pub data LoggedFix { build: Build, notes: Text, logged_by: Text, at: Moment }
 
+pub data Pairing { fixture: Fixture, details: Details? }
+
 // `pairings` has those in which anything was recorded, whether or not it scores, in the order of
 // the partners' codes. The oldest fix comes first.
 pub data MachineRecord { standing: Standing, pairings: List<Pairing>, fixes: List<LoggedFix> }
 
-pub data TeamRecord { team: Text, machines: List<MachineRecord> }
+// `builds` has every machine's, by its code, so that no pairing has to repeat them.
+pub data TeamRecord { team: Text, machines: List<MachineRecord>, builds: Map<Text, List<Build>> }
 
 export query of_team(user: User, db: State, id: Text) -> TeamRecord {
   // A record goes only to the officials and its own team, and has no other team's machine.
@@ -40,13 +44,14 @@ export query of_team(user: User, db: State, id: Text) -> TeamRecord {
       pairings: begun_by(standing.machine.code, shown),
       fixes: fixes_of(db, viewer, standing.machine.code),
     }),
+    builds: fixes.builds(user, db),
   }
 }
 
 pub fn pairings_of(db: State, viewer: access.Viewer, team_id: Str) -> List<Pairing> {
   fixtures.all(db)
     .filter(it => it.vehicle.team_id == team_id or it.charger.team_id == team_id)
-    .map(it => pairings.shown(db, viewer, it))
+    .map(fixture => Pairing { fixture, details: pairings.details_for(db, viewer, fixture.pair) })
 }
 
 fn begun_by(code: Str, shown: [Pairing]) -> List<Pairing> {

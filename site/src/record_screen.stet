@@ -3,13 +3,12 @@ import fields
 import icons { Icon }
 import locale
 import extra/data_table
-import ../../share/builds { Build }
+import ../../share/builds { Build, Catalog }
 import ../../share/progress { Progress }
 import ../../share/sides { Side }
 import ../../src/event
 import ../../src/machines { ListedMachine }
-import ../../src/pairings { Pairing }
-import ../../src/records { LoggedFix, MachineRecord }
+import ../../src/records { LoggedFix, MachineRecord, Pairing }
 import ./layout { Shell }
 import ./sheet_view { History, Marks, Signature }
 import ./status_view { MachineName, OutcomeBadge, ProgressBadges }
@@ -38,12 +37,12 @@ view RecordScreen(id: Text) at "/teams/{id}/record" in Shell {
     </p>
     if @record.machines.is_empty() { <p class="empty">"This team has no machines."</p> }
     for entry in @record.machines key entry.standing.machine.code {
-      <MachineResults entry={entry}/>
+      <MachineResults entry={entry} builds={@record.builds}/>
     }
   </div>
 }
 
-view MachineResults(entry: MachineRecord) {
+view MachineResults(entry: MachineRecord, builds: Map<Text, List<Build>>) {
   live standing = entry.standing
   live machine = @standing.machine
 
@@ -56,17 +55,31 @@ view MachineResults(entry: MachineRecord) {
   if @standing.tested > 0 {
     <Scores
       machine={@machine}
-      rows={entry.pairings.filter_map(it => score_row(it, @machine.side))}
+      rows={entry.pairings.filter_map(it => score_row(it, catalog_of(it, builds), @machine.side))}
     />
   }
   if not entry.fixes.is_empty() { <Fixes logged={entry.fixes}/> }
-  for pairing in entry.pairings key "{pairing.vehicle.code} {pairing.charger.code}" {
-    <PartnerResult pairing={pairing} partner={partner_in(pairing, @machine.side)}/>
+  for pairing in entry.pairings
+      key "{pairing.fixture.vehicle.code} {pairing.fixture.charger.code}" {
+    <PartnerResult
+      pairing={pairing}
+      catalog={catalog_of(pairing, builds)}
+      partner={partner_in(pairing, @machine.side)}
+    />
   }
 }
 
 fn partner_in(pairing: Pairing, own_side: Side) -> ListedMachine {
-  if own_side is :vehicle { pairing.charger } else { pairing.vehicle }
+  if own_side is :vehicle { pairing.fixture.charger } else { pairing.fixture.vehicle }
+}
+
+fn catalog_of(pairing: Pairing, builds: Map<Text, List<Build>>) -> Catalog {
+  pair = pairing.fixture.pair
+  Catalog {
+    pair,
+    vehicle: builds.get(pair.vehicle) else never,
+    charger: builds.get(pair.charger) else never,
+  }
 }
 
 data ScoreRow {
@@ -79,8 +92,8 @@ data ScoreRow {
 
 ScoreRow is fields.Fields
 
-fn score_row(pairing: Pairing, own_side: Side) -> ScoreRow? {
-  Pairing { progress, catalog, .. } = pairing
+fn score_row(pairing: Pairing, catalog: Catalog, own_side: Side) -> ScoreRow? {
+  progress = pairing.fixture.progress
   tested = try progress.builds
   ScoreRow {
     partner: partner_in(pairing, own_side),
@@ -134,19 +147,19 @@ view Fixes(logged: List<LoggedFix>) {
   }
 }
 
-view PartnerResult(pairing: Pairing, partner: ListedMachine) {
+view PartnerResult(pairing: Pairing, catalog: Catalog, partner: ListedMachine) {
   details = pairing.details else return
 
   <article class="stack">
     <div class="row">
       <h3>"With {partner.code} {partner.plate.name}, {partner.team}"</h3>
       <ProgressBadges
-        progress={pairing.progress}
-        is_outdated={pairing.progress.is_outdated(pairing.catalog.latest())}
+        progress={pairing.fixture.progress}
+        is_outdated={pairing.fixture.progress.is_outdated(catalog.latest())}
       />
     </div>
     if details.settled is some(settled) {
-      <Marks sheet={settled.sheet} catalog={pairing.catalog}/>
+      <Marks sheet={settled.sheet} catalog={catalog}/>
       <div class="signatures">
         for line in settled.signatures { <Signature line={line}/> }
       </div>
@@ -156,7 +169,7 @@ view PartnerResult(pairing: Pairing, partner: ListedMachine) {
 
     // The history is left out when the signatures above are all that it has.
     if details.lines.size > (details.settled?.signatures.size else 0) {
-      <History lines={details.lines} catalog={pairing.catalog}/>
+      <History lines={details.lines} catalog={catalog}/>
     }
   </article>
 }
