@@ -21,6 +21,12 @@ pub type Act =
 pub data Entry { person: Text, side: Side?, at: Moment, act: Act }
 
 pub fn Act.sheet(self) -> Sheet? {
+  // The rule about builds and the mutations both call this, so neither would notice a mistake.
+  claim (result is not none) == (self is (:submitted(_) | :disputed(_) | :ruled(_)))
+  claim if result is some(sheet) {
+    self == :submitted(sheet) or self == :disputed(sheet) or self == :ruled(sheet)
+  }
+
   match self {
     :submitted(sheet) | :disputed(sheet) | :ruled(sheet) => sheet
     else => none
