@@ -1,7 +1,7 @@
 # Notes
 
 ## Open questions
-There are none.
+- May a vehicle that already has a bay in the round be sent to another, as when it has finished or its charger has broken down? The ticket doesn't rule that out, but rule 11 does, so it isn't offered and is refused.
 
 ## Rules that must always hold
 | Who | Sees | Does |
@@ -9,7 +9,7 @@ There are none.
 | An observer, who is on no team | The grid, the counts, the standings, the teams, the rounds, every build's number and name, and the builds of each result that scores | Asks to join a team |
 | An engineer, who is on one team | Also everything about their team's pairings, the faults that follow its machines, its fixes, and its record | Submits, confirms and disputes results, calls the referee, asks for retests, logs fixes, and says whether a machine is ready |
 | A referee | Everything | Rules on results, and invites or disables participants |
-| An organizer | Everything | All that a referee does. Also enters teams and machines, puts people on teams, gives roles, publishes rounds and closes the event |
+| An organizer | Everything | All that a referee does. Also enters teams and machines, puts people on teams, gives roles, publishes rounds, sends vehicles to bays and closes the event |
 
 1. A result scores only when both sides have signed the same version, or a referee has ruled.
 2. Nobody signs in someone else's name, or for a team that they aren't on.
@@ -19,7 +19,7 @@ There are none.
 6. Nothing in a pairing's history is ever changed or removed.
 7. Failure details reach only the two teams involved and the officials. Those are the steps, the notes, disputes, rulings and the reasons for retests.
 8. A fault that follows a machine is shown only to its own team and the officials, since it tells of several partners' failures.
-9. Only an organizer enters teams and machines, decides who is on a team, publishes a round or closes the event.
+9. Only an organizer enters teams and machines, decides who is on a team, publishes a round, sends a vehicle to a bay or closes the event.
 10. A machine never changes teams, and a team never changes sides.
 11. No machine is in two places in one round.
 12. Nothing is signed and no fix is logged while the event is closed, and nothing on a team's record changes.
@@ -29,6 +29,7 @@ There are none.
 16. A fix's notes reach only its own team and the officials. Even partners don't get them.
 17. Only someone on a machine's team logs a fix to it, in their own name. A fix is never changed or removed.
 18. Every version and ruling names a build of each machine that exists when it's signed.
+19. Sending a vehicle changes no result, no other bay and no earlier round.
 
 The sample event is the one exception to 2, 6 and 17. It comes with the signatures and a fix of made-up people, can only be loaded while there are no teams, and can be cleared as a whole while the event is open. An event that didn't begin as the sample can't be cleared.
 
@@ -57,7 +58,7 @@ The sample event is the one exception to 2, 6 and 17. It comes with the signatur
 - A version may name an earlier build, and versions that differ only in a build are different. A new test's form starts on the latest builds, a correction on the side's own version, a dispute on the other side's, and a ruling on the older of the versions that stand. A fix that's logged meanwhile doesn't move an open form's choice.
 - A result is outdated once either machine has a later build than it names. It still scores.
 - A fault follows a machine once the same step has failed with two partners, in results that score now.
-- A fault whose failures are all outdated is marked "Awaiting retests", comes after the others, and is left out of the scoreboard's alert. That's so whichever side logged the fixes, and whether or not a retest has been asked for.
+- A fault is marked "Awaiting retests", comes after the others, and is left out of the scoreboard's alert only while each of its failures is outdated, and is also due a retest or has one being signed. That's so whichever side logged the fixes or asked. Any other fault still has its outdated failures marked.
 - On a record, each machine's part opens with a table of its scores, in the order of the partners' codes. Its fixes follow, oldest first, and then each pairing in full.
 - The standings, the grid and the rounds wrap a long machine's or team's name, and never cut it short. The standings don't scroll sideways. On a phone, the grid has only the codes.
 - Rounds are advice. Any pair may record a result at any time.
@@ -65,6 +66,9 @@ The sample event is the one exception to 2, 6 and 17. It comes with the signatur
 - A fix check is a retest that's due for an outdated No pass, whoever asked for it, where the pair has been in fewer than three published rounds, run or not. Its reason names each machine that has a later build, and its latest.
 - The order of preference is strict, and fix checks and cross-checks count alike. Among rounds that fill as many bays, one of those and a plain retest beat two untried pairs.
 - The next round leaves out machines that aren't ready, pairs whose result is being signed, and pairs that the current round is still waiting for. A booking that was never run can come back a round later.
+- While the event is open, an organizer can send a vehicle to a charger's bay in the current round, if the bay has no pair or one that the grid still marks "This round". Both machines have to be ready, and the vehicle in no bay of that round. Their pairing has to be untried or due a retest, with no result being signed, and none settled since the round was published. The vehicles on offer are in the order of their codes.
+- The new pair takes the place of any old one. The round keeps its number and its time, and lists its bays in the order of the chargers' codes. The old pair counts as never having been in it, whether for the next round, for a fix check's three rounds or for removing a machine.
+- Nothing is sent, and the organizer is told why, if the bay's pair isn't the one that was shown, the pick no longer qualifies, a later round has been published or the event has closed. The form stays open on its own round, and keeps the pick. A change to another bay stops nothing, and nor does a pair that was replaced and then put back.
 - A machine that has a history or a fix, or has been in a round, can't be removed, and its code is never given to another.
 - In an event that was saved before there were builds, every machine and result is on build 1.
 - Loading or clearing the sample resets the event's name, venue and dates, and starts the machines' codes again. Clearing keeps accounts, but takes everyone off their teams.
