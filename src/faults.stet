@@ -17,6 +17,7 @@ pub data Witness {
   notes: Text,
   passes_elsewhere: Bool,
   is_outdated: Bool,
+  has_retest: Bool,  // One is due, or is being signed.
 }
 
 pub data Fault {
@@ -24,7 +25,7 @@ pub data Fault {
   step: Step,
   witnesses: List<Witness>,
   passed_with: List<Text>,
-  awaits_retests: Bool,  // All of its failures are outdated.
+  awaits_retests: Bool,  // Each of its failures is outdated, and has a retest.
 }
 
 // Those that await retests come last. Otherwise, those with the most witnesses come first.
@@ -90,6 +91,7 @@ fn fault(known: [Finding], grid: [Fixture], machine: ListedMachine, evidence: Ev
       notes: failure.sheet.notes,
       passes_elsewhere: grid.any(it => it.pair.has(partner) and it.progress.outcome is :passed),
       is_outdated: fixture.is_outdated(),
+      has_retest: fixture.progress.is_retest_due or fixture.progress.is_unsettled,
     }
   })
 
@@ -98,6 +100,6 @@ fn fault(known: [Finding], grid: [Fixture], machine: ListedMachine, evidence: Ev
     step: evidence.step,
     witnesses,
     passed_with: evidence.passed_with,
-    awaits_retests: witnesses.all(it => it.is_outdated),
+    awaits_retests: witnesses.all(it => it.is_outdated and it.has_retest),
   }
 }

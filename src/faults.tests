@@ -1,9 +1,11 @@
+import calls
 import test_tabs { BrowserTab, css }
 import server/scenarios
 import ../share/sheets { clean_pass }
 import ./history { tripped }
 import ./main { play }
 import ./yard
+import ./fixes
 
 with scenarios
 
@@ -142,6 +144,41 @@ test "a fix that's logged from Faults, on a phone, leaves the fault awaiting ret
     for reader in [cast.ann, cast.referee] {
       expect reader.open_tab("/").count(css(".fault-alert")) == 0
     }
+  })
+}
+
+// Whether the fault is marked as awaiting retests, and whether it's in the scoreboard's alert.
+fn standing_on(tab: BrowserTab) -> (Bool, Bool) {
+  tab.visit("/")
+  is_alerted = tab.is_visible("V1 failed to authorize with 2 of 2 chargers.")
+  tab.visit("/faults")
+  expect outdated_on(tab) == ["C1", "C2"]
+  (tab.is_visible("Awaiting retests"), is_alerted)
+}
+
+test "an outdated fault awaits retests only while each failure has one due or being signed"
+    with test_tabs {
+  play(() => {
+    field = yard.four_by_three()
+    (ann, v1_c2) = (field.cast.ann, yard.v1_with("C2"))
+    for charger in [1, 2] { field.settle(1, charger, yard.refused_contract) }
+    for operator in [field.cast.cy, field.cast.di] {
+      basis = fixes.Basis { code: yard.machine_of(operator), build: 1 }
+      operator.send(Server.fixes.log(calls.Seen.of(basis), "New display", "It's brighter"))
+    }
+
+    tab = ann.open_tab("/")
+    alerted = (false, true)
+    awaiting = (true, false)
+    expect standing_on(tab) == alerted
+    yard.sign(ann, :asked_for_retest("Try again"))
+    expect standing_on(tab) == alerted
+    yard.sign(ann, :asked_for_retest("Try again"), pair: v1_c2)
+    expect standing_on(tab) == awaiting
+    yard.sign(ann, :submitted(clean_pass))
+    expect standing_on(tab) == awaiting
+    yard.sign(ann, :canceled_retest, pair: v1_c2)
+    expect standing_on(tab) == alerted
   })
 }
 

@@ -222,7 +222,8 @@ test "a team is shown each step that one of its machines has failed with two par
           expect witness.is_outdated == failures[i].is_outdated()
         }
 
-        expect fault.awaits_retests == failures.all(it => it.is_outdated())
+        expect fault.awaits_retests
+          == failures.all(it => it.is_outdated() and (it.is_retest_due() or it.is_unsettled()))
 
         passes = meetings.filter(it => it.has(machine) and it.scores(step, :passed))
         expect fault.passed_with == passes.map(it => it.partner(machine).code)

@@ -13,6 +13,8 @@ import ./roles { Role }
 import ./yard
 import ./teams
 import ./scoreboard
+import ./crew
+import ./people
 
 test "the sample's people sign only what real ones could" {
   var db = State {}, tx = saved_state.fake_tx("olga", Moment.epoch() + 24h, Role.organizer.rank())
@@ -153,13 +155,24 @@ test "the sample shows a fix, with its fault and its fix check, and clearing it 
     office = signed_in("admin")
     office.send(Server.sample.load())
     found = office.send(Server.faults.list())
-    expect found.map(it => "{it.machine.code} {it.awaits_retests}") == ["V3 false", "C4 true"]
+    expect found.map(it => "{it.machine.code} {it.awaits_retests}") == ["C4 false", "V3 false"]
+    expect found[0].witnesses.map(it => "{it.partner.code} {it.is_outdated} {it.has_retest}")
+      == ["V4 true false", "V5 true false", "V7 true true"]
     [fix] =
-      office.send(Server.records.of_team(found[1].machine.team_id)).machines[0].fixes else never
+      office.send(Server.records.of_team(found[0].machine.team_id)).machines[0].fixes else never
     expect fix.build.label() == "Build 2: Discharge board B" and fix.logged_by == "Hana Sato"
     checks =
       office.send(Server.rounds.propose([], [])).chosen.filter(it => it.reason is :fix_check(_))
     expect checks.map(it => it.fixture.pair) == [Pair { vehicle: "V7", charger: "C4" }]
+
+    // The fault awaits retests, and comes last, once the other two have been asked for.
+    office.send(Server.crew.assign(people.id_of(office, "admin"), found[0].machine.team_id))
+    for witness in found[0].witnesses[..2] {
+      yard.sign(office, :asked_for_retest("New board"), pair: witness.pair)
+    }
+
+    expect office.send(Server.faults.list()).map(it => "{it.machine.code} {it.awaits_retests}")
+      == ["V3 false", "C4 true"]
 
     office.send(Server.sample.clear())
     team_id = office.send(Server.teams.add(:charger, "Real Power"))

@@ -107,6 +107,13 @@ pub fn three_by_three() -> Field {
   }
 }
 
+// The same, with V4 too.
+pub fn four_by_three() -> Field {
+  var field = three_by_three()
+  field.drivers.push(engineer(field.cast.organizer, "gus", :vehicle, "Gorse", "Glider"))
+  field
+}
+
 pub fn Field.settle(self, vehicle: Int, charger: Int, sheet: Sheet) {
   wait(1m)
   agree(@drivers[vehicle - 1], @operators[charger - 1], sheet)
