@@ -16,6 +16,10 @@ pub fn Progress.awaits_test(self) -> Bool {
   @is_retest_due or (@outcome is :untried and not @is_unsettled)
 }
 
+pub fn Progress.is_settled_since(self, moment: Moment) -> Bool {
+  @settled_at is some(at) and at >= moment
+}
+
 pub fn Progress.is_outdated(self, latest: Builds) -> Bool {
   @builds is some(tested) and (tested.vehicle < latest.vehicle or tested.charger < latest.charger)
 }

@@ -15,6 +15,8 @@ import ./people { invited }
 import ./sample
 import ./teams
 import ./yard { v1_with }
+import ./rounds
+import ./bays
 
 // This fails if a user can see or change what's another's, or use what's only for staff. It finds
 // each export by itself, and what everyone is meant to see is listed here.
@@ -208,12 +210,14 @@ fn set_up_users(name: Str) -> Customer {
   admin.send(Server.crew.assign(clerk_id, partner))
   sign_every_way(admin, user, clerk, name)
   log_fixes(user, name)
+  send_spare(admin, name)
   Customer {
     people: [user],
     staff: [copy admin, copy clerk],  // They may see every user's data.
     staff_only: [
       "/_calls/people/*",
       "/_calls/rounds/* except /_calls/rounds/list",
+      "/_calls/bays/*",
       "/_calls/sample/*",
       "/_calls/event/* except /_calls/event/about",
       "/_calls/crew/* except /_calls/crew/apply",
@@ -266,4 +270,19 @@ fn log_fixes(user: TestClient, name: Str) {
   basis = fixes.Basis { code, build: 1, ticked: free.map(it => it.place) }
   user.send(Server.fixes.log(calls.Seen.of(basis), "Firmware 2.4", notes))
   user.send(yard.fixing(user, notes: notes))
+}
+
+// Shows the access test a vehicle being sent. Everyone shares the rounds, so the machines aren't
+// the user's, whose to-do list would then change with the other user's round.
+fn send_spare(admin: TestClient, name: Str) {
+  [first, spare, charger] = [sides.Side.vehicle, :vehicle, :charger].map(side => {
+    team_id = admin.send(Server.teams.add(side, "{name} {admin.send(Server.teams.list()).size}"))
+    admin.send(Server.machines.add(team_id, machines.Nameplate { name: "{name} spare" }))
+  }) else never
+
+  number = admin.send(Server.rounds.list()).size + 1
+  plan = rounds.Plan { number, pairs: [Pair { vehicle: first, charger }] }
+  admin.send(Server.rounds.publish(calls.Seen.of(plan)))
+  bay = admin.send(Server.bays.offer(number, charger)).bay
+  admin.send(Server.bays.send(calls.Seen.of(bay), spare))
 }

@@ -37,6 +37,6 @@ pub fn all(db: State) -> List<Fixture> { pairs(db).map(pair => of(db, pair)) }
 // Whether the current round has this pair, and it has yet to report.
 pub fn is_booked(db: State, pair: Pair, progress: Progress) -> Bool {
   round = db.rounds.get(db.rounds.size()) else return false
-  has_run = progress.settled_at is some(at) and at >= round.published
+  has_run = progress.is_settled_since(round.published)
   round.pairs.has(pair) and progress.awaits_test() and not has_run
 }

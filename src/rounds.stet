@@ -145,7 +145,7 @@ fn mended(db: State, pair: Pair) -> List<Mended> {
 }
 
 // Returns why this pair can't be in the next round, if it can't.
-fn obstacle(db: State, fixture: Fixture) -> Text? {
+pub fn obstacle(db: State, fixture: Fixture) -> Text? {
   Fixture { pair, vehicle, charger, progress } = fixture
   if not vehicle.is_ready { return "{vehicle.code} isn't ready." }
   if not charger.is_ready { return "{charger.code} isn't ready." }

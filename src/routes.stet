@@ -3,6 +3,7 @@ import server/backend
 import server/http
 import ./account
 import ./account_mail
+import ./bays
 import ./crew
 import ./desk
 import ./event
@@ -29,6 +30,7 @@ pub fn config() -> http.Config {
 // A file's add_routes serves its queries and mutations.
 pub fn add(edit router: backend.Router) {
   account.add_routes(edit router)
+  bays.add_routes(edit router)
   crew.add_routes(edit router)
   desk.add_routes(edit router)
   event.add_routes(edit router)

@@ -191,6 +191,15 @@ test "only an organizer publishes a round" {
   expect is_only_for_organizers(db => db.rounds.put(1, round))
 }
 
+test "only an organizer changes a round's pairs" {
+  var before = small_event()
+  before.machines.insert("V2", machine_of("alder"))
+  before.rounds.insert(1, Round { published: Moment.epoch(), pairs: [v1_c1] })
+  changed = Round { published: Moment.epoch(), pairs: [Pair { vehicle: "V2", charger: "C1" }] }
+  role = each(Role.all)
+  expect is_allowed("ann", role, before, db => db.rounds.put(1, changed)) == (role is :organizer)
+}
+
 test "a round and a history each pair a vehicle with a charger" {
   turned = Pair { vehicle: "C1", charger: "V1" }
   round = Round { published: Moment.epoch(), pairs: [v1_c1, turned] }

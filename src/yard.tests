@@ -11,6 +11,7 @@ import ./fixes
 import ./machines { Nameplate }
 import ./pairings { Act }
 import ./people { id_of, invited }
+import ./rounds
 import ./teams
 
 pub data Cast {
@@ -132,4 +133,20 @@ pub fn v1_with(charger: Str) -> Pair { Pair { vehicle: "V1", charger } }
 
 pub fn on_builds(sheet: Sheet, vehicle: Int, charger: Int = 1) -> Sheet {
   Sheet { ..sheet, builds: Builds { vehicle, charger } }
+}
+
+// Publishes the next round, whose pairs are given by their machines' numbers. It's a minute later
+// than anything before it.
+pub fn publish(organizer: TestClient, numbers: [(Int, Int)]) {
+  wait(1m)
+  number = organizer.send(Server.rounds.list()).size + 1
+  pairs = numbers.map(it => Pair { vehicle: "V{it.0}", charger: "C{it.1}" })
+  organizer.send(Server.rounds.publish(Seen.of(rounds.Plan { number, pairs })))
+}
+
+// Round 1 has been published as V1 with C1 and V2 with C2, and there are no results.
+pub fn first_round() -> Field {
+  field = four_by_three()
+  publish(field.cast.organizer, [(1, 1), (2, 2)])
+  field
 }
