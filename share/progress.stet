@@ -20,6 +20,11 @@ pub fn Progress.is_settled_since(self, moment: Moment) -> Bool {
   @settled_at is some(at) and at >= moment
 }
 
+// Whether a round that has this pair is still waiting for it.
+pub fn Progress.is_awaited(self, published: Moment) -> Bool {
+  @awaits_test() and not @is_settled_since(published)
+}
+
 pub fn Progress.is_outdated(self, latest: Builds) -> Bool {
   @builds is some(tested) and (tested.vehicle < latest.vehicle or tested.charger < latest.charger)
 }

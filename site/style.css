@@ -135,6 +135,14 @@
 .last > :is(a, button) { flex: none }
 .why { flex: 1; line-height: 1.3; overflow-wrap: anywhere }
 
+/* Sending a vehicle to a bay */
+.last:has(> button.end) { flex-wrap: wrap; justify-content: end }
+.last > button.end + a { margin-inline-start: 0 }
+.empty-bays li { flex-wrap: wrap; row-gap: .25rem }
+.empty-bays li > b { flex: 0 0 4.5rem; overflow-wrap: anywhere }
+.empty-bays .machine-name { flex: 1 1 8rem }
+.send-form select { width: 100%; min-width: 0 }
+
 /* Faults */
 .cards {
   display: grid;

@@ -10,7 +10,8 @@ pub fn event_rules(before: State, after: State, edit tx: Tx) {
   proved require kept_event
 
   same_rounds = after.rounds.all_changes(before.rounds, (_, _, _) => false)
-  kept_rounds = tx.keeps_rule("only an organizer publishes or changes a round", is_organizer or same_rounds)
+  kept_rounds =
+    tx.keeps_rule("only an organizer publishes or changes a round", is_organizer or same_rounds)
   proved require kept_rounds
 }
 

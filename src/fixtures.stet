@@ -37,6 +37,5 @@ pub fn all(db: State) -> List<Fixture> { pairs(db).map(pair => of(db, pair)) }
 // Whether the current round has this pair, and it has yet to report.
 pub fn is_booked(db: State, pair: Pair, progress: Progress) -> Bool {
   round = db.rounds.get(db.rounds.size()) else return false
-  has_run = progress.is_settled_since(round.published)
-  round.pairs.has(pair) and progress.awaits_test() and not has_run
+  round.pairs.has(pair) and progress.is_awaited(round.published)
 }

@@ -132,6 +132,15 @@ test "no table of machines cuts a name short, or makes the page scroll sideways"
 
       expect not tab.overflows_horizontally(css(".standings *"))
     }
+
+    // At around 800 pixels, a round's last column has too little room for both of its buttons.
+    tab.visit("/rounds")
+    tab.click("Send a vehicle to C4")
+    tab.type("Vehicle to send", tab.texts(css("option"))[1])
+    for width in [320, 700, 760, 800, 1280] {
+      tab.resize(width, 844)
+      expect not tab.overflows_horizontally(css("html, dialog, .last, .empty-bays li"))
+    }
   })
 }
 

@@ -1,6 +1,7 @@
 // The parts of a table of pairings by bay. The screen that shows one draws its last column.
 import extra/data_table
 import ../../src/fixtures { Fixture }
+import ../../src/machines { ListedMachine }
 import ./status_view { MachineName }
 
 pub fn columns(last_label: Str) -> List<data_table.Column> {
@@ -14,20 +15,16 @@ pub fn columns(last_label: Str) -> List<data_table.Column> {
 
 pub fn id_of(row: Fixture) -> Text { "{row.pair.vehicle} {row.pair.charger}" }
 
+pub fn bay_of(charger: ListedMachine) -> Text {
+  if charger.plate.bay.is_blank() { "At {charger.code}" } else { charger.plate.bay }
+}
+
 pub view FixtureCell(row: Fixture, field: Str, own_team: Text?, children: view()) {
   match field {
     "vehicle.code" => <MachineName machine={row.vehicle} is_ours={own_team == row.vehicle.team_id}/>
     "charger.code" => <MachineName machine={row.charger} is_ours={own_team == row.charger.team_id}/>
     "last" => <div class="row last">children()</div>
-    else => <b>
-      {
-        if row.charger.plate.bay.is_blank() {
-          "At {row.charger.code}"
-        } else {
-          row.charger.plate.bay
-        }
-      }
-    </b>
+    else => <b>{bay_of(row.charger)}</b>
   }
 }
 

@@ -7,6 +7,7 @@ import ../../src/event
 import ../../src/rounds
 import ./fixture_table { FixtureCell, OpenLink }
 import ./layout { Shell }
+import ./send_form { EmptyBays, SendButton, SendDialog }
 import ./status_view { ProgressBadges }
 
 view RoundsScreen() at "/rounds" in Shell {
@@ -18,6 +19,8 @@ view RoundsScreen() at "/rounds" in Shell {
   // Unless someone is looking back, the screen moves on to each new round.
   var earlier: Int? = none
   live selected = @earlier else @latest
+  live may_send = @me.is_organizer and not @about.is_closed and @selected == @latest
+  var sending: (Int, Text)? = none  // A round's number, and a charger's code.
 
   <title>"Rounds"</title>
   <header>
@@ -39,17 +42,28 @@ view RoundsScreen() at "/rounds" in Shell {
       }
     </tabs.Tabs>
     <tabs.Panel id="rounds" class="stack">
-      <Bookings round={round} own_team={@me.team?.id}/>
+      <Bookings
+        round={round}
+        own_team={@me.team?.id}
+        may_send={@may_send}
+        on.send={@sending = (round.number, value)}
+      />
       <small class="muted">
         "Published {locale.date_time(round.published)}. If you finish early, try any free partner and record it from the grid."
       </small>
+      if @may_send {
+        <EmptyBays round={round} on.choose={@sending = (round.number, value)}/>
+      }
     </tabs.Panel>
   } else {
     <p class="empty">"No round has been published yet."</p>
   }
+  if @sending is some((number, charger)) {
+    <SendDialog number={number} charger={charger} on.close={@sending = none}/>
+  }
 }
 
-view Bookings(round: rounds.ListedRound, own_team: Text?) {
+view Bookings(round: rounds.ListedRound, own_team: Text?, may_send: Bool, on.send: Text) {
   live columns = fixture_table.columns("Status now")
   live table = data_table.table(round.bookings, fixture_table.id_of, @columns, is_paged: false)
 
@@ -57,6 +71,9 @@ view Bookings(round: rounds.ListedRound, own_team: Text?) {
     view cell(row, field) {
       <FixtureCell row={row} field={field} own_team={own_team}>
         <ProgressBadges progress={row.progress}/>
+        if may_send and row.progress.is_awaited(round.published) {
+          <SendButton charger={row.pair.charger} on.click={on.send(row.pair.charger)}/>
+        }
         <OpenLink fixture={row}/>
       </FixtureCell>
     }
