@@ -7,7 +7,7 @@ import ./event
 import ./fixtures { Fixture }
 import ./machines { ListedMachine }
 import ./pairings
-import ./rounds
+import ./roles
 import ./state { Round, State }
 
 // A charger's bay in a round. `vehicle` is none if it has no pair.
@@ -17,19 +17,58 @@ pub data Bay { round: Int, charger: Text, vehicle: Text? }
 pub data Offer { bay: Bay, vehicles: List<ListedMachine> }
 
 export query offer(user: User, db: State, number: Int, charger: Text) -> Offer {
+  claim if succeeds { roles.is_official(user.role) }
+
   _ = access.official(user)
   round = current_round(db, number)
   bay = bay_in(number, round, charger)
   check_idle(db, bay)
-  choices =
-    machines.on_side(db, :vehicle).map(it => fixtures.of(db, Pair { vehicle: it.code, charger }))
-  Offer {
-    bay,
-    vehicles: choices.filter(it => obstacle(db, round, it) is none).map(it => it.vehicle),
-  }
+  choices = fixtures.at(db, charger).filter(it => obstacle(round, it) is none)
+  Offer { bay, vehicles: choices.map(it => it.vehicle) }
 }
 
 export mutation send(edit db: State, edit tx: Tx, seen: Seen<Bay>, vehicle: Text) {
+  // Only an organizer sends a vehicle, in the current round of an open event.
+  spec shown = seen.value
+  claim if succeeds {
+    roles.is_organizer(tx.role) and not (old db).is_closed and shown.round == (old db).rounds.size()
+  }
+
+  // Nothing else changes, such as a result or an earlier round.
+  claim identical(db, State { ..old db, rounds: db.rounds })
+    and db.rounds.differs_only_at((old db).rounds, shown.round)
+
+  // The round keeps its time and its other bays, and this bay has just the new pair.
+  spec sent = Pair { vehicle, charger: shown.charger }
+  claim if succeeds {
+    (old db).rounds.row(shown.round) is some(before)
+      and db.rounds.row(shown.round) is some(after)
+      and after.published == before.published
+      and every other: Pair {
+        after.pairs.has(other)
+          == if other.charger == sent.charger { other == sent } else { before.pairs.has(other) }
+      }
+  }
+
+  // Nobody is called away from another bay, and a pair only loses this one if the organizer was
+  // shown it, and it has nothing to show for this round.
+  claim if succeeds {
+    (old db).rounds.row(shown.round) is some(before) and every other in before.pairs {
+      other.vehicle != vehicle
+        and if other.charger == shown.charger {
+          shown.vehicle == other.vehicle and is_still_to_run(old db, other, before.published)
+        }
+    }
+  }
+
+  // The new pair can be run.
+  claim if succeeds {
+    (old db).machines.row(vehicle)?.is_ready == true
+      and (old db).machines.row(shown.charger)?.is_ready == true
+      and (old db).rounds.row(shown.round) is some(before)
+      and is_still_to_run(old db, sent, before.published)
+  }
+
   access.check_organizer(tx)
   (number, charger) = (seen.value.round, seen.value.charger)
   round = current_round(db, number)
@@ -42,12 +81,19 @@ export mutation send(edit db: State, edit tx: Tx, seen: Seen<Bay>, vehicle: Text
   check_idle(db, bay)
   pair = Pair { vehicle, charger }
   pairings.check_exists(db, pair)
-  if obstacle(db, round, fixtures.of(db, pair)) is some(reason) { fail calls.invalid(reason) }
+  if obstacle(round, fixtures.of(db, pair)) is some(reason) { fail calls.invalid(reason) }
 
   // Shorter codes come first, so that C10 follows C9.
   pairs = round.pairs.filter(it => it.charger != charger) + [pair]
   in_order = pairs.sorted_by(it => (it.charger.size, it.charger[..]))
   db.rounds.put(number, Round { published: round.published, pairs: in_order })
+}
+
+spec fn is_still_to_run(db: State, pair: Pair, published: Moment) -> Bool {
+  progress = access.progress_of(db, pair)
+  (progress.outcome is :untried or progress.is_retest_due)
+    and not progress.is_unsettled
+    and if progress.settled_at is some(at) { at < published }
 }
 
 // Refuses any round but the one that's being run.
@@ -88,7 +134,7 @@ fn check_idle(db: State, bay: Bay) {
 }
 
 // Returns why this pair can't join the round, if it can't.
-fn obstacle(db: State, round: Round, fixture: Fixture) -> Text? {
+fn obstacle(round: Round, fixture: Fixture) -> Text? {
   Pair { vehicle, charger } = fixture.pair
 
   // Even one that has finished would be listed in two places.
@@ -104,5 +150,5 @@ fn obstacle(db: State, round: Round, fixture: Fixture) -> Text? {
     return "{vehicle} and {charger} have settled a result since this round was published."
   }
 
-  rounds.obstacle(db, fixture)
+  fixture.obstacle()
 }

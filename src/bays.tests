@@ -7,6 +7,7 @@ import ./main { play }
 import ./yard { Field, publish, v1_c1 }
 import ./scoreboard
 import ./teams
+import ./rounds
 
 with scenarios
 

@@ -15,6 +15,17 @@ pub fn Fixture.is_outdated(self) -> Bool {
   @progress.is_outdated(Builds { vehicle: @vehicle.latest_build, charger: @charger.latest_build })
 }
 
+// Returns why this pair can't be booked in any round, if it can't.
+pub fn Fixture.obstacle(self) -> Text? {
+  if not @vehicle.is_ready { return "{@vehicle.code} isn't ready." }
+  if not @charger.is_ready { return "{@charger.code} isn't ready." }
+  if not @progress.awaits_test() {
+    return "{@vehicle.code} and {@charger.code} already have a result."
+  }
+
+  none
+}
+
 pub fn of(db: State, pair: Pair) -> Fixture {
   Fixture {
     pair,
@@ -33,6 +44,12 @@ pub fn pairs(db: State) -> List<Pair> {
 }
 
 pub fn all(db: State) -> List<Fixture> { pairs(db).map(pair => of(db, pair)) }
+
+// One charger's pairings, in the order of the vehicles.
+pub fn at(db: State, charger: Str) -> List<Fixture> {
+  own = machines.on_side(db, :vehicle).map(vehicle => Pair { vehicle: vehicle.code, charger })
+  own.map(pair => of(db, pair))
+}
 
 // Whether the current round has this pair, and it has yet to report.
 pub fn is_booked(db: State, pair: Pair, progress: Progress) -> Bool {

@@ -5,6 +5,7 @@ import error
 import server/backend { User }
 import ../share/sides { Pair }
 import ./access { saved_history }
+import ./bays
 import ./desk
 import ./faults
 import ./fixes
@@ -143,6 +144,28 @@ pub fn hidden_from_proposed_pairs(
   )
 }
 
+// The same goes for the vehicles that may be sent to a bay.
+pub fn hidden_from_vehicles_on_offer(
+  one: State,
+  other: State,
+  user: User,
+  number: Int,
+  charger: Text,
+) -> ProofOnly<Bool> {
+  proved require have_same_progress(one, other) and one.is_closed == other.is_closed
+  claim result
+
+  prove every pair: Pair {
+    identical(access.progress_of(one, pair), access.progress_of(other, pair))
+  }
+
+  proof column_agrees(one, other, charger)
+  agree(
+    () => bays.offer(user, one, number, charger),
+    () => bays.offer(user, other, number, charger),
+  )
+}
+
 type Outcome<T> = replied(T) | refused(CallError) | failed(error.Error)
 
 fn agree<T>(
@@ -259,6 +282,15 @@ proof fn candidates_agree(one: State, other: State) {
   prove identical(grid(one), grid(other))
 }
 
+proof fn column_agrees(one: State, other: State, charger: Text) {
+  require have_same_progress(one, other)
+  claim identical(column(one, charger), column(other, charger))
+
+  prove every pair: Pair {
+    identical(access.progress_of(one, pair), access.progress_of(other, pair))
+  }
+}
+
 // A claim can't catch a refusal, so these do.
 fn listed_round(db: State, number: Int, round: Round) -> Outcome<rounds.ListedRound> {
   outcome(() => rounds.listed(db, number, round))
@@ -272,6 +304,10 @@ fn grid(db: State) -> Outcome<List<fixtures.Fixture>> { outcome(() => fixtures.a
 
 fn candidates(db: State) -> Outcome<List<planner.Candidate>> {
   outcome(() => rounds.candidates_in(db))
+}
+
+fn column(db: State, charger: Text) -> Outcome<List<fixtures.Fixture>> {
+  outcome(() => fixtures.at(db, charger))
 }
 
 fn team_pairings(db: State, user: User, id: Text) -> Outcome<List<records.Pairing>> {

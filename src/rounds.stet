@@ -145,14 +145,9 @@ fn mended(db: State, pair: Pair) -> List<Mended> {
 }
 
 // Returns why this pair can't be in the next round, if it can't.
-pub fn obstacle(db: State, fixture: Fixture) -> Text? {
+fn obstacle(db: State, fixture: Fixture) -> Text? {
   Fixture { pair, vehicle, charger, progress } = fixture
-  if not vehicle.is_ready { return "{vehicle.code} isn't ready." }
-  if not charger.is_ready { return "{charger.code} isn't ready." }
-  if not progress.awaits_test() {
-    return "{vehicle.code} and {charger.code} already have a result."
-  }
-
+  if fixture.obstacle() is some(reason) { return reason }
   if fixtures.is_booked(db, pair, progress) {
     return "{vehicle.code} and {charger.code} are in the current round."
   }

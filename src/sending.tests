@@ -2,7 +2,6 @@
 import test_tabs { BrowserTab, css }
 import server/scenarios { TestClient, becomes_true, kill, start, wait }
 import ../share/sheets { clean_pass }
-import ./desk
 import ./event
 import ./machines
 import ./main { play }
