@@ -1,5 +1,5 @@
-// Draws a whole event, signs it, and compares the board, the faults and the records with answers
-// that are worked out from README.md and NOTES.md alone.
+// Draws a whole event, signs it, and compares the board, the faults, the records and the vehicles
+// that can be sent with answers that are worked out from README.md and NOTES.md alone.
 import calls { Seen }
 import random
 import server/backend { fake_user }
@@ -8,6 +8,7 @@ import ../share/builds { Builds }
 import ../share/sheets { Mark, Sheet, Step, clean_pass }
 import ../share/sides { Pair, Side }
 import ./access
+import ./bays
 import ./faults
 import ./fixes
 import ./history { Act }
@@ -15,7 +16,7 @@ import ./pairings { Place }
 import ./records
 import ./roles
 import ./scoreboard
-import ./state { Machine, Nameplate, State, Team }
+import ./state { Machine, Nameplate, Round, State, Team }
 
 // A team's one engineer has its name. V1 and V10 catch a code that's matched by its beginning.
 // `builds` is how many the machine has.
@@ -259,6 +260,52 @@ test "a record has the team's own machines, and each pairing that it has signed 
       expect page.pairings.map(
         it => (it.fixture.vehicle.code, it.fixture.charger.code, it.details?.settled?.sheet)
       ) == begun.map(it => (it.vehicle.code, it.charger.code, it.results.last()))
+    }
+  }
+}
+
+// Every result is signed at the epoch, so a round that's published then counts them all as its own.
+fn Meeting.is_still_to_run(self, published: Moment) -> Bool {
+  if @results.is_empty() { return not @is_unsettled() }
+  @is_retest_due() and published > Moment.epoch()
+}
+
+test "a vehicle is sent just when the bay is idle and the pair can run" (seed: u32) {
+  (meetings, drawn) = draw_event(seed)
+  var db = copy drawn, rng = random.new(seed), booked = List<Meeting>()
+  for meeting in meetings {
+    is_free = not booked.any(it => it.has(meeting.vehicle) or it.has(meeting.charger))
+    if is_free and rng.below(6) == 0 { booked.push(meeting) }
+  }
+
+  published = Moment.epoch() + 1ms * rng.below(2)
+  db.rounds.insert(1, Round { published, pairs: booked.map(it => it.pair()) })
+  resting = entrants[rng.below(entrants.size)]
+  _ = db.machines.update(resting.code, machine => { machine.is_ready = false })
+
+  rank = roles.Role.organizer.rank()
+  for charger in entrants.filter(it => it.side is :charger) {
+    (own, replaced) =
+      (meetings.filter(it => it.has(charger)), booked.first_where(it => it.has(charger)))
+    is_idle = replaced?.is_still_to_run(published) else true
+    allowed = own.filter(it => {
+      is_idle
+        and it.is_still_to_run(published)
+        and not it.has(resting)
+        and not booked.any(other => other.has(it.vehicle))
+    })
+
+    bay = bays.Bay { round: 1, charger: charger.code, vehicle: replaced?.vehicle.code }
+    for meeting in own {
+      var after = copy db, tx = saved_state.fake_tx("olga", published + 1m, rank)
+      bays.send(edit after, edit tx, Seen.of(bay), meeting.vehicle.code) catch _ {
+        expect not allowed.has(meeting)
+        continue
+      }
+
+      kept = meetings.filter(it => if it.has(charger) { it == meeting } else { booked.has(it) })
+      expect allowed.has(meeting)
+        and after.rounds.get(1) == Round { published, pairs: kept.map(it => it.pair()) }
     }
   }
 }
