@@ -30,3 +30,32 @@ I saw each of these. None breaks a stated rule.
 - **A reload loses a half-written sheet's five marks.** Only its notes are shown again, to copy.
 - **A side that has signed 200 entries in a pairing can only confirm the other's version.** With no version of its own, it can't call the referee. It takes that side's own 200 signatures to get there.
 - **The officials' alert has no limit.** With 20 vehicles, 14 chargers and a quarter of 210 tests failing at random steps, it ran 23 faults together, and pushed the grid off a phone's first screen.
+
+## 2027-01-09, at 87bbc14
+Two more small bugs, both on the page. I found no wrong score, lost signature or leak. The code is the same as in the review above, so I looked where that didn't.
+
+I ran the built server and Chromium. I tried:
+- Accounts: joining with an invited or a taken address, a referee acting on higher ranks, a reset link used twice, a new ADMIN_EMAIL, and restarting after the first organizer was disabled.
+- A shared tablet: signing out with a half-written sheet, Back as the next person, and a second tab. Also a referee demoted while reading, and the HTML that the server draws for outsiders.
+- Signing through 40 seconds offline, a `kill -9` and an ended session, and over plain HTTP on a local name. Each sheet was kept, and saved once.
+- A yard of 41 by 30 with 80 people and 150 callers polling the board, where no signature took over 0.01 seconds. Also six histories of 190 longest notes, and a record of 14 pages printed from dark mode.
+
+### Bugs, worst first
+**1. On a phone, a long word in a machine's name pushes the charger and the navigation off a pairing's screen.**
+- Input: enter a vehicle "eTruck_Prototype_B2_1250kW", which is 26 of the 40 characters allowed, and a charger "HyperCharger 400" in "Bay 9". Open their pairing in Chromium as a phone of 390 by 667 pixels.
+- Right answer: both machines fit, as they do on Rounds. This is where an engineer checks whose charger it is before signing.
+- What it did: the page was 450 pixels wide. The charger read "HyperC", and its code, team and bay were off the right edge. The bar with Scoreboard and To do was below the screen's bottom edge. "Elektrosattelzugmaschine" with "Hochleistungsladesäule" does the same, and so, by less, does "Prototype_B2_1250kW" with "HYC400_Series2". The button to record a result stays in view.
+
+**2. The proposal says that no machine is waiting for a test when some are.**
+- Input: with V1, V2 and C1 to C3 all ready, settle every pairing but V2–C1. Publish V2–C1, don't run it, and open the next round's proposal. Or, in a yard of one by one, press Leave out on the only pair.
+- Right answer: nothing is proposed, as NOTES.md says, and the reason given is true: the remaining pairs are in the current round, or were left out. An organizer who is deciding whether to close the event could take this message to mean that every test has been run.
+- What it did: both times it read "There's nothing to pair: no ready machines are waiting for a first test or a retest." V2 and C1 were ready and untried, and To do had them under "Your tests this round".
+
+### For the owner to decide
+I saw each of these. None breaks a stated rule.
+- **A fault that a new build brought in points at the partners.** V1 passed with C1 on build 1, logged a fix, and then failed to authorize with C2 and C3 on build 2. Both of those pass with V2. The card read "V1 passed this step with C1, so look at what the partners below have in common", and didn't say that the pass was outdated. Only failures are marked so.
+- **Two chargers in one bay are booked together.** With C1 and C4 both in "Bay 1", the proposal sent V2 and V1 there in the same round, with no warning.
+- **With no mail relay, nobody but an organizer from ADMIN_EMAIL can get an account.** On a yard's own network, inviting is refused with "This site can't send email yet", and the log says that joining is off too. README.md describes running on a local network, but doesn't say that it still needs mail.
+- **Faults cuts each failure's notes to one line.** At 390 pixels, the sample's read "TLS handshake ended with an …", so partners can't be compared without opening each pairing.
+- **Leaving a half-written sheet loses its five marks,** as a reload does. One tap on Scoreboard and then Back is enough, and nothing asks first.
+- **A company that brings both vehicles and chargers can't use its name for both teams.** The second is refused with "Another team has that name."
