@@ -65,3 +65,27 @@ test "each request to join shows its whole address, so that the right one can be
     expect waiting.team is none and waiting.applied_to == yard.team_id(cast.ann)
   })
 }
+
+// An address is all that tells two accounts apart, wherever an organizer chooses between them.
+test "any address is whole wherever an organizer is shown it" {
+  set_time_limit(2m)
+  play(() => {
+    cast = yard.set_up()
+    long_label = "w".repeat(60)
+    addresses: List<Text> = [
+      "a@b.io",
+      "first.middle.last@charging.research.northwind-motors.com",
+      "{"m".repeat(64)}@{long_label}.{long_label}.{long_label}.com",
+    ]
+    for address in addresses { _ = applicant(cast, "W".repeat(100), address) }
+    tab = cast.organizer.open_tab("/")
+    for screen in ["/to-do", "/people"] {
+      tab.visit(screen)
+      for width in widths {
+        tab.resize(width, height)
+        for address in addresses { expect is_whole(tab, address) }
+        expect not tab.overflows_horizontally(css("html"))
+      }
+    }
+  })
+}
