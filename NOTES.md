@@ -30,6 +30,7 @@
 17. Only someone on a machine's team logs a fix to it, in their own name. A fix is never changed or removed.
 18. Every version and ruling names a build of each machine that exists when it's signed.
 19. Sending a vehicle changes no result, no other bay and no earlier round.
+20. From 320 pixels wide up, the address on a request to join is whole.
 
 The sample event is the one exception to 2, 6 and 17. It comes with the signatures and a fix of made-up people, can only be loaded while there are no teams, and can be cleared as a whole while the event is open. An event that didn't begin as the sample can't be cleared.
 

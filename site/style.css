@@ -39,6 +39,12 @@
 .halves { --column-width: 24rem; align-items: start }
 .short-form { max-width: 32rem }
 
+/* Stet's lists and tables cut a long line short. This is for text that has to be read to its end. */
+.whole { white-space: normal; overflow-wrap: anywhere }
+
+/* A request to join a team. On a phone, its buttons go below it. */
+.application { flex-wrap: wrap }
+
 /* A machine's code, like the number on its windshield */
 .code {
   display: inline-block;
@@ -310,6 +316,7 @@
   .square { min-width: 3.1rem; text-align: center; white-space: normal }
   .square b { flex-direction: column; gap: 0 }
   .square :is(b, small) { font-size: .625rem }
+  .application > div { flex-basis: 100% }
   .moves button { flex: 1 1 auto }
 }
 

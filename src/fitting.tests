@@ -15,8 +15,13 @@ const height = 844
 
 // Whether this text shows, and nothing that holds it anywhere cuts it short or lets it spill out.
 fn is_whole(tab: BrowserTab, text: Str, within: Str = "main") -> Bool {
-  tab.has_text(css(within), text)
-    and not tab.overflows_horizontally(css("{within}, {within} *", showing: text))
+  if not tab.has_text(css(within), text) { return false }
+
+  // A row's menu is meant to hang over the edge of its table, so there it's the cell that counts.
+  holders = css("{within}, {within} :not(:has(td button.icon))", showing: text)
+  frame = tab.bounding_box(css(within))
+  not tab.overflows_horizontally(holders)
+    and tab.bounding_boxes(holders).all(it => it.x + it.width <= frame.x + frame.width)
 }
 
 fn is_within_width(tab: BrowserTab, target: Str, width: Int) -> Bool {

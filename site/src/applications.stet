@@ -21,8 +21,8 @@ pub view Applications(everyone: List<Person>) {
 view ApplicationRow(person: Person, team: ListedTeam) {
   live decision = calls.deciding_on(Application { person_id: person.id, team_id: team.id })
 
-  <li>
-    <div>"{person.name} asks to join {team.name}"<small>{person.email}</small></div>
+  <li class="application">
+    <div>"{person.name} asks to join {team.name}"<small class="whole">{person.email}</small></div>
     <button
       aria-label="Decline {person.email}"
       on.click={await Server.crew.decline(@decision.seen)}
