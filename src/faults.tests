@@ -213,3 +213,59 @@ test "a form for a fix outlasts the fault that it was opened from" with test_tab
     expect tab.count(css(".fault")) == 0 and tab.value("Notes") == yard.fix_notes
   })
 }
+
+// The headline of the only card that this person is shown, and its advice.
+fn card_on(tab: BrowserTab) -> List<Text> {
+  tab.reload()
+  tab.texts(css(".fault hgroup > *"))
+}
+
+test "a fault that came with a new build isn't blamed on the partners" with test_tabs {
+  play(() => {
+    field = yard.three_by_three()
+    ann = field.cast.ann
+    for charger in [2, 3] { field.settle(2, charger, clean_pass) }
+    field.settle(1, 1, clean_pass)
+    yard.fix(ann)
+    for charger in [2, 3] {
+      field.settle(1, charger, yard.on_builds(yard.refused_contract, 2))
+    }
+
+    tab = ann.open_tab("/faults")
+    headline = "V1 failed to authorize with 2 of 3 chargers"
+    the_build = "V1 passed this step on build 1 and failed it on build 2, so the change of build may be the cause."
+    expect card_on(tab) == [headline, the_build]
+    yard.fix(field.cast.cy)
+    expect card_on(tab) == [headline, the_build]
+
+    yard.sign(ann, :asked_for_retest("New firmware"))
+    field.settle(1, 1, yard.on_builds(sheets.ended_at(:released, "The lock stuck"), 2, 2))
+    the_partners = "V1 passed this step with C1, so look at what the partners below have in common."
+    expect card_on(tab) == [headline, the_partners]
+    yard.fix(ann)
+    expect card_on(tab) == [headline, the_partners]
+  })
+}
+
+test "a charger's card names its builds, until it has passed and failed on the same one"
+    with test_tabs {
+  play(() => {
+    field = yard.four_by_three()
+    (cy, stuck) = (field.cast.cy, sheets.ended_at(:released, "The lock stuck"))
+    for name in ["New lock", "Newer lock"] { yard.fix(cy, name) }
+    for build, sheet in [stuck, stuck, clean_pass] {
+      field.settle(build + 1, 1, yard.on_builds(sheet, 1, build + 1))
+    }
+
+    tab = cy.open_tab("/faults")
+    expect card_on(tab) == [
+      "C1 failed to release the plug with 2 of 3 vehicles",
+      "C1 passed this step on build 3 and failed it on builds 1 and 2, so the change of build may be the cause.",
+    ]
+    field.settle(4, 1, clean_pass)
+    expect card_on(tab) == [
+      "C1 failed to release the plug with 2 of 4 vehicles",
+      "C1 passed this step with V3, V4, so look at what the partners below have in common.",
+    ]
+  })
+}
