@@ -1,4 +1,5 @@
 import calls
+import random
 import test_tabs { BrowserTab, css }
 import server/scenarios
 import ../share/sheets { clean_pass }
@@ -267,5 +268,75 @@ test "a charger's card names its builds, until it has passed and failed on the s
       "C1 failed to release the plug with 2 of 4 vehicles",
       "C1 passed this step with V3, V4, so look at what the partners below have in common.",
     ]
+  })
+}
+
+// How a set of builds is worded, by its bits.
+const build_names: List<Text> = [
+  "", "build 1", "build 2", "builds 1 and 2", "build 3", "builds 1 and 3", "builds 2 and 3",
+]
+
+// A machine and its three partners each have three builds, and they keep retesting on any of them.
+test "whatever scores, a card points at the partners just when one build both passed and failed"
+    with test_tabs {
+  set_time_limit(2m)
+  play(() => {
+    field = yard.three_by_three()
+    for person in field.drivers + field.operators {
+      for name in ["Second", "Third"] { yard.fix(person, name) }
+    }
+
+    is_vehicle = each(true, false)
+    (engineer, code) = if is_vehicle { (field.cast.ann, "V1") } else { (field.cast.cy, "C1") }
+    tab = engineer.open_tab("/faults")
+    drawn_from = [
+      tripped,
+      tripped,
+      tripped,
+      clean_pass,
+      sheets.ended_at(:released, "Stuck"),
+      yard.refused_contract,
+    ]
+
+    // For each partner, the mark for power that scores, and this machine's build in that result.
+    var scores = Map<Int, (sheets.Mark, Int)>(), rng = random.new(1), advice_seen = Set<Bool>()
+    for _ in 0..50 {
+      (partner, own, theirs) = (rng.between(1, 3), rng.between(1, 3), rng.between(1, 3))
+      (vehicle, charger) = if is_vehicle { (1, partner) } else { (partner, 1) }
+      if scores.has(partner) {
+        pair = Pair { vehicle: "V{vehicle}", charger: "C{charger}" }
+        yard.sign(engineer, :asked_for_retest("Again"), pair: pair)
+      }
+
+      sheet = rng.choice(drawn_from) else never
+      signed = if is_vehicle {
+        yard.on_builds(sheet, own, theirs)
+      } else {
+        yard.on_builds(sheet, theirs, own)
+      }
+
+      field.settle(vehicle, charger, signed)
+      scores[partner] = (sheet.powered, own)
+
+      tab.reload()
+      cards = tab.texts(css(".fault hgroup", showing: "failed to deliver power"))
+      expect cards.size == if scores.count((_, it) => it.0 is :failed) >= 2 { 1 } else { 0 }
+      card = cards.first() else continue
+      [passed, failed] = [sheets.Mark.passed, :failed].map(mark => {
+        [1, 2, 3].filter(build => scores.values().has((mark, build))).sum(build => 1 << (build - 1))
+      }) else never
+
+      on_one_build = (passed & failed) != 0
+      expect card.contains("look at what the partners") == on_one_build
+      expect card.contains("change of build") == (passed != 0 and not on_one_build)
+      if passed == 0 { continue }
+      advice_seen.add(on_one_build)
+      expect on_one_build
+        or card.contains(
+          "{code} passed this step on {build_names[passed]} and failed it on {build_names[failed]},"
+        )
+    }
+
+    expect advice_seen.size == 2
   })
 }
