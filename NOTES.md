@@ -2,6 +2,7 @@
 
 ## Open questions
 - May a vehicle that already has a bay in the round be sent to another, as when it has finished or its charger has broken down? The ticket doesn't rule that out, but rule 11 does, so it isn't offered and is refused.
+- Does "the fault could still be theirs" count as pointing at the partners? A card says it when the machine has no pass of the step, and none of those partners has a pass at all. The ticket keeps everything else about faults, so it's taken not to.
 
 ## Rules that must always hold
 | Who | Sees | Does |
@@ -31,6 +32,7 @@
 18. Every version and ruling names a build of each machine that exists when it's signed.
 19. Sending a vehicle changes no result, no other bay and no earlier round.
 20. From 320 pixels wide up, the address on a request to join is whole.
+21. What a fault's card says is true of the event. It only points at the partners if the machine both passed and failed that step on one build of its own, in results that score now.
 
 The sample event is the one exception to 2, 6 and 17. It comes with the signatures and a fix of made-up people, can only be loaded while there are no teams, and can be cleared as a whole while the event is open. An event that didn't begin as the sample can't be cleared.
 
@@ -59,6 +61,7 @@ The sample event is the one exception to 2, 6 and 17. It comes with the signatur
 - A version may name an earlier build, and versions that differ only in a build are different. A new test's form starts on the latest builds, a correction on the side's own version, a dispute on the other side's, and a ruling on the older of the versions that stand. A fix that's logged meanwhile doesn't move an open form's choice.
 - A result is outdated once either machine has a later build than it names. It still scores.
 - A fault follows a machine once the same step has failed with two partners, in results that score now.
+- If a machine has passed a fault's step, but on no build that failed it, the card names the builds that passed and those that failed, and says that the change of build may be the cause. The partners' builds play no part. A card that points at the partners names every one with which the step passed, on whichever build.
 - A fault is marked "Awaiting retests", comes after the others, and is left out of the scoreboard's alert only while each of its failures is outdated, and is also due a retest or has one being signed. That's so whichever side logged the fixes or asked. Any other fault still has its outdated failures marked.
 - On a record, each machine's part opens with a table of its scores, in the order of the partners' codes. Its fixes follow, oldest first, and then each pairing in full.
 - The standings, the grid and the rounds wrap a long machine's or team's name, and never cut it short. The standings don't scroll sideways. On a phone, the grid has only the codes.

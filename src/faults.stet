@@ -3,7 +3,7 @@ import server/backend { User }
 import ../share/sheets { Step }
 import ../share/sides { Pair }
 import ./access { Viewer }
-import ./diagnosis { Evidence, Finding }
+import ./diagnosis { ChangeOfBuild, Evidence, Finding }
 import ./fixtures { Fixture }
 import ./history
 import ./machines { ListedMachine }
@@ -25,7 +25,8 @@ pub data Fault {
   step: Step,
   witnesses: List<Witness>,
   passed_with: List<Text>,
-  awaits_retests: Bool,  // Each of its failures is outdated, and has a retest.
+  change_of_build: ChangeOfBuild?,  // It has passed the step, but on no build that failed it.
+  awaits_retests: Bool,             // Each of its failures is outdated, and has a retest.
 }
 
 // Those that await retests come last. Otherwise, those with the most witnesses come first.
@@ -100,6 +101,7 @@ fn fault(known: [Finding], grid: [Fixture], machine: ListedMachine, evidence: Ev
     step: evidence.step,
     witnesses,
     passed_with: evidence.passed_with,
+    change_of_build: diagnosis.change_of_build(known, machine.side, machine.code, evidence.step),
     awaits_retests: witnesses.all(it => it.is_outdated and it.has_retest),
   }
 }

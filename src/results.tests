@@ -169,6 +169,14 @@ fn table_for(meetings: [Meeting], side: Side) -> List<(Text, Int, (Int, Int))> {
   )
 }
 
+// The builds of this machine that these scores name, oldest first.
+fn builds_in(scored: [Meeting], machine: Entrant) -> List<Int> {
+  List.filled_by(machine.builds, i => i + 1).filter(build => scored.any(it => {
+    named = it.results.last()?.builds else never
+    build == if it.vehicle == machine { named.vehicle } else { named.charger }
+  }))
+}
+
 fn row_of(standing: scoreboard.Standing) -> (Text, Int, (Int, Int)) {
   (standing.machine.code, standing.rank, (standing.passed, standing.tested))
 }
@@ -228,6 +236,11 @@ test "a team is shown each step that one of its machines has failed with two par
 
         passes = meetings.filter(it => it.has(machine) and it.scores(step, :passed))
         expect fault.passed_with == passes.map(it => it.partner(machine).code)
+
+        (passed_on, failed_on) = (builds_in(passes, machine), builds_in(failures, machine))
+        is_build = not passes.is_empty() and not passed_on.any(it => failed_on.has(it))
+        expect fault.change_of_build.map(it => (it.passed_on, it.failed_on))
+          == if is_build { some((passed_on, failed_on)) } else { none }
       }
     }
 

@@ -57,7 +57,9 @@ fn headline(fault: Fault) -> Text {
 // A fault has only the results that score now, and not those that a retest has replaced.
 fn reading(fault: Fault) -> Text {
   code = fault.machine.code
-  if not fault.passed_with.is_empty() {
+  if fault.change_of_build is some(change) {
+    "{code} passed this step on {named_builds(change.passed_on)} and failed it on {named_builds(change.failed_on)}, so the change of build may be the cause."
+  } else if not fault.passed_with.is_empty() {
     "{code} passed this step with {fault.passed_with.join(", ")}, so look at what the partners below have in common."
   } else if fault.witnesses.any(it => it.passes_elsewhere) {
     "In its latest results, {code} doesn't pass this step even with a partner that works elsewhere. The fault is probably its own."
@@ -65,6 +67,14 @@ fn reading(fault: Fault) -> Text {
     "None of these partners has a pass on the board, so the fault could still be theirs."
   }
 }
+
+fn named_builds(numbers: [Int]) -> Text {
+  last = numbers.last() else panic("a change of build has a pass and a failure")
+  if numbers.size == 1 { return "build {last}" }
+  "builds {numbers[..numbers.size - 1].map(it => Text("{it}")).join(", ")} and {last}"
+}
+
+expect named_builds([1, 2, 10]) == "builds 1, 2 and 10"
 
 view FaultCard(fault: Fault, children: view()) {
   <article class="card stack fault" class.awaiting={fault.awaits_retests}>
