@@ -1,11 +1,15 @@
 // What a proposal says when it has no pairs.
+import calls
+import random
 import test_tabs { BrowserTab, css }
 import server/scenarios
 import ../share/sheets { clean_pass }
 import ../share/sides { Pair }
 import ./machines
 import ./main { play }
+import ./rounds
 import ./yard
+import ./pairings
 
 with scenarios, test_tabs
 
@@ -59,5 +63,87 @@ test "an empty proposal counts what was left out, which the organizer can bring 
     ]
     tab.click("Undo my changes")
     expect tab.texts(css(".fixtures .code")) == ["V1", "C2"] and explanation(tab).is_empty()
+  })
+}
+
+// Where a pairing stands, as the test below keeps count of it.
+type Stage = untried | being_signed | settled | retest_due
+
+data Meeting { pair: Pair, stage: Stage = :untried, is_awaited: Bool = false }
+
+// How many remain for each reason, in order, once all that could be run have been left out.
+fn counts_for(meetings: [Meeting], resting: Set<Text>) -> List<Int> {
+  var counts = List.filled(4, 0)
+  for Meeting { pair, stage, is_awaited } in meetings {
+    if stage is :settled { continue }
+    is_resting = resting.has(pair.vehicle) or resting.has(pair.charger)
+    counts[[stage is :being_signed, is_resting, is_awaited, true].find(true) else never] += 1
+  }
+
+  counts
+}
+
+const reasons: List<Text> = ["being signed", "isn't ready", "still waiting", "left out"]
+
+test "whatever has happened, an empty proposal accounts for each pairing that remains" {
+  set_time_limit(3m)
+  play(() => {
+    cast = yard.set_up()
+    (office, drivers, operators) = (cast.organizer, [cast.ann, cast.bo], [cast.cy, cast.di])
+    var meetings = List.filled_by(4, i => Meeting {
+      pair: Pair { vehicle: "V{i / 2 + 1}", charger: "C{i % 2 + 1}" },
+    })
+
+    var rng = random.new(1), resting = Set<Text>(), reasons_seen = Set<Text>()
+    tab = office.open_tab("/rounds/next")
+    for _ in 0..50 {
+      scenarios.wait(1m)
+      at = rng.below(4)
+      (driver, operator, Meeting { pair, stage, .. }) =
+        (drivers[at / 2], operators[at % 2], copy meetings[at])
+      match rng.below(6) {
+        0 => {
+          code = pair.machine(rng.choice(sides.Side.all) else never)
+          office.send(Server.machines.set_ready(code, resting.has(code)))
+          if resting.has(code) { _ = resting.swap_remove(code) } else { _ = resting.add(code) }
+        }
+        1 => {
+          plan = office.send(Server.rounds.propose([], [])).plan
+          if plan.pairs.is_empty() { continue }
+          office.send(Server.rounds.publish(calls.Seen.of(plan)))
+          for edit meeting in meetings { meeting.is_awaited = plan.pairs.has(meeting.pair) }
+        }
+        _ if stage is :being_signed => {
+          details = operator.send(Server.pairings.get(pair)).details else never
+          yard.sign(operator, :confirmed(details.lines.size - 1), pair: pair)
+          meetings[at] = Meeting { pair, stage: :settled }
+        }
+        _ if stage is :settled => {
+          yard.sign(driver, :asked_for_retest("Again"), pair: pair)
+          meetings[at].stage = :retest_due
+        }
+        else => {
+          sheet = rng.choice([clean_pass, yard.refused_contract]) else never
+          yard.sign(driver, :submitted(sheet), pair: pair)
+          meetings[at].stage = :being_signed
+        }
+      }
+
+      tab.reload()
+      while tab.texts(css(".fixtures .code")) is [vehicle, charger, ..] {
+        tab.click("Leave out {vehicle} with {charger}")
+      }
+
+      (counts, said) = (counts_for(meetings, resting), explanation(tab))
+      expect said[0] == if counts.sum() == 0 { none_remains } else { some_remain }
+      expect said.size == 1 + counts.count(it => it > 0)
+      for i, reason in reasons {
+        if counts[i] == 0 { continue }
+        reasons_seen.add(reason)
+        expect said.any(it => it.contains(reason) and it.contains("{counts[i]} pairing"))
+      }
+    }
+
+    expect reasons_seen.size == 4
   })
 }
