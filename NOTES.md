@@ -33,6 +33,7 @@
 19. Sending a vehicle changes no result, no other bay and no earlier round.
 20. From 320 pixels wide up, the address on a request to join is whole.
 21. What a fault's card says is true of the event. It only points at the partners if the machine both passed and failed that step on one build of its own, in results that score now.
+22. What an empty proposal says is true of the event. It only says that no test remains if no pairing is untried, due a retest or being signed.
 
 The sample event is the one exception to 2, 6 and 17. It comes with the signatures and a fix of made-up people, can only be loaded while there are no teams, and can be cleared as a whole while the event is open. An event that didn't begin as the sample can't be cleared.
 
@@ -70,6 +71,7 @@ The sample event is the one exception to 2, 6 and 17. It comes with the signatur
 - A fix check is a retest that's due for an outdated No pass, whoever asked for it, where the pair has been in fewer than three published rounds, run or not. Its reason names each machine that has a later build, and its latest.
 - The order of preference is strict, and fix checks and cross-checks count alike. Among rounds that fill as many bays, one of those and a plain retest beat two untried pairs.
 - The next round leaves out machines that aren't ready, pairs whose result is being signed, and pairs that the current round is still waiting for. A booking that was never run can come back a round later.
+- An empty proposal counts each pairing that remains under the first of these that applies, and omits zeros: its result is being signed, one of its machines isn't ready, the current round is still waiting for it, or it was left out.
 - While the event is open, an organizer can send a vehicle to a charger's bay in the current round, if the bay has no pair or one that the grid still marks "This round". Both machines have to be ready, and the vehicle in no bay of that round. Their pairing has to be untried or due a retest, with no result being signed, and none settled since the round was published. The vehicles on offer are in the order of their codes.
 - The new pair takes the place of any old one. The round keeps its number and its time, and lists its bays in the order of the chargers' codes. The old pair counts as never having been in it, whether for the next round, for a fix check's three rounds or for removing a machine.
 - Nothing is sent, and the organizer is told why, if the bay's pair isn't the one that was shown, the pick no longer qualifies, a later round has been published or the event has closed. The form stays open on its own round, and keeps the pick. A change to another bay stops nothing, and nor does a pair that was replaced and then put back.

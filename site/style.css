@@ -140,6 +140,7 @@
 .last { flex-wrap: nowrap; width: 100% }
 .last > :is(a, button) { flex: none }
 .why { flex: 1; line-height: 1.3; overflow-wrap: anywhere }
+.holdups { margin: 0; text-align: start }
 
 /* Sending a vehicle to a bay */
 .last:has(> button.end) { flex-wrap: wrap; justify-content: end }

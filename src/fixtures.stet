@@ -37,13 +37,30 @@ pub fn of(db: State, pair: Pair) -> Fixture {
 
 // Every possible pairing, in the order of the chargers.
 pub fn pairs(db: State) -> List<Pair> {
+  claim if succeeds {
+    every pair: Pair {
+      if db.has_pair(pair) { result.has(pair) }
+    }
+  }
+
   vehicles = machines.on_side(db, :vehicle)
   machines.on_side(db, :charger).flat_map(charger => {
     vehicles.map(vehicle => Pair { vehicle: vehicle.code, charger: charger.code })
   })
 }
 
-pub fn all(db: State) -> List<Fixture> { pairs(db).map(pair => of(db, pair)) }
+pub fn all(db: State) -> List<Fixture> {
+  // No pairing is missed, so what's true of these is true of the event.
+  claim if succeeds {
+    every pair: Pair {
+      if db.has_pair(pair) {
+        any one in result { one.progress == access.progress_of(db, pair) }
+      }
+    }
+  }
+
+  pairs(db).map(pair => of(db, pair))
+}
 
 // One charger's pairings, in the order of the vehicles.
 pub fn at(db: State, charger: Str) -> List<Fixture> {

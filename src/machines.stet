@@ -44,6 +44,17 @@ pub fn all(db: State) -> List<ListedMachine> {
     every one in result { db.machines.row(one.code)?.team_id == one.team_id }
   }
 
+  // None is missed.
+  claim if succeeds {
+    every code: Text {
+      if db.machines.row(code) is some(machine) {
+        any one in result {
+          one.code == code and db.teams.row(machine.team_id)?.side == one.side
+        }
+      }
+    }
+  }
+
   db.machines.all().keys().sorted_by(code => code.size).map(code => listed(db, code))
 }
 

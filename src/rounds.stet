@@ -12,6 +12,7 @@ import ./fixtures { Fixture }
 import ./machines
 import ./pairings
 import ./planner { Candidate }
+import ./remaining { Tally }
 import ./roles
 import ./state { Round, State }
 
@@ -34,12 +35,14 @@ pub data Suggestion { fixture: Fixture, reason: Reason }
 // The number stops two organizers from each publishing "the next round".
 pub data Plan { number: Int, pairs: List<Pair> }
 
-// `others` could be run too, and `idle` has the codes of the machines that would sit out.
+// `others` could be run too, and `idle` has the codes of the machines that would sit out. If
+// nothing is chosen, `held_up` counts the pairings that remain.
 pub data Proposal {
   plan: Plan,
   chosen: List<Suggestion>,
   others: List<Suggestion>,
   idle: List<Text>,
+  held_up: List<Tally>,
 }
 
 // The newest comes first.
@@ -60,6 +63,13 @@ export query propose(user: User, db: State, kept: List<Pair>, left_out: List<Pai
   // Its reasons tell of every team's failures.
   claim if succeeds { roles.is_official(user.role) }
 
+  // It only has neither a pair nor a holdup when no test remains.
+  claim if succeeds and result.chosen.is_empty() and result.held_up.is_empty() {
+    every pair: Pair {
+      not (db.has_pair(pair) and remaining.remains(access.progress_of(db, pair)))
+    }
+  }
+
   viewer = access.official(user)
   candidates = candidates_in(db)
   picked = planner.choose(candidates.filter(it => not left_out.has(it.pair)), kept)
@@ -69,11 +79,13 @@ export query propose(user: User, db: State, kept: List<Pair>, left_out: List<Pai
     reason: explained(db, viewer, it),
   })
 
+  chosen = suggestions.filter(it => pairs.has(it.fixture.pair))
   Proposal {
     plan: Plan { number: db.rounds.size() + 1, pairs },
-    chosen: suggestions.filter(it => pairs.has(it.fixture.pair)),
+    chosen,
     others: suggestions.filter(it => not pairs.has(it.fixture.pair)),
     idle: machines.all(db).map(it => it.code).filter(code => not pairs.any(it => it.has(code))),
+    held_up: if chosen.is_empty() { remaining.tallies(db, fixtures.all(db)) } else { [] },
   }
 }
 

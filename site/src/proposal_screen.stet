@@ -6,6 +6,7 @@ import extra/data_table
 import widgets/combobox
 import ../../share/sides { Pair }
 import ../../src/account
+import ../../src/remaining { Tally }
 import ../../src/rounds { Plan, Proposal, Suggestion }
 import ./fixture_table { FixtureCell }
 import ./layout { Shell }
@@ -62,9 +63,7 @@ view Chosen(proposal: Proposal, on.leave_out: Pair) {
   live table = data_table.table(@rows, fixture_table.id_of, @columns, is_paged: false)
 
   if proposal.chosen.is_empty() {
-    <p class="empty">
-      "There's nothing to pair: no ready machines are waiting for a first test or a retest."
-    </p>
+    <NothingToPair held_up={proposal.held_up}/>
     return
   }
   <data_table.Table table={@table} label="Proposed pairings" class="fixtures">
@@ -87,6 +86,30 @@ view Chosen(proposal: Proposal, on.leave_out: Pair) {
   </data_table.Table>
   if not proposal.idle.is_empty() {
     <p class="muted">"Sitting out: {proposal.idle.join(", ")}"</p>
+  }
+}
+
+view NothingToPair(held_up: List<Tally>) {
+  if held_up.is_empty() {
+    <p class="empty">"There's nothing to pair, and no test remains."</p>
+    return
+  }
+  <div class="empty">
+    <p>"There's nothing to pair now, but there are tests that remain:"</p>
+    <ul class="holdups">
+      for tally in held_up { <li>{why_it_remains(tally)}</li> }
+    </ul>
+  </div>
+}
+
+fn why_it_remains(tally: Tally) -> Text {
+  Tally { holdup, count } = tally
+  have = count.with_noun("pairing has", "pairings have")
+  match holdup {
+    :being_signed => "{have} a result that's being signed."
+    :not_ready => "{have} a machine that isn't ready."
+    :awaited => "The current round is still waiting for {count.with_noun("pairing", "pairings")}."
+    :left_out => "{count.with_noun("pairing was", "pairings were")} left out of this proposal."
   }
 }
 
