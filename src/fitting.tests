@@ -1,11 +1,14 @@
 // What has to be whole on the screen, at any width. These measure the page in Chromium.
-import test_tabs { BrowserTab, css }
+import calls { Edit }
+import test_tabs { BoundingBox, BrowserTab, css }
 import server/scenarios { TestClient, anonymous, as_user, checkpoint }
 import ./account { mailed_code }
 import ./crew
+import ./machines { Nameplate }
 import ./main { play }
 import ./people
 import ./reset
+import ./teams
 import ./yard { Cast }
 
 with scenarios, test_tabs
@@ -27,6 +30,22 @@ fn is_whole(tab: BrowserTab, text: Str, within: Str = "main") -> Bool {
 fn is_within_width(tab: BrowserTab, target: Str, width: Int) -> Bool {
   tab.bounding_boxes(target).all(it => it.x >= 0.0 and it.x + it.width <= F64(width))
 }
+
+fn is_inside(inner: BoundingBox, outer: BoundingBox) -> Bool {
+  inner.x >= outer.x
+    and inner.y >= outer.y
+    and inner.x + inner.width <= outer.x + outer.width
+    and inner.y + inner.height <= outer.y + outer.height
+}
+
+// Whether the page is no wider than the screen, and all of the navigation is in view.
+fn fits(tab: BrowserTab, width: Int) -> Bool {
+  screen = BoundingBox { x: 0.0, y: 0.0, width: F64(width), height: F64(height) }
+  not tab.overflows_horizontally(css("html, .shell > header, .shell > header nav"))
+    and tab.bounding_boxes(css(".shell > header :is(a, .account)")).all(it => is_inside(it, screen))
+}
+
+// ## Addresses
 
 // Returns someone new, who has asked to join V1's team.
 fn applicant(cast: Cast, name: Str, address: Str) -> TestClient {
@@ -90,6 +109,47 @@ test "any address is whole wherever an organizer is shown it" {
         tab.resize(width, height)
         for address in addresses { expect is_whole(tab, address) }
         expect not tab.overflows_horizontally(css("html"))
+      }
+    }
+  })
+}
+
+// ## Names
+
+fn describe(office: TestClient, code: Str, plate: Nameplate) {
+  was = office.send(Server.machines.list()).first_where(it => it.code == code)?.plate else never
+  _ = office.send(Server.machines.describe(code, Edit.of(was, plate)))
+}
+
+fn rename_team(office: TestClient, engineer: TestClient, name: Str) {
+  team = engineer.send(Server.account.me()).team else panic("they're on no team")
+  _ = office.send(Server.teams.rename(team.id, Edit.of(team.name, name)))
+}
+
+// A name of 40 wide letters with no space.
+fn longest(last: Str) -> Text { "W".repeat(39) + last }
+
+test "a pairing's screen has room for both machines and the navigation" {
+  set_time_limit(2m)
+  play(() => {
+    cast = yard.set_up()
+    names: List<Text> = each(
+      [
+        "eTruck_Prototype_B2_1250kW", "HyperCharger 400", "Northwind Motors", "Cobalt Quay",
+        "Bay 9",
+      ],
+      ["A", "B", "C", "D", "E"].map(longest),
+    )
+    describe(cast.organizer, "V1", Nameplate { name: names[0] })
+    describe(cast.organizer, "C1", Nameplate { name: names[1], bay: names[4] })
+    rename_team(cast.organizer, cast.ann, names[2])
+    rename_team(cast.organizer, cast.cy, names[3])
+    for person in [cast.ann, cast.referee, cast.observer] {
+      tab = person.open_tab("/pairings/V1/C1")
+      for width in widths {
+        tab.resize(width, height)
+        expect fits(tab, width)
+        for text in names + ["V1", "C1"] { expect is_whole(tab, text) }
       }
     }
   })
