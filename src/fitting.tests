@@ -10,10 +10,12 @@ import ./people
 import ./reset
 import ./teams
 import ./yard { Cast }
+import ./state
+import ./event
 
 with scenarios, test_tabs
 
-const widths = [320, 390, 700, 800, 1024, 1440]
+const widths: List<Int> = [320, 390, 700, 800, 1024, 1440]
 const height = 844
 
 // Whether this text shows, and nothing that holds it anywhere cuts it short or lets it spill out.
@@ -150,6 +152,51 @@ test "a pairing's screen has room for both machines and the navigation" {
         tab.resize(width, height)
         expect fits(tab, width)
         for text in names + ["V1", "C1"] { expect is_whole(tab, text) }
+      }
+    }
+  })
+}
+
+// Every name and caption is as long as it can be. V1 has a fault, and round 1 has just V2 with
+// C1. Returns an organizer who is on V1's team, and signed its results.
+fn longest_event() -> TestClient {
+  cast = yard.set_up()
+  (office, chief) = (cast.organizer, applicant(cast, "W".repeat(100), "chief@example.com"))
+  office.send(Server.crew.assign(people.id_of(office, "chief"), yard.team_id(cast.ann)))
+  for operator in [cast.cy, cast.di] { yard.agree(chief, operator, yard.refused_contract) }
+  office.send(Server.people.set_role(people.id_of(office, "chief"), :organizer))
+  yard.publish(office, [(2, 1)])
+  for number, engineer in [cast.ann, cast.bo, cast.cy, cast.di] {
+    code = yard.machine_of(engineer)
+    bay: Text = if code.starts_with("C") { longest("B") } else { "" }
+    describe(office, code, Nameplate { name: longest("M"), rating: longest("R"), bay })
+    rename_team(office, engineer, longest("{number}"))
+  }
+
+  billing = state.Billing { name: longest("E"), venue: longest("V"), dates: longest("D") }
+  _ = office.send(Server.event.describe(Edit.of(state.Billing {}, billing)))
+  account.signed_in("chief")
+}
+
+fn every_screen(person: TestClient) -> List<Text> {
+  [
+    "/", "/to-do", "/rounds", "/rounds/next", "/faults", "/teams", "/people", "/event", "/account",
+    "/pairings/V1/C1", "/pairings/V2/C1", "/teams/{yard.team_id(person)}/record",
+  ]
+}
+
+// At 769 pixels, the navigation has just moved to the top, and has the least room there.
+test "no name makes any screen too wide, and each on a pairing's screen is whole" {
+  set_time_limit(3m)
+  play(() => {
+    chief = longest_event()
+    tab = chief.open_tab("/")
+    for screen in every_screen(chief) {
+      tab.visit(screen)
+      for width in widths + [769] {
+        tab.resize(width, height)
+        expect fits(tab, width)
+        if screen.starts_with("/pairings") { expect is_whole(tab, "WWW", within: ".shell") }
       }
     }
   })
