@@ -31,7 +31,7 @@
 17. Only someone on a machine's team logs a fix to it, in their own name. A fix is never changed or removed.
 18. Every version and ruling names a build of each machine that exists when it's signed.
 19. Sending a vehicle changes no result, no other bay and no earlier round.
-20. From 320 pixels wide up, the address on a request to join is whole.
+20. From 320 pixels wide up, the address on a request to join and the names on a pairing's screen are whole.
 21. What a fault's card says is true of the event. It only points at the partners if the machine both passed and failed that step on one build of its own, in results that score now.
 22. What an empty proposal says is true of the event. It only says that no test remains if no pairing is untried, due a retest or being signed.
 
@@ -66,6 +66,7 @@ The sample event is the one exception to 2, 6 and 17. It comes with the signatur
 - A fault is marked "Awaiting retests", comes after the others, and is left out of the scoreboard's alert only while each of its failures is outdated, and is also due a retest or has one being signed. That's so whichever side logged the fixes or asked. Any other fault still has its outdated failures marked.
 - On a record, each machine's part opens with a table of its scores, in the order of the partners' codes. Its fixes follow, oldest first, and then each pairing in full.
 - The standings, the grid and the rounds wrap a long machine's or team's name, and never cut it short. The standings don't scroll sideways. On a phone, the grid has only the codes.
+- No name makes a screen scroll sideways, or pushes the navigation out of view. If someone's name or team doesn't fit in the top bar, it goes below the navigation.
 - Rounds are advice. Any pair may record a result at any time.
 - The reason for a cross-check names the machine, its partner in the failure and the first step that failed. Only the officials read it.
 - A fix check is a retest that's due for an outdated No pass, whoever asked for it, where the pair has been in fewer than three published rounds, run or not. Its reason names each machine that has a later build, and its latest.

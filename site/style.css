@@ -13,6 +13,8 @@
 }
 
 /* The frame */
+.shell { overflow-wrap: break-word }
+.shell :is(h1, h2, h3, hgroup) { max-width: 100% }
 .account { height: auto; text-align: start; line-height: 1.2 }
 .account small { display: block; color: var(--muted-foreground); font-weight: 400 }
 .account small::first-letter { text-transform: uppercase }
@@ -40,7 +42,7 @@
 .short-form { max-width: 32rem }
 
 /* Stet's lists and tables cut a long line short. This is for text that has to be read to its end. */
-.whole { white-space: normal; overflow-wrap: anywhere }
+.whole, .named, .signature, .history { white-space: normal; overflow-wrap: anywhere }
 
 /* A request to join a team. On a phone, its buttons go below it. */
 .application { flex-wrap: wrap }
@@ -90,7 +92,6 @@
   color: var(--foreground);
 }
 .machine-name b { font-weight: 600 }
-.machine-name .named { white-space: normal; overflow-wrap: anywhere }
 
 /* The scoreboard */
 .masthead { padding-bottom: .75rem; border-bottom: 3px double var(--foreground) }
@@ -299,6 +300,15 @@
   font-weight: 600;
 }
 .step-choice label:has(:focus-visible) { outline: 2px solid var(--ring); outline-offset: 1px }
+
+/* The top bar. An account whose name or team doesn't fit beside the navigation goes below it. */
+@media screen and (width > 48rem) {
+  .shell > header { flex-wrap: wrap; height: auto; min-height: 3.25rem; padding-block: .125rem }
+  .brand, .account { flex: 1 1 min-content; max-width: max-content }
+  .account { min-width: 0; white-space: normal }
+  .account > .wide-only { min-width: 0 }
+  @media (width < 56rem) { .shell > header { gap: .25rem } }
+}
 
 /* Phones. The data table sets its widths inline, so it takes !important to narrow the grid. */
 @media screen and (max-width: 40rem) {

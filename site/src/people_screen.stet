@@ -50,7 +50,7 @@ view PeopleScreen() at "/people" in Shell {
 }
 
 view NameCell(person: Person) {
-  <div class="named whole">
+  <div class="named">
     "{person.name} "
     if person.is_invited { <span class="badge">"Invited"</span> }
     if person.is_disabled { <span class="badge danger">"Disabled"</span> }
