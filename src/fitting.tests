@@ -201,3 +201,44 @@ test "no name makes any screen too wide, and each on a pairing's screen is whole
     }
   })
 }
+
+// ## Bays
+
+fn expect_whole_at_any_width(tab: BrowserTab, texts: [Text], within: Str = "main") {
+  for width in widths {
+    tab.resize(width, height)
+    for text in texts { expect is_whole(tab, text, within: within) }
+  }
+}
+
+test "a bay's name is whole in a proposal, in a round, on To do, and when it has no pair" {
+  set_time_limit(2m)
+  play(() => {
+    field = yard.three_by_three()
+    office = field.cast.organizer
+    bays: List<Text> = ["North yard, bay 1", "North yard, bay 2", "W".repeat(40)]
+    for i, bay in bays {
+      describe(office, "C{i + 1}", Nameplate { name: "Cube", bay })
+    }
+
+    tab = office.open_tab("/rounds/next")
+    for (typed, option) in [("v1 c1", "V1 Arrow with C1 Cube"), ("v2 c2", "V2 Bus with C2 Cube")] {
+      tab.type("Include another pairing", typed)
+      tab.click("{option} · Untried")
+    }
+
+    expect tab.texts(css(".fixtures .code")) == ["V1", "C1", "V2", "C2", "V3", "C3"]
+    expect_whole_at_any_width(tab, bays)
+
+    tab.click("Publish round 1")
+    expect tab.address() == "/rounds"
+    expect_whole_at_any_width(tab, bays)
+    for i, operator in field.operators {
+      expect_whole_at_any_width(operator.open_tab("/to-do"), [bays[i]])
+    }
+
+    yard.publish(office, [(1, 2), (2, 1)])
+    tab.reload()
+    expect_whole_at_any_width(tab, [bays[2]], within: ".empty-bays")
+  })
+}
