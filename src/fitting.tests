@@ -242,3 +242,22 @@ test "a bay's name is whole in a proposal, in a round, on To do, and when it has
     expect_whole_at_any_width(tab, [bays[2]], within: ".empty-bays")
   })
 }
+
+test "the longest name of a bay is whole on every screen that has it" {
+  set_time_limit(3m)
+  play(() => {
+    chief = longest_event()
+    yard.sign(chief, :asked_for_retest("New contract"))
+    tab = chief.open_tab("/")
+    var showing = List<Text>()
+    for screen in every_screen(chief) {
+      tab.visit(screen)
+      if not tab.has_text(css("main"), longest("B")) { continue }
+      showing.push(screen)
+      expect_whole_at_any_width(tab, [longest("B")])
+    }
+
+    expect showing
+      == ["/to-do", "/rounds", "/rounds/next", "/teams", "/pairings/V1/C1", "/pairings/V2/C1"]
+  })
+}
