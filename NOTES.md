@@ -31,7 +31,7 @@
 17. Only someone on a machine's team logs a fix to it, in their own name. A fix is never changed or removed.
 18. Every version and ruling names a build of each machine that exists when it's signed.
 19. Sending a vehicle changes no result, no other bay and no earlier round.
-20. From 320 pixels wide up, the address on a request to join and the names on a pairing's screen are whole.
+20. From 320 pixels wide up, the address on a request to join, a bay's name and the names on a pairing's screen are whole.
 21. What a fault's card says is true of the event. It only points at the partners if the machine both passed and failed that step on one build of its own, in results that score now.
 22. What an empty proposal says is true of the event. It only says that no test remains if no pairing is untried, due a retest or being signed.
 

@@ -147,7 +147,7 @@
 .last:has(> button.end) { flex-wrap: wrap; justify-content: end }
 .last > button.end + a { margin-inline-start: 0 }
 .empty-bays li { flex-wrap: wrap; row-gap: .25rem }
-.empty-bays li > b { flex: 0 0 4.5rem; overflow-wrap: anywhere }
+.empty-bays li > b { flex: 0 0 7.5rem; overflow-wrap: anywhere }
 .empty-bays .machine-name { flex: 1 1 8rem }
 .send-form select { width: 100%; min-width: 0 }
 

@@ -22,11 +22,12 @@ const height = 844
 fn is_whole(tab: BrowserTab, text: Str, within: Str = "main") -> Bool {
   if not tab.has_text(css(within), text) { return false }
 
-  // A row's menu is meant to hang over the edge of its table, so there it's the cell that counts.
-  holders = css("{within}, {within} :not(:has(td button.icon))", showing: text)
+  // A data table and its rows' menus are meant to hang over their edges. So whatever is around a
+  // cell only has to stay within the frame.
   frame = tab.bounding_box(css(within))
-  not tab.overflows_horizontally(holders)
-    and tab.bounding_boxes(holders).all(it => it.x + it.width <= frame.x + frame.width)
+  holders = tab.bounding_boxes(css("{within}, {within} *", showing: text))
+  holders.all(it => it.x + it.width <= frame.x + frame.width)
+    and not tab.overflows_horizontally(css("{within}, {within} :not(:has(td))", showing: text))
 }
 
 fn is_within_width(tab: BrowserTab, target: Str, width: Int) -> Bool {

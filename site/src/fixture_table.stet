@@ -6,9 +6,9 @@ import ./status_view { MachineName }
 
 pub fn columns(last_label: Str) -> List<data_table.Column> {
   [
-    data_table.column("charger.plate.bay", "Bay", sortable: false, width: 90),
-    data_table.column("vehicle.code", "Vehicle", sortable: false, width: 210),
-    data_table.column("charger.code", "Charger", sortable: false, width: 210),
+    data_table.column("charger.plate.bay", "Bay", sortable: false, width: 130),
+    data_table.column("vehicle.code", "Vehicle", sortable: false, width: 190),
+    data_table.column("charger.code", "Charger", sortable: false, width: 190),
     data_table.column("last", last_label, cell_class: "wrap", has_data: false),
   ]
 }
@@ -24,7 +24,7 @@ pub view FixtureCell(row: Fixture, field: Str, own_team: Text?, children: view()
     "vehicle.code" => <MachineName machine={row.vehicle} is_ours={own_team == row.vehicle.team_id}/>
     "charger.code" => <MachineName machine={row.charger} is_ours={own_team == row.charger.team_id}/>
     "last" => <div class="row last">children()</div>
-    else => <b>{bay_of(row.charger)}</b>
+    else => <b class="whole">{bay_of(row.charger)}</b>
   }
 }
 

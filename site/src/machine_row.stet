@@ -27,7 +27,7 @@ pub view MachineRow(
     <span class="code">{machine.code}</span>
     <div>
       {machine.plate.name}
-      <small>{caption(machine.plate)}</small>
+      <small class="whole">{caption(machine.plate)}</small>
     </div>
     if may_set_ready {
       <label>
