@@ -12,6 +12,7 @@ import ./teams
 import ./yard { Cast }
 import ./state
 import ./event
+import ./sample
 
 with scenarios, test_tabs
 
@@ -260,5 +261,26 @@ test "the longest name of a bay is whole on every screen that has it" {
 
     expect showing
       == ["/to-do", "/rounds", "/rounds/next", "/teams", "/pairings/V1/C1", "/pairings/V2/C1"]
+  })
+}
+
+// ## The navigation bar
+
+// The labels are bare text, so it's their links that are measured.
+fn bar_holds_its_links(tab: BrowserTab) -> Bool {
+  bar = tab.bounding_box(css(".shell > header nav"))
+  tab.bounding_boxes(css(".shell > header nav :is(a, svg, .count)")).all(it => is_inside(it, bar))
+}
+
+test "in the sample, the organizer's To do has its icon, label and count inside the bar" {
+  play(() => {
+    office = account.signed_in("admin")
+    office.send(Server.sample.load())
+    tab = office.open_tab("/rounds")
+    for width in widths {
+      tab.resize(width, height)
+      expect tab.texts(css("nav a:has(svg):has(.count)")) == ["To do 1"]
+      expect bar_holds_its_links(tab) and fits(tab, width)
+    }
   })
 }
