@@ -284,3 +284,20 @@ test "in the sample, the organizer's To do has its icon, label and count inside 
     }
   })
 }
+
+// The styles change at whole rems, so this tries each, and the pixel on either side of it.
+test "the bar holds its links at every width where a style could change" {
+  set_time_limit(3m)
+  play(() => {
+    office = account.signed_in("admin")
+    office.send(Server.sample.load())
+    tab = office.open_tab("/account")
+    expect tab.is_visible(css("nav .count"))
+    for rems in 20..=64 {
+      for width in max(320, 16 * rems - 1)..=16 * rems + 1 {
+        tab.resize(width, height)
+        expect bar_holds_its_links(tab) and fits(tab, width)
+      }
+    }
+  })
+}
