@@ -301,6 +301,11 @@
 }
 .step-choice label:has(:focus-visible) { outline: 2px solid var(--ring); outline-offset: 1px }
 
+/* Up to this width, the look has the navigation at the bottom, with each icon above its label. */
+@media screen and (width <= 48rem) {
+  .count { position: absolute; top: .15rem; inset-inline-start: calc(50% + .3rem) }
+}
+
 /* The top bar. An account whose name or team doesn't fit beside the navigation goes below it. */
 @media screen and (width > 48rem) {
   .shell > header { flex-wrap: wrap; height: auto; min-height: 3.25rem; padding-block: .125rem }
@@ -316,7 +321,6 @@
   .marks li { grid-template-columns: 1fr auto }
   .step-choice { grid-template-columns: 1fr 1fr 1.25fr }
   .step-choice > span { grid-column: 1 / -1 }
-  .count { position: absolute; top: .15rem; inset-inline-start: 58% }
   .fixtures tbody tr:has(.last) { display: grid; grid-template-columns: 1fr 1fr }
   .fixtures tr::before, .fixtures tr::after { display: none }
   .signatures { grid-template-columns: 1fr; gap: .5rem }
