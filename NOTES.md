@@ -68,6 +68,7 @@ The sample event is the one exception to 2, 6 and 17. It comes with the signatur
 - The standings, the grid and the rounds wrap a long machine's or team's name, and never cut it short. The standings don't scroll sideways. On a phone, the grid has only the codes.
 - No name makes a screen scroll sideways, or pushes the navigation out of view. If someone's name or team doesn't fit in the top bar, it goes below the navigation.
 - Rounds are advice. Any pair may record a result at any time.
+- The current round marks each of its machines that isn't ready, for everyone, even one that has finished. Earlier rounds have no such marks.
 - The reason for a cross-check names the machine, its partner in the failure and the first step that failed. Only the officials read it.
 - A fix check is a retest that's due for an outdated No pass, whoever asked for it, where the pair has been in fewer than three published rounds, run or not. Its reason names each machine that has a later build, and its latest.
 - The order of preference is strict, and fix checks and cross-checks count alike. Among rounds that fill as many bays, one of those and a plain retest beat two untried pairs.

@@ -1,4 +1,4 @@
-import test_tabs { css }
+import test_tabs { BrowserTab, css }
 import server/scenarios { TestClient, wait }
 import ../share/sheets { Sheet, Step, clean_pass }
 import ./account { signed_in }
@@ -119,6 +119,45 @@ test "an organizer includes and leaves out pairs, and the rest is planned round 
     office.click("Publish round 1")
     expect office.texts(css(".fixtures .code")) == ["V1", "C1"]
       and office.is_visible("Round 1 (current)")
+  })
+}
+
+// The codes of the machines that are marked as not ready.
+fn marked_on(tab: BrowserTab) -> List<Text> {
+  codes = tab.texts(css(".machine-name", showing: "Not ready")).map(it => Text(it.first_bytes(2)))
+  expect tab.count(css(".badge", text: "Not ready")) == codes.size
+  codes
+}
+
+test "the current round marks the machines that aren't ready, and no earlier round does"
+    with test_tabs {
+  set_time_limit(2m)
+  play(() => {
+    office = signed_in("admin")
+    office.send(Server.sample.load())
+    for code in ["V1", "C6"] { office.send(Server.machines.set_ready(code, false)) }
+    expect marked_on(office.open_tab("/rounds")) == ["V1", "C6"]
+    tab = account.joined("obi").open_tab("/rounds")
+    for width in [320, 390, 700, 800, 1024, 1440] {
+      tab.resize(width, 844)
+      expect marked_on(tab) == ["V1", "C6"]
+      expect not tab.overflows_horizontally(css("html, td, .named"))
+    }
+
+    for number in 1..=4 {
+      tab.click("Round {number}")
+      expect marked_on(tab).is_empty()
+    }
+
+    tab.click("Round 5 (current)")
+    office.send(Server.machines.set_ready("V1", true))
+    expect scenarios.becomes_true(15s, () => marked_on(tab) == ["C6"])
+
+    // Once it's no longer the current round, it loses its marks.
+    yard.publish(office, [(3, 4)])
+    tab.reload()
+    tab.click("Round 5")
+    expect marked_on(tab).is_empty()
   })
 }
 

@@ -44,6 +44,7 @@ view RoundsScreen() at "/rounds" in Shell {
     <tabs.Panel id="rounds" class="stack">
       <Bookings
         round={round}
+        is_current={round.number == @latest}
         own_team={@me.team?.id}
         may_send={@may_send}
         on.send={@sending = (round.number, value)}
@@ -63,13 +64,13 @@ view RoundsScreen() at "/rounds" in Shell {
   }
 }
 
-view Bookings(round: rounds.ListedRound, own_team: Text?, may_send: Bool, on.send: Text) {
+view Bookings(round: rounds.ListedRound, is_current: Bool, own_team: Text?, may_send: Bool, on.send: Text) {
   live columns = fixture_table.columns("Status now")
   live table = data_table.table(round.bookings, fixture_table.id_of, @columns, is_paged: false)
 
   <data_table.Table table={@table} label="Round {round.number}" class="fixtures">
     view cell(row, field) {
-      <FixtureCell row={row} field={field} own_team={own_team}>
+      <FixtureCell row={row} field={field} own_team={own_team} marks_unready={is_current}>
         <ProgressBadges progress={row.progress}/>
         if may_send and row.progress.is_awaited(round.published) {
           <SendButton charger={row.pair.charger} on.click={on.send(row.pair.charger)}/>

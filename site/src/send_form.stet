@@ -28,8 +28,7 @@ pub view EmptyBays(round: ListedRound, on.choose: Text) {
       for charger in @chargers {
         <li>
           <b>{fixture_table.bay_of(charger)}</b>
-          <MachineName machine={charger}/>
-          if not charger.is_ready { <span class="badge">"Not ready"</span> }
+          <MachineName machine={charger} marks_unready={true}/>
           <SendButton charger={charger.code} on.click={on.choose(charger.code)}/>
         </li>
       }

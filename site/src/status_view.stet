@@ -21,10 +21,13 @@ pub view OutcomeBadge(outcome: Outcome) {
   }
 }
 
-pub view MachineName(machine: ListedMachine, is_ours: Bool = false) {
+pub view MachineName(machine: ListedMachine, is_ours: Bool = false, marks_unready: Bool = false) {
   <span class="machine-name">
     <span class="code" class.ours={is_ours}>{machine.code}</span>
-    <span class="named"><b>{machine.plate.name}</b><small>{machine.team}</small></span>
+    <span class="named">
+      <b>{machine.plate.name}</b><small>{machine.team}</small>
+      if marks_unready and not machine.is_ready { <span class="badge warning">"Not ready"</span> }
+    </span>
   </span>
 }
 
