@@ -1,7 +1,6 @@
 # Notes
 
 ## Open questions
-- May a vehicle that already has a bay in the round be sent to another, as when it has finished or its charger has broken down? The ticket doesn't rule that out, but rule 11 does, so it isn't offered and is refused.
 - Does "the fault could still be theirs" count as pointing at the partners? A card says it when the machine has no pass of the step, and none of those partners has a pass at all. The ticket keeps everything else about faults, so it's taken not to.
 
 ## Rules that must always hold
@@ -42,7 +41,7 @@ The sample event is the one exception to 2, 6 and 17. It comes with the signatur
 - Passed or No pass isn't a failure detail. How many steps passed is one, since "2 of 5" would name the step that failed.
 - Officials may be on teams, and then still see every rival's failures and rule on rivals' pairings. Organizers are trusted not to abuse changing teams, and the history names whoever signed.
 - A team brings vehicles or chargers. A company that brings both enters two teams.
-- Names can be corrected whenever the event is open.
+- The event's, the teams' and the machines' names can be corrected whenever the event is open. A person's name can't be.
 - While the event is closed, no team or machine is added, changed or removed, its name, venue and dates stay, and the sample is neither loaded nor cleared. The page says so before there's a form to fill in, and a form that was already open is refused. Both say to reopen the event first. Accounts, roles, who is on which team and readiness can still change.
 - Accept and Decline apply only to the request that the organizer was shown. If it has changed or been answered, nothing is saved.
 - Each step is passed, failed or not reached. A step can only be not reached after a failure, a pair that didn't connect can't have delivered power, and a failure needs notes.
@@ -75,6 +74,7 @@ The sample event is the one exception to 2, 6 and 17. It comes with the signatur
 - The next round leaves out machines that aren't ready, pairs whose result is being signed, and pairs that the current round is still waiting for. A booking that was never run can come back a round later.
 - An empty proposal counts each pairing that remains under the first of these that applies, and omits zeros: its result is being signed, one of its machines isn't ready, the current round is still waiting for it, or it was left out.
 - While the event is open, an organizer can send a vehicle to a charger's bay in the current round, if the bay has no pair or one that the grid still marks "This round". Both machines have to be ready, and the vehicle in no bay of that round. Their pairing has to be untried or due a retest, with no result being signed, and none settled since the round was published. The vehicles on offer are in the order of their codes.
+- A vehicle that has a bay in the round is never sent to another, even if it has finished or its charger has broken down.
 - The new pair takes the place of any old one. The round keeps its number and its time, and lists its bays in the order of the chargers' codes. The old pair counts as never having been in it, whether for the next round, for a fix check's three rounds or for removing a machine.
 - Nothing is sent, and the organizer is told why, if the bay's pair isn't the one that was shown, the pick no longer qualifies, a later round has been published or the event has closed. The form stays open on its own round, and keeps the pick. A change to another bay stops nothing, and nor does a pair that was replaced and then put back.
 - A machine that has a history or a fix, or has been in a round, can't be removed, and its code is never given to another.
