@@ -331,6 +331,7 @@
   .square { min-width: 3.1rem; text-align: center; white-space: normal }
   .square b { flex-direction: column; gap: 0 }
   .square :is(b, small) { font-size: .625rem }
+  .contestants { gap: .5rem }
   .application > div { flex-basis: 100% }
   .moves button { flex: 1 1 auto }
 }
