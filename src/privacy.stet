@@ -74,6 +74,7 @@ pub fn hidden_from_faults(one: State, other: State, user: User) -> ProofOnly<Boo
   claim result
 
   proof access_agrees(one, other, user)
+  proof grid_agrees(one, other, user)
   agree(() => faults.list(user, one), () => faults.list(user, other))
 }
 
