@@ -19,11 +19,21 @@ pub fn bay_of(charger: ListedMachine) -> Text {
   if charger.plate.bay.is_blank() { "At {charger.code}" } else { charger.plate.bay }
 }
 
-pub view FixtureCell(row: Fixture, field: Str, own_team: Text?, children: view(), marks_unready: Bool = false) {
+pub view FixtureCell(
+  row: Fixture,
+  field: Str,
+  own_team: Text?,
+  children: view(),
+  marks_unready: Bool = false,
+) {
   match field {
     "vehicle.code" | "charger.code" => {
       machine = if field == "vehicle.code" { row.vehicle } else { row.charger }
-      <MachineName machine={machine} is_ours={own_team == machine.team_id} marks_unready={marks_unready}/>
+      <MachineName
+        machine={machine}
+        is_ours={own_team == machine.team_id}
+        marks_unready={marks_unready}
+      />
     }
     "last" => <div class="row last">children()</div>
     else => <b class="whole">{bay_of(row.charger)}</b>

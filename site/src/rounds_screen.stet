@@ -64,7 +64,13 @@ view RoundsScreen() at "/rounds" in Shell {
   }
 }
 
-view Bookings(round: rounds.ListedRound, is_current: Bool, own_team: Text?, may_send: Bool, on.send: Text) {
+view Bookings(
+  round: rounds.ListedRound,
+  is_current: Bool,
+  own_team: Text?,
+  may_send: Bool,
+  on.send: Text,
+) {
   live columns = fixture_table.columns("Status now")
   live table = data_table.table(round.bookings, fixture_table.id_of, @columns, is_paged: false)
 
