@@ -106,6 +106,25 @@ test "a pairing isn't sent while it's being signed, or once it has been settled 
   })
 }
 
+test "publishing and sending each name their own first obstacle" {
+  play(() => {
+    field = yard.four_by_three()
+    (office, v3_c3) = (field.cast.organizer, Pair { vehicle: "V3", charger: "C3" })
+    [next_with_v3, next_with_v1] = [v3_c3, v1_c1].map(
+      pair => Server.rounds.publish(Seen.of(rounds.Plan { number: 2, pairs: [pair] }))
+    ) else never
+    publish(office, [(1, 1)])
+    yard.sign(field.drivers[2], :submitted(clean_pass), pair: v3_c3)
+    set_ready(office, ["V3"], false)
+    expect refusal(field, next_with_v3) == "V3 isn't ready."
+    expect refusal(field, sending("V3", "C3")) == "A result of V3 with C3 is being signed."
+
+    set_ready(office, ["V3"], true)
+    expect refusal(field, next_with_v3) == "V3 and C3 already have a result."
+    expect refusal(field, next_with_v1) == "V1 and C1 are in the current round."
+  })
+}
+
 test "a vehicle that has a bay in the round isn't sent to any, even once it has finished" {
   play(() => {
     field = yard.first_round()
@@ -142,6 +161,18 @@ test "a change to the bay's own pair stops a save, and a change to another bay d
     expect refusal(field, sending("V4", "C3")).starts_with("C3's pair has just been changed.")
     office.send(sending("V4", "C1", shown: "V1"))
     expect published(office) == ["V4-C1 V3-C2 V2-C3"]
+  })
+}
+
+test "a pair that was replaced and then put back doesn't stop a save" {
+  play(() => {
+    office = yard.four_by_three().cast.organizer
+    publish(office, [(1, 1)])
+    shown = office.send(Server.bays.offer(1, "C1")).bay
+    office.send(sending("V2", "C1", shown: "V1"))
+    office.send(sending("V1", "C1", shown: "V2"))
+    office.send(Server.bays.send(Seen.of(shown), "V4"))
+    expect published(office) == ["V4-C1"]
   })
 }
 

@@ -72,6 +72,31 @@ test "removing a team makes observers of its people" {
   })
 }
 
+test "someone whose invitation is withdrawn comes off their team" with test_tabs {
+  play(() => {
+    cast = yard.set_up()
+    office = cast.organizer
+    office.send(Server.people.invite("Lee", "lee@example.com", :participant))
+    office.send(Server.crew.assign(id_of(office, "lee"), yard.team_id(cast.ann)))
+    tab = cast.referee.open_tab("/teams")
+    expect tab.is_visible("Signing for it: Lee, ann")
+
+    tab.visit("/people")
+    tab.click("Change lee@example.com")
+    tab.click("Withdraw invitation")
+    expect tab.is_visible("ann@example.com") and not tab.is_visible("lee@example.com")
+    expect cast.ann.send(Server.account.me()).team?.engineers == ["ann"]
+  })
+}
+
+test "someone who is on a team can't ask to join another" {
+  play(() => {
+    cast = yard.set_up()
+    expect cast.ann.send(Server.crew.apply(yard.team_id(cast.cy))) fails e
+      and e.message == "You're on a team already. Ask an organizer to move you."
+  })
+}
+
 test "a request that changes under an organizer's finger isn't accepted by that press"
     with test_tabs {
   play(() => {

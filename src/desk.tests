@@ -7,6 +7,7 @@ import ./history { tripped }
 import ./main { play }
 import ./rounds { Plan }
 import ./yard
+import ./event
 
 with scenarios
 
@@ -33,5 +34,20 @@ test "each person's list has just what's theirs" with test_tabs {
     expect to_do(cast.referee)
       == "1 Waiting for your ruling V2 C2 Waiting for a second signature V1 C1"
     expect to_do(cast.observer) == ""
+  })
+}
+
+test "nothing is waiting while the event is closed, and it's back once that reopens"
+    with test_tabs {
+  play(() => {
+    cast = yard.set_up()
+    yard.sign(cast.ann, :submitted(clean_pass))
+    waiting = "1 Waiting for your signature V1 C1"
+    expect to_do(cast.cy) == waiting
+    cast.organizer.send(Server.event.set_closed(true))
+    expect to_do(cast.cy) == ""
+    expect cast.cy.open_tab("/to-do").is_visible("No pairing is waiting for you.")
+    cast.organizer.send(Server.event.set_closed(false))
+    expect to_do(cast.cy) == waiting
   })
 }

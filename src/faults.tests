@@ -44,6 +44,20 @@ test "a charger that fails with only some vehicles isn't blamed outright" with t
   })
 }
 
+test "each step that follows a machine has a card, which counts only the partners that reached it"
+    with test_tabs {
+  play(() => {
+    tab = yard.field_with_two_faults().cast.ann.open_tab("/faults")
+    advice = "None of these partners has a pass on the board, so the fault could still be theirs."
+    expect tab.texts(css(".fault hgroup > *")) == [
+      "V1 failed to deliver power with 2 of 2 chargers",
+      advice,
+      "V1 failed to release the plug with 2 of 2 chargers",
+      advice,
+    ]
+  })
+}
+
 test "only settled failures of the same step count, and a retest clears them" {
   play(() => {
     cast = yard.set_up()

@@ -95,6 +95,33 @@ test "a machine's part opens with its scores and their builds, and then has its 
   })
 }
 
+test "a score that's due a retest on the same builds stands, and isn't outdated" with test_tabs {
+  play(() => {
+    cast = yard.field_with_two_faults().cast
+    yard.sign(cast.cy, :asked_for_retest("Try again"))
+    tab = record_for(cast.ann)
+    expect score_rows(tab) == [
+      "C1 | No pass | Build 1: As entered | Build 1: As entered | Retest due",
+      "C2 | No pass | Build 1: As entered | Build 1: As entered | Current",
+      "C3 | No pass | Build 1: As entered | Build 1: As entered | Current",
+    ]
+
+    tab.visit("/pairings/V1/C1")
+    expect tab.texts(css(".score hgroup > *")) == [
+      "Failed to deliver power and to release the plug",
+      "Signed by both sides. This stands until the retest is settled.",
+    ]
+  })
+}
+
+test "the record of a team that has just been entered says that it has no machines" with test_tabs {
+  play(() => {
+    office = account.signed_in("admin")
+    team_id = office.send(Server.teams.add(:vehicle, "Elm"))
+    expect office.open_tab("/teams/{team_id}/record").is_visible("This team has no machines.")
+  })
+}
+
 // A data table draws only the rows that are in view, which mustn't leave any off the paper.
 test "a long table of scores is printed whole, in the order of the partners' codes" with test_tabs {
   set_time_limit(2m)

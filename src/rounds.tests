@@ -122,6 +122,33 @@ test "an organizer includes and leaves out pairs, and the rest is planned round 
   })
 }
 
+fn include(tab: BrowserTab, option: Str) {
+  tab.type("Include another pairing", option)
+  tab.click("{option} · Untried")
+}
+
+// Each row's bay, and then its machines.
+fn bays_on(tab: BrowserTab) -> Text { tab.texts(css(".fixtures :is(td > b, .code)")).join(" ") }
+
+test "the latest pair to be included wins a clash, and a bay with no name goes by its charger"
+    with test_tabs {
+  play(() => {
+    cast = yard.set_up()
+    (office, crossed) = (cast.organizer.open_tab("/rounds/next"), "At C1 V2 C1 At C2 V1 C2")
+    include(office, "V1 Arrow with C1 Cube")
+    include(office, "V1 Arrow with C2 Dock")
+    expect bays_on(office) == crossed
+    office.click("Leave out V1 with C2")
+    expect bays_on(office) == "At C1 V1 C1 At C2 V2 C2"
+    include(office, "V1 Arrow with C2 Dock")
+    expect bays_on(office) == crossed
+
+    office.click("Publish round 1")
+    expect office.address() == "/rounds" and bays_on(office) == crossed
+    expect bays_on(cast.ann.open_tab("/to-do")) == "At C2 V1 C2"
+  })
+}
+
 // The codes of the machines that are marked as not ready.
 fn marked_on(tab: BrowserTab) -> List<Text> {
   codes = tab.texts(css(".machine-name", showing: "Not ready")).map(it => Text(it.first_bytes(2)))

@@ -129,6 +129,16 @@ pub fn troubled_field() -> Field {
   field
 }
 
+// V1 has failed both to deliver power and to release the plug with C1 and with C2, and has failed
+// to connect with C3.
+pub fn field_with_two_faults() -> Field {
+  field = three_by_three()
+  both = Sheet { ..clean_pass, powered: :failed, released: :failed, notes: "Dead, and locked in" }
+  for charger in [1, 2] { field.settle(1, charger, both) }
+  field.settle(1, 3, sheets.ended_at(:connected, "No pilot signal"))
+  field
+}
+
 pub fn v1_with(charger: Str) -> Pair { Pair { vehicle: "V1", charger } }
 
 pub fn on_builds(sheet: Sheet, vehicle: Int, charger: Int = 1) -> Sheet {
