@@ -4,8 +4,9 @@ import server/backend { Tx, User }
 import ../share/sides { Pair }
 import ./access
 import ./event
-import ./fixtures { Fixture }
+import ./fixtures
 import ./machines { ListedMachine }
+import ./obstacles
 import ./pairings
 import ./roles
 import ./state { Round, State }
@@ -23,7 +24,7 @@ export query offer(user: User, db: State, number: Int, charger: Text) -> Offer {
   round = current_round(db, number)
   bay = bay_in(number, round, charger)
   check_idle(db, bay)
-  choices = fixtures.at(db, charger).filter(it => obstacle(round, it) is none)
+  choices = fixtures.at(db, charger).filter(it => obstacles.to_sending(it, round) is none)
   Offer { bay, vehicles: choices.map(it => it.vehicle) }
 }
 
@@ -81,7 +82,9 @@ export mutation send(edit db: State, edit tx: Tx, seen: Seen<Bay>, vehicle: Text
   check_idle(db, bay)
   pair = Pair { vehicle, charger }
   pairings.check_exists(db, pair)
-  if obstacle(round, fixtures.of(db, pair)) is some(reason) { fail calls.invalid(reason) }
+  if obstacles.to_sending(fixtures.of(db, pair), round) is some(reason) {
+    fail calls.invalid(reason)
+  }
 
   // Shorter codes come first, so that C10 follows C9.
   pairs = round.pairs.filter(it => it.charger != charger) + [pair]
@@ -131,24 +134,4 @@ fn check_idle(db: State, bay: Bay) {
   if not charger.is_ready {
     fail calls.invalid("{bay.charger} isn't ready, so no vehicle can be sent there.")
   }
-}
-
-// Returns why this pair can't join the round, if it can't.
-fn obstacle(round: Round, fixture: Fixture) -> Text? {
-  Pair { vehicle, charger } = fixture.pair
-
-  // Even one that has finished would be listed in two places.
-  if round.pairs.first_where(it => it.vehicle == vehicle) is some(taken) {
-    return "{vehicle} is already paired with {taken.charger} in this round."
-  }
-
-  if fixture.progress.is_unsettled {
-    return "A result of {vehicle} with {charger} is being signed."
-  }
-
-  if fixture.progress.is_settled_since(round.published) {
-    return "{vehicle} and {charger} have settled a result since this round was published."
-  }
-
-  fixture.obstacle()
 }

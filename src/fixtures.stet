@@ -15,17 +15,6 @@ pub fn Fixture.is_outdated(self) -> Bool {
   @progress.is_outdated(Builds { vehicle: @vehicle.latest_build, charger: @charger.latest_build })
 }
 
-// Returns why this pair can't be booked in any round, if it can't.
-pub fn Fixture.obstacle(self) -> Text? {
-  if not @vehicle.is_ready { return "{@vehicle.code} isn't ready." }
-  if not @charger.is_ready { return "{@charger.code} isn't ready." }
-  if not @progress.awaits_test() {
-    return "{@vehicle.code} and {@charger.code} already have a result."
-  }
-
-  none
-}
-
 pub fn of(db: State, pair: Pair) -> Fixture {
   Fixture {
     pair,
@@ -70,6 +59,5 @@ pub fn at(db: State, charger: Str) -> List<Fixture> {
 
 // Whether the current round has this pair, and it has yet to report.
 pub fn is_booked(db: State, pair: Pair, progress: Progress) -> Bool {
-  round = db.rounds.get(db.rounds.size()) else return false
-  round.pairs.has(pair) and progress.is_awaited(round.published)
+  db.current_round() is some(round) and round.awaits(pair, progress)
 }

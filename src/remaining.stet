@@ -2,23 +2,21 @@
 // signed.
 import ../share/progress { Progress }
 import ./fixtures { Fixture }
-import ./state { State }
-
-// A pairing is held up by the first of these that applies.
-pub type Holdup = being_signed | not_ready | awaited | left_out
+import ./obstacles { Holdup }
+import ./state { Round }
 
 pub data Tally { key holdup: Holdup, count: Int }
 
 // Counts the pairings that remain, and omits zeros. This is only for a proposal that has no pairs,
 // since it takes any that could have been proposed to have been left out.
-pub fn tallies(db: State, grid: [Fixture]) -> List<Tally> {
+pub fn tallies(grid: [Fixture], current: Round?) -> List<Tally> {
   // An organizer could close the event on hearing that no test remains.
   claim result.is_empty() == every fixture in grid { not remains(fixture.progress) }
 
   // Each is counted once.
   claim result.sum(it => it.count) == grid.count(it => remains(it.progress))
 
-  holdups = grid.filter_map(it => holdup_of(db, it))
+  holdups = grid.filter_map(it => obstacles.holdup(it, current))
   prove holdups.size == grid.count(it => remains(it.progress))
   proof each_has_one_kind(holdups)
   counted = Holdup.all.map(holdup => Tally { holdup, count: holdups.count(it => it == holdup) })
@@ -28,14 +26,6 @@ pub fn tallies(db: State, grid: [Fixture]) -> List<Tally> {
 
 pub spec fn remains(progress: Progress) -> Bool {
   progress.outcome is :untried or progress.is_retest_due or progress.is_unsettled
-}
-
-fn holdup_of(db: State, fixture: Fixture) -> Holdup? {
-  Fixture { pair, vehicle, charger, progress } = fixture
-  if progress.is_unsettled { return :being_signed }
-  if not progress.awaits_test() { return none }
-  if not (vehicle.is_ready and charger.is_ready) { return :not_ready }
-  if fixtures.is_booked(db, pair, progress) { :awaited } else { :left_out }
 }
 
 proof fn each_has_one_kind(holdups: [Holdup]) {

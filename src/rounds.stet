@@ -10,6 +10,7 @@ import ./event
 import ./faults
 import ./fixtures { Fixture }
 import ./machines
+import ./obstacles
 import ./pairings
 import ./planner { Candidate }
 import ./remaining { Tally }
@@ -85,7 +86,11 @@ export query propose(user: User, db: State, kept: List<Pair>, left_out: List<Pai
     chosen,
     others: suggestions.filter(it => not pairs.has(it.fixture.pair)),
     idle: machines.all(db).map(it => it.code).filter(code => not pairs.any(it => it.has(code))),
-    held_up: if chosen.is_empty() { remaining.tallies(db, fixtures.all(db)) } else { [] },
+    held_up: if chosen.is_empty() {
+      remaining.tallies(fixtures.all(db), db.current_round())
+    } else {
+      []
+    },
   }
 }
 
@@ -95,8 +100,9 @@ pub fn candidates_in(db: State) -> List<Candidate> {
   verdicts = everything.filter_map(it => cross_checks.verdict(it.pair, it.progress))
   survey = cross_checks.survey(verdicts, db.machines.all().keys())
   bookings = count_bookings(db.rounds.all().values())
+  current = db.current_round()
   everything
-    .filter(it => obstacle(db, it) is none)
+    .filter(it => obstacles.can_run(it, current))
     .map(it => candidate(verdicts, survey, bookings, it))
 }
 
@@ -156,17 +162,6 @@ fn mended(db: State, pair: Pair) -> List<Mended> {
   })
 }
 
-// Returns why this pair can't be in the next round, if it can't.
-fn obstacle(db: State, fixture: Fixture) -> Text? {
-  Fixture { pair, vehicle, charger, progress } = fixture
-  if fixture.obstacle() is some(reason) { return reason }
-  if fixtures.is_booked(db, pair, progress) {
-    return "{vehicle.code} and {charger.code} are in the current round."
-  }
-
-  none
-}
-
 // allow(mass-assignment): A Pair is only a key, which the caller is meant to choose.
 export mutation publish(edit db: State, edit tx: Tx, seen: Seen<Plan>) {
   access.check_organizer(tx)
@@ -174,9 +169,12 @@ export mutation publish(edit db: State, edit tx: Tx, seen: Seen<Plan>) {
   (number, pairs) = (db.rounds.size() + 1, seen.value.pairs)
   seen.check_unchanged(Plan { number, pairs }, message: "That round has already been published.")
   if pairs.is_empty() { fail calls.invalid("A round needs at least one pairing.") }
+  current = db.current_round()
   for pair in pairs {
     pairings.check_exists(db, pair)
-    if obstacle(db, fixtures.of(db, pair)) is some(reason) { fail calls.invalid(reason) }
+    if obstacles.to_publishing(fixtures.of(db, pair), current) is some(reason) {
+      fail calls.invalid(reason)
+    }
   }
 
   if not sides.can_run_together(pairs) {

@@ -6,6 +6,7 @@ import server/private_rows { Private }
 import server/saved_state
 import server/store
 import ../share/builds { Build, Builds, as_entered }
+import ../share/progress { Progress }
 import ../share/sides { Pair, Side }
 import ./entry_rules
 import ./history { Entry }
@@ -41,6 +42,11 @@ pub type FixNotes = Text
 pub data Fix { person: Text, at: Moment, notes: FixNotes }
 
 pub data Round { published: Moment, pairs: List<Pair> } where sides.can_run_together(pairs)
+
+// Whether this round has the pair, and it has yet to report.
+pub fn Round.awaits(self, pair: Pair, progress: Progress) -> Bool {
+  @pairs.has(pair) and progress.is_awaited(@published)
+}
 
 pub type State {
   pub billing: Billing = Billing {},
@@ -263,6 +269,8 @@ pub State is saved_state.Stored {
 pub fn State.is_empty(self) -> Bool {
   @teams.size() == 0 and @histories.size() == 0 and @fix_names.size() == 0 and @fixes.size() == 0
 }
+
+pub fn State.current_round(self) -> Round? { @rounds.get(@rounds.size()) }
 
 pub fn State.has_machines(self, team_id: Str) -> Bool {
   @machines.all().values().any(machine => machine.team_id == team_id)
