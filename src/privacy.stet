@@ -6,18 +6,19 @@ import server/backend { User }
 import ../share/sides { Pair }
 import ./access { saved_history }
 import ./bays
+import ./candidates
 import ./desk
 import ./faults
 import ./fixes
 import ./fixtures
 import ./history
 import ./pairings
+import ./planner
 import ./records
 import ./roles
 import ./rounds
 import ./scoreboard
 import ./state { Round, State }
-import ./planner
 
 // The two events are the same, but for other teams' fixes and the histories of their pairings. A
 // history may differ in any way that leaves its progress the same, even in whether it's there.
@@ -274,7 +275,7 @@ proof fn team_pairings_agree(one: State, other: State, user: User, id: Text) {
 
 proof fn candidates_agree(one: State, other: State) {
   require have_same_progress(one, other)
-  claim identical(candidates(one), candidates(other))
+  claim identical(runnable(one), runnable(other))
 
   prove every pair: Pair {
     identical(access.progress_of(one, pair), access.progress_of(other, pair))
@@ -303,8 +304,8 @@ fn board(db: State, user: User) -> Outcome<scoreboard.Board> {
 
 fn grid(db: State) -> Outcome<List<fixtures.Fixture>> { outcome(() => fixtures.all(db)) }
 
-fn candidates(db: State) -> Outcome<List<planner.Candidate>> {
-  outcome(() => rounds.candidates_in(db))
+fn runnable(db: State) -> Outcome<List<planner.Candidate>> {
+  outcome(() => candidates.for_next_round(db))
 }
 
 fn column(db: State, charger: Text) -> Outcome<List<fixtures.Fixture>> {

@@ -1,37 +1,23 @@
-// Proposing the next round, and publishing it.
+// Listing the rounds, proposing the next, and publishing it.
 import calls { Seen }
 import server/backend { Tx, User }
-import ../share/builds { Build }
-import ../share/sheets { Step }
-import ../share/sides { Pair, Side }
-import ./access { Viewer }
-import ./cross_checks { Survey, Verdict }
+import ../share/sides { Pair }
+import ./access
+import ./candidates
 import ./event
-import ./faults
+import ./explanations { Explanation }
 import ./fixtures { Fixture }
 import ./machines
 import ./obstacles
 import ./pairings
-import ./planner { Candidate }
+import ./planner
 import ./remaining { Tally }
 import ./roles
 import ./state { Round, State }
 
-// A pair that has been in this many rounds is no longer a fix check, so it can't hold a bay all
-// day.
-const fix_check_rounds = 3
-
-// A machine that has a later build than the one that failed.
-pub data Mended { code: Text, latest: Build }
-
-// `step` is the first that `suspect` failed with `rival`.
-pub data CrossCheck { suspect: Text, step: Step, rival: Text }
-
-pub type Reason = fix_check(List<Mended>) | cross_check(CrossCheck) | untried | retest
-
 pub data ListedRound { key number: Int, published: Moment, bookings: List<Fixture> }
 
-pub data Suggestion { fixture: Fixture, reason: Reason }
+pub data Suggestion { fixture: Fixture, reason: Explanation }
 
 // The number stops two organizers from each publishing "the next round".
 pub data Plan { number: Int, pairs: List<Pair> }
@@ -72,12 +58,12 @@ export query propose(user: User, db: State, kept: List<Pair>, left_out: List<Pai
   }
 
   viewer = access.official(user)
-  candidates = candidates_in(db)
-  picked = planner.choose(candidates.filter(it => not left_out.has(it.pair)), kept)
-  pairs = candidates.filter(it => picked.has(it)).map(it => it.pair)
-  suggestions = candidates.map(it => Suggestion {
+  runnable = candidates.for_next_round(db)
+  picked = planner.choose(runnable.filter(it => not left_out.has(it.pair)), kept)
+  pairs = runnable.filter(it => picked.has(it)).map(it => it.pair)
+  suggestions = runnable.map(it => Suggestion {
     fixture: fixtures.of(db, it.pair),
-    reason: explained(db, viewer, it),
+    reason: explanations.of(db, viewer, it),
   })
 
   chosen = suggestions.filter(it => pairs.has(it.fixture.pair))
@@ -92,74 +78,6 @@ export query propose(user: User, db: State, kept: List<Pair>, left_out: List<Pai
       []
     },
   }
-}
-
-// This has no Viewer, so it can't read how a test failed.
-pub fn candidates_in(db: State) -> List<Candidate> {
-  everything = fixtures.all(db)
-  verdicts = everything.filter_map(it => cross_checks.verdict(it.pair, it.progress))
-  survey = cross_checks.survey(verdicts, db.machines.all().keys())
-  bookings = count_bookings(db.rounds.all().values())
-  current = db.current_round()
-  everything
-    .filter(it => obstacles.can_run(it, current))
-    .map(it => candidate(verdicts, survey, bookings, it))
-}
-
-// How many of these rounds each pair has been in.
-fn count_bookings(published: [Round]) -> Map<Pair, Int> {
-  var counts = Map<Pair, Int>()
-  for round in published {
-    for pair in round.pairs { counts.get_or_insert(pair, 0) += 1 }
-  }
-
-  counts
-}
-
-fn candidate(
-  verdicts: [Verdict],
-  survey: Survey,
-  bookings: Map<Pair, Int>,
-  fixture: Fixture,
-) -> Candidate {
-  pair = fixture.pair
-  turns = verdicts.count(it => it.pair.clashes_with(pair))
-  if fixture.progress.is_retest_due {
-    is_fix_check = fixture.progress.outcome is :no_pass
-      and fixture.is_outdated()
-      and (bookings.get(pair) else 0) < fix_check_rounds
-    return Candidate { pair, reason: if is_fix_check { :fix_check } else { :retest }, turns }
-  }
-
-  doubt = survey.doubt_for(pair) else return Candidate { pair, reason: :untried, turns }
-  Candidate { pair, reason: :cross_check(doubt), turns }
-}
-
-// The officials are also told the step that failed, which had no part in the choice.
-fn explained(db: State, official: Viewer, offered: Candidate) -> Reason {
-  match offered.reason {
-    :fix_check => :fix_check(mended(db, offered.pair))
-    :cross_check(doubt) => {
-      step = faults.finding(db, official, doubt.failure)?.sheet.failed_steps().first()
-        else panic("a sheet that isn't a pass can only be signed with a failed step")
-      :cross_check(CrossCheck {
-        suspect: doubt.suspect,
-        step,
-        rival: doubt.failure.partner_of(doubt.suspect),
-      })
-    }
-    :untried => :untried
-    :retest => :retest
-  }
-}
-
-fn mended(db: State, pair: Pair) -> List<Mended> {
-  tested = access.progress_of(db, pair).builds else panic("a fix check has a score")
-  Side.all.filter_map(side => {
-    code = pair.machine(side)
-    latest = db.builds_of(code).last() else never
-    if latest.number > tested.of(side) { Mended { code, latest } } else { none }
-  })
 }
 
 // allow(mass-assignment): A Pair is only a key, which the caller is meant to choose.
