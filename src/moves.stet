@@ -38,7 +38,7 @@ pub fn open_to(entries: [Entry], person: Str, side: Side?) -> List<Move> {
 
 // Returns why `entry` can't follow `entries`, if it can't.
 pub fn refusal(entries: [Entry], entry: Entry) -> Text? {
-  // The rule about turns in `State.rules` calls this too, so its proof rests on this claim.
+  // The rule about turns in rules.stet calls this too, so its proof rests on this claim.
   claim (result is none)
     == (has_one_part(entries, entry)
       and has_room(entries, entry)

@@ -1,17 +1,16 @@
-// What the server saves, and the rules that it follows. Rows are held in memory, and each change is
-// synced to a log on disk before the reply is sent.
+// What the server saves. Rows are held in memory, and each change is synced to a log on disk before
+// the reply is sent. rules.stet says how they may change.
 import json { Json }
 import server/members
 import server/private_rows { Private }
 import server/saved_state
 import server/store
-import ../share/builds { Build, Builds, as_entered }
+import ../share/builds { Build, as_entered }
 import ../share/progress { Progress }
 import ../share/sides { Pair, Side }
-import ./entry_rules
 import ./history { Entry }
-import ./moves
 import ./roles { Role }
+import ./rules
 
 // A form shows the message that follows each `where`.
 pub type UserName = Text
@@ -92,149 +91,43 @@ pub State is saved_state.Stored {
   staff_role = Role.referee.rank()  // The lowest rank for an export that takes `Staff`.
 
   // This runs after every change, whichever mutation made it. If a rule is broken, nothing is
-  // saved. Each `proved require` has the prover show that no mutation can break that rule.
+  // saved.
   fn rules(before: State, after: State, edit tx: saved_state.Tx) {
     // A new table won't compile until it's listed here, which is the moment to give it a rule.
     State {
       billing: _,
       is_closed: _,
-      is_sample,
-      names,
+      is_sample: _,
+      names: _,
       teams: _,
       machines: _,
       crew: _,
       applications: _,
       rounds: _,
-      histories,
-      fix_names,
-      fixes,
+      histories: _,
+      fix_names: _,
+      fixes: _,
       vehicles_entered: _,
       chargers_entered: _,
     } = after
 
-    entry_rules.event_rules(before, after, edit tx)
-    entry_rules.team_rules(before, after, edit tx)
-    entry_rules.machine_rules(before, after, edit tx)
-    entry_rules.closing_rules(before, after, edit tx)
-    entry_rules.sample_rules(before, after, edit tx)
-    entry_rules.people_rules(before, after, edit tx)
+    rules.event_rules(before, after, edit tx)
+    rules.team_rules(before, after, edit tx)
+    rules.machine_rules(before, after, edit tx)
+    rules.people_rules(before, after, edit tx)
+    rules.closing_rules(before, after, edit tx)
+    rules.sample_rules(before, after, edit tx)
 
     // Loading the sample brings made-up signatures and a fix, and clearing it removes them.
-    swaps_sample = is_sample != before.is_sample
-    is_clean_swap = roles.is_organizer(tx.role)
-      and if is_sample { before.is_empty() } else { after.is_empty() }
-    kept_apart =
-      tx.keeps_rule("the sample never mixes with a real event", not swaps_sample or is_clean_swap)
-    proved require kept_apart
+    if not rules.swaps_sample(before, after) {
+      rules.history_rules(before, after, edit tx)
+      rules.signature_rules(before, after, edit tx)
+      rules.fix_rules(before, after, edit tx)
+    }
 
-    // The rules about histories and fixes stay in this function, since no helper may look inside
-    // one.
-    only_grows = histories.all_changes(before.histories, (_, was, now) => {
-      (earlier, later) = (was else return true, now else return false)
-      old_entries = earlier.read(private_rows.read_as(earlier.owner)) else return true
-      later.read(private_rows.read_as(later.owner)) is some(entries)
-        and continues(entries, old_entries)
-    })
-
-    kept_histories =
-      tx.keeps_rule("nothing in a history is changed or removed", swaps_sample or only_grows)
-    proved require kept_histories
-
-    is_genuine = histories.all_changes(before.histories, (pair, was, now) => {
-      later = now else return true
-      entries = later.read(private_rows.read_as(later.owner)) else return false
-      old_count = if was is some(earlier) {
-        earlier.read(private_rows.read_as(earlier.owner))?.size else 0
-      } else {
-        0
-      }
-
-      entries.size == old_count + 1 and before.may_sign(tx, pair, entries[old_count])
-    })
-
-    kept_signatures = tx.keeps_rule(
-      "people sign only as themselves, for their own team",
-      swaps_sample or is_genuine,
-    )
-    proved require kept_signatures
-
-    same_histories = histories.all_changes(before.histories, (_, _, _) => false)
-    kept_closed = tx.keeps_rule(
-      "nothing is signed while the event is closed",
-      not before.is_closed or same_histories,
-    )
-    proved require kept_closed
-
-    // A record prints each of these names as it is now.
-    keeps_signers = not before.is_closed or names.all_changes(before.names, (id, was, _) => {
-      was is none or histories.all().values().all(stored => {
-        stored.read(private_rows.read_as(stored.owner)) is some(entries)
-          and entries.all(it => it.person != id)
-      })
-    })
-
-    tx.guard_rule("nobody who has signed is renamed while the event is closed", keeps_signers)
-
-    keeps_loggers = not before.is_closed or names.all_changes(before.names, (id, was, _) => {
-      was is none or fixes.all().values().all(stored => {
-        stored.read(private_rows.read_as(stored.owner))?.person != id
-      })
-    })
-
-    tx.guard_rule("nobody who has logged a fix is renamed while the event is closed", keeps_loggers)
-
-    is_in_turn = histories.all_changes(before.histories, (_, _, now) => {
-      later = now else return true
-      entries = later.read(private_rows.read_as(later.owner)) else return false
-      entries.last() is some(entry) and moves.refusal(entries[..entries.size - 1], entry) is none
-    })
-
-    kept_turns = tx.keeps_rule("nobody signs out of turn", swaps_sample or is_in_turn)
-    proved require kept_turns
-
-    // Otherwise a result could come to be credited to a fix that's logged later.
-    names_real_builds = histories.all_changes(before.histories, (pair, _, now) => {
-      later = now else return true
-      entries = later.read(private_rows.read_as(later.owner)) else return false
-      Builds { vehicle, charger } = entries.last()?.act.sheet()?.builds else return true
-      1 <= vehicle <= before.latest_build(pair.vehicle)
-        and 1 <= charger <= before.latest_build(pair.charger)
-    })
-
-    kept_real_builds = tx.keeps_rule(
-      "a version or a ruling names only builds that exist",
-      swaps_sample or names_real_builds,
-    )
-    proved require kept_real_builds
-
-    only_adds_builds = fix_names.all_changes(before.fix_names, (code, was, now) => {
-      (earlier, later) = (was else [], now else return false)
-      later.size == earlier.size + 1
-        and later[..earlier.size] == earlier
-        and fixes.has((code, later.size + 1))
-    })
-
-    kept_builds = tx.keeps_rule(
-      "a build comes with a fix, and is never renamed or removed",
-      swaps_sample or only_adds_builds,
-    )
-    proved require kept_builds
-
-    only_adds_own_fixes = fixes.all_changes(before.fixes, ((code, build), was, now) => {
-      stored = now else return false
-      fix = stored.read(private_rows.read_as(stored.owner)) else return false
-      was is none
-        and before.latest_build(code) < build <= after.latest_build(code)
-        and before.works_on(tx.user_id, code)
-        and fix.person == tx.user_id
-        and fix.at == tx.now
-    })
-
-    kept_fixes = tx.keeps_rule(
-      "people log fixes only as themselves, for their own team, and none is changed or removed",
-      swaps_sample or only_adds_own_fixes,
-    )
-    proved require kept_fixes
+    // A function only passes its helpers' `proved require` lines on to its callers if it has one
+    // of its own. With this, each mutation has to prove them.
+    proved require true
   }
 
   fn invariants(before: State, after: State, edit checks: saved_state.Checks) {
@@ -340,8 +233,4 @@ pub fn State.may_sign(self, tx: saved_state.Tx, pair: Pair, entry: Entry) -> Boo
 // The oldest comes first.
 fn numbered(fix_names: [Name]) -> List<Build> {
   [as_entered] + List.filled_by(fix_names.size, i => Build { number: i + 2, name: fix_names[i] })
-}
-
-fn continues(entries: [Entry], earlier: [Entry]) -> Bool {
-  entries.size >= earlier.size and entries[..earlier.size] == earlier
 }

@@ -1,5 +1,5 @@
-// These tests break each rule in `State.rules` on purpose. The mutations never do, so nothing else
-// would notice if a rule were weakened or removed.
+// These tests break each rule in rules.stet and `State.invariants` on purpose. The mutations never
+// do, so nothing else would notice if a rule were weakened or removed.
 
 import ../share/sheets { clean_pass }
 import ./history { by_charger, by_referee, by_vehicle, tripped }
