@@ -7,14 +7,13 @@ import ../share/sides { Pair }
 import ./account { joined, signed_in }
 import ./crew
 import ./fixes
-import ./history { tripped }
 import ./machines
 import ./main { play }
 import ./pairings
 import ./people { invited }
 import ./sample
 import ./teams
-import ./yard { v1_with }
+import ./yard { lock_stuck, no_signal, tripped, v1_with }
 import ./rounds
 import ./bays
 
@@ -64,7 +63,7 @@ test "no outsider can tell how a test failed, or what was said about it" with sc
       owner: cast.ann,
       outsiders: [cast.bo, cast.di, cast.observer, anonymous()],
       () => quarrel(cast, tripped, :disputed(sheets.ended_at(:stopped, "It was the stop"))),
-      () => quarrel(cast, sheets.ended_at(:connected, "No pilot signal"), :called_referee),
+      () => quarrel(cast, no_signal, :called_referee),
     )
     try_to_clear([cast.bo, cast.di, cast.observer, anonymous()])
   })
@@ -149,17 +148,16 @@ fn calm_day(cast: yard.Cast) -> Reply {
 
 fn stormy_day(cast: yard.Cast) -> Reply {
   noon = Clock.now() + 1m
-  stuck = sheets.ended_at(:released, "The lock stuck")
   for charger in ["C1", "C3", "C4", "C5"] {
     pair = v1_with(charger)
-    yard.sign(cast.cy, :submitted(stuck), pair: pair)
+    yard.sign(cast.cy, :submitted(lock_stuck), pair: pair)
     yard.sign(cast.cy, :withdrew, pair: pair)
     yard.sign(cast.cy, :submitted(clean_pass), pair: pair)
     yard.sign(cast.cy, :called_referee, pair: pair)
     yard.sign(cast.referee, :voided("Wrong bay"), pair: pair)
     if charger == "C1" { continue }
     yard.sign(cast.cy, :submitted(clean_pass), pair: pair)
-    yard.sign(cast.ann, :disputed(stuck), pair: pair)
+    yard.sign(cast.ann, :disputed(lock_stuck), pair: pair)
   }
 
   sign_at(
@@ -170,7 +168,7 @@ fn stormy_day(cast: yard.Cast) -> Reply {
   )
   yard.sign(cast.ann, :asked_for_retest("New lock"), pair: v1_with("C4"))
   yard.sign(cast.ann, :canceled_retest, pair: v1_with("C4"))
-  sign_at(noon + 1m, cast.referee, :ruled(stuck), v1_with("C5"))
+  sign_at(noon + 1m, cast.referee, :ruled(lock_stuck), v1_with("C5"))
   cast.cy.post_call(yard.signing(cast.cy, :asked_for_retest("New lock"), pair: v1_with("C5")))
 }
 

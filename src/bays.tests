@@ -2,9 +2,8 @@ import tasks
 import server/scenarios { TestClient, wait }
 import ../share/sheets { clean_pass }
 import ./account { signed_in }
-import ./history { tripped }
 import ./main { play }
-import ./yard { Field, publish, v1_c1 }
+import ./yard { Field, publish, tripped, v1_c1 }
 import ./scoreboard
 import ./teams
 import ./rounds

@@ -3,11 +3,10 @@ import test_tabs { BrowserTab, css }
 import server/scenarios { TestClient, wait }
 import ../share/builds { Builds }
 import ../share/sheets { clean_pass }
-import ./history { tripped }
 import ./main { play }
 import ./pairings
 import ./scoreboard
-import ./yard { on_builds, v1_c1, v1_with }
+import ./yard { on_builds, tripped, v1_c1, v1_with }
 
 with scenarios
 

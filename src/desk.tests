@@ -3,10 +3,9 @@ import test_tabs { css }
 import server/scenarios { TestClient }
 import ../share/sheets { clean_pass }
 import ../share/sides { Pair }
-import ./history { tripped }
 import ./main { play }
 import ./rounds { Plan }
-import ./yard
+import ./yard { tripped }
 import ./event
 
 with scenarios

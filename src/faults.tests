@@ -3,9 +3,8 @@ import random
 import test_tabs { BrowserTab, css }
 import server/scenarios
 import ../share/sheets { clean_pass }
-import ./history { tripped }
 import ./main { play }
-import ./yard
+import ./yard { lock_stuck, no_signal, tripped }
 import ./fixes
 
 with scenarios
@@ -68,7 +67,7 @@ test "only settled failures of the same step count, and a retest clears them" {
     expect cast.ann.send(Server.faults.list()).size == 1
 
     yard.sign(cast.ann, :asked_for_retest("New fuse"))
-    yard.agree(cast.ann, cast.cy, sheets.ended_at(:connected, "No pilot signal"))
+    yard.agree(cast.ann, cast.cy, no_signal)
     expect cast.ann.send(Server.faults.list()).is_empty()
   })
 }
@@ -80,9 +79,7 @@ test "a team that met the same failure at both its chargers isn't shown the vehi
     plate = machines.Nameplate { name: "Column" }
     second = cast.organizer.send(Server.machines.add(yard.team_id(cast.cy), plate))
     for charger in [Text("C1"), second] {
-      pair = Pair { vehicle: "V1", charger }
-      yard.sign(cast.ann, :submitted(tripped), pair: pair)
-      yard.sign(cast.cy, :confirmed(0), pair: pair)
+      yard.agree(cast.ann, cast.cy, tripped, pair: yard.v1_with(charger))
     }
 
     expect cast.ann.send(Server.faults.list()).size == 1
@@ -107,12 +104,11 @@ test "a machine that used to pass a step isn't said never to have passed it" wit
 test "each reading of a fault is true whichever passes a retest has replaced" with test_tabs {
   play(() => {
     cast = yard.set_up()
-    stuck = sheets.ended_at(:released, "The lock stuck")
     works_elsewhere = each(true, false)
     results = [
       (cast.ann, cast.cy, tripped),
       (cast.ann, cast.di, tripped),
-      (cast.bo, cast.di, if works_elsewhere { clean_pass } else { stuck }),
+      (cast.bo, cast.di, if works_elsewhere { clean_pass } else { lock_stuck }),
     ]
     used_to_pass = each(0..results.size)
     for index, (driver, operator, sheet) in results {
@@ -254,7 +250,7 @@ test "a fault that came with a new build isn't blamed on the partners" with test
     expect card_on(tab) == [headline, the_build]
 
     yard.sign(ann, :asked_for_retest("New firmware"))
-    field.settle(1, 1, yard.on_builds(sheets.ended_at(:released, "The lock stuck"), 2, 2))
+    field.settle(1, 1, yard.on_builds(lock_stuck, 2, 2))
     the_partners = "V1 passed this step with C1, so look at what the partners below have in common."
     expect card_on(tab) == [headline, the_partners]
     yard.fix(ann)
@@ -266,9 +262,9 @@ test "a charger's card names its builds, until it has passed and failed on the s
     with test_tabs {
   play(() => {
     field = yard.four_by_three()
-    (cy, stuck) = (field.cast.cy, sheets.ended_at(:released, "The lock stuck"))
+    cy = field.cast.cy
     for name in ["New lock", "Newer lock"] { yard.fix(cy, name) }
-    for build, sheet in [stuck, stuck, clean_pass] {
+    for build, sheet in [lock_stuck, lock_stuck, clean_pass] {
       field.settle(build + 1, 1, yard.on_builds(sheet, 1, build + 1))
     }
 
@@ -303,14 +299,7 @@ test "whatever scores, a card points at the partners just when one build both pa
     is_vehicle = each(true, false)
     (engineer, code) = if is_vehicle { (field.cast.ann, "V1") } else { (field.cast.cy, "C1") }
     tab = engineer.open_tab("/faults")
-    drawn_from = [
-      tripped,
-      tripped,
-      tripped,
-      clean_pass,
-      sheets.ended_at(:released, "Stuck"),
-      yard.refused_contract,
-    ]
+    drawn_from = [tripped, tripped, tripped, clean_pass, lock_stuck, yard.refused_contract]
 
     // For each partner, the mark for power that scores, and this machine's build in that result.
     var scores = Map<Int, (sheets.Mark, Int)>(), rng = random.new(1), advice_seen = Set<Bool>()

@@ -177,10 +177,7 @@ test "a fix asks for no retest of another machine, even its own team's, and for 
     }))
 
     v3_c1 = Pair { vehicle: "V3", charger: "C1" }
-    for pair in [yard.v1_c1, v3_c1] {
-      yard.sign(cast.ann, :submitted(clean_pass), pair: pair)
-      yard.sign(cast.cy, :confirmed(0), pair: pair)
-    }
+    for pair in [yard.v1_c1, v3_c1] { yard.agree(cast.ann, cast.cy, clean_pass, pair: pair) }
 
     own = Place { pair: yard.v1_c1, entry_count: 2 }
     for second in [

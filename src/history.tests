@@ -1,6 +1,5 @@
 import ../share/sheets { clean_pass }
-
-pub const tripped = sheets.ended_at(:powered, "Tripped at 90 kW")
+import ./yard { lock_stuck, tripped }
 
 pub fn by_vehicle(act: Act, person: Str = "ann") -> Entry {
   Entry { person, side: :vehicle, at: Moment.epoch(), act }
@@ -37,11 +36,10 @@ test "a version can't be confirmed once its test has been settled some other way
 
 test "a dispute ends when either side gives way, or a referee rules" {
   dispute: List<Entry> = [by_vehicle(:submitted(clean_pass)), by_charger(:disputed(tripped))]
-  stuck = sheets.ended_at(:released, "The lock stuck")
   expect scored(dispute) is none
   expect scored(dispute + [by_vehicle(:confirmed(1))]) == tripped
   expect scored(dispute + [by_charger(:confirmed(0))]) == clean_pass
-  expect scored(dispute + [by_referee(:ruled(stuck))]) == stuck
+  expect scored(dispute + [by_referee(:ruled(lock_stuck))]) == lock_stuck
   expect scored(dispute + [by_vehicle(:ruled(clean_pass))]) is none
 }
 

@@ -1,6 +1,7 @@
 import random
 import ../share/sheets { clean_pass }
-import ./history { by_charger, by_referee, by_vehicle, tripped }
+import ./history { by_charger, by_referee, by_vehicle }
+import ./yard { tripped }
 
 // The moves of the vehicle's engineer, the charger's and a referee.
 fn offered(entries: [Entry]) -> Text {

@@ -3,10 +3,9 @@ import tasks
 import server/scenarios { TestClient, anonymous, kill, start }
 import ../share/sheets { clean_pass }
 import ./account { signed_in }
-import ./history { tripped }
 import ./main { play }
 import ./people { id_of }
-import ./yard { outcome, signing, v1_c1 }
+import ./yard { lock_stuck, outcome, signing, tripped, v1_c1 }
 import ./crew
 
 with scenarios
@@ -149,15 +148,14 @@ test "if both sides give way as the referee rules, just one of the three is save
     (office, ann, cy) = one_bay()
     yard.sign(ann, :submitted(clean_pass))
     yard.sign(cy, :disputed(tripped))
-    stuck = sheets.ended_at(:released, "The lock stuck")
     racing = [
       (ann, signing(ann, :confirmed(1)), tripped),
       (cy, signing(cy, :confirmed(0)), clean_pass),
-      (office, signing(office, :ruled(stuck)), stuck),
+      (office, signing(office, :ruled(lock_stuck)), lock_stuck),
     ]
     simulate(only: [], () => {
       won = tasks.map_index(3, i => racing[i].0.post_call(racing[i].1).status() == 200)
-      details = ann.send(Server.pairings.get(v1_c1)).details else panic("she's on the team")
+      details = yard.details_for(ann)
       expect won.count(it => it) == 1 and details.lines.size == 3
       expect details.settled?.sheet == racing[won.find(true) else never].2
     })

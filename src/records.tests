@@ -2,10 +2,9 @@ import test_tabs { BrowserTab, css }
 import server/scenarios { TestClient }
 import ../share/sheets { clean_pass }
 import ../share/sides { Pair }
-import ./history { tripped }
 import ./main { play }
 import ./people { id_of }
-import ./yard
+import ./yard { tripped }
 import ./event
 import ./crew
 import ./machines
@@ -132,8 +131,7 @@ test "a long table of scores is printed whole, in the order of the partners' cod
         name: "Cube",
       }))
 
-      yard.sign(cast.ann, :submitted(clean_pass), pair: yard.v1_with(charger))
-      yard.sign(cast.cy, :confirmed(0), pair: yard.v1_with(charger))
+      yard.agree(cast.ann, cast.cy, clean_pass, pair: yard.v1_with(charger))
     }
 
     tab = record_for(cast.ann)

@@ -9,7 +9,6 @@ import ./machines
 import ./main { play }
 import ./rounds
 import ./yard
-import ./pairings
 
 with scenarios, test_tabs
 
@@ -114,8 +113,7 @@ test "whatever has happened, an empty proposal accounts for each pairing that re
           for edit meeting in meetings { meeting.is_awaited = plan.pairs.has(meeting.pair) }
         }
         _ if stage is :being_signed => {
-          details = operator.send(Server.pairings.get(pair)).details else never
-          yard.sign(operator, :confirmed(details.lines.size - 1), pair: pair)
+          yard.confirm(operator, pair)
           meetings[at] = Meeting { pair, stage: :settled }
         }
         _ if stage is :settled => {

@@ -2,9 +2,8 @@ import test_tabs { BrowserTab, css }
 import server/scenarios { TestClient, wait }
 import ../share/sheets { Sheet, Step, clean_pass }
 import ./account { signed_in }
-import ./history { tripped }
 import ./main { play }
-import ./yard { Field, refused_contract, v1_c1 }
+import ./yard { Field, refused_contract, tripped, v1_c1 }
 import ./sample
 
 with scenarios

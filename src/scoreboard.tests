@@ -3,11 +3,10 @@ import test_tabs { BrowserTab, css }
 import server/scenarios { becomes_true }
 import ../share/sheets { clean_pass }
 import ./account { joined, signed_in }
-import ./history { tripped }
 import ./main { play }
 import ./sample
 import ./teams
-import ./yard { Cast }
+import ./yard { Cast, tripped }
 import ./people
 
 with scenarios

@@ -3,10 +3,9 @@ import calls { ExportCall }
 import test_tabs { BrowserTab, css }
 import server/scenarios { TestClient, becomes_true, wait }
 import ../share/sheets { clean_pass }
-import ./history { tripped }
 import ./main { play }
-import ./pairings { Act, Details }
-import ./yard
+import ./pairings { Act }
+import ./yard { details_for, tripped }
 import ./event
 
 with scenarios
@@ -145,10 +144,6 @@ fn stage(cast: yard.Cast, number: Int) -> (TestClient, Text) {
   if number == 2 { return (cast.ann, "Correct our version") }
   yard.sign(cast.cy, :disputed(tripped))
   if number == 3 { (cast.cy, "Correct our version") } else { (cast.referee, "Give a ruling") }
-}
-
-fn details_for(person: TestClient) -> Details {
-  person.send(Server.pairings.get(yard.v1_c1)).details else panic("they're an outsider")
 }
 
 // Everything that anyone could sign now, and the closing of the event.

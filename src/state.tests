@@ -2,8 +2,8 @@
 // do, so nothing else would notice if a rule were weakened or removed.
 
 import ../share/sheets { clean_pass }
-import ./history { by_charger, by_referee, by_vehicle, tripped }
-import ./yard { v1_c1 }
+import ./history { by_charger, by_referee, by_vehicle }
+import ./yard { tripped, v1_c1 }
 
 fn small_event() -> State {
   var db = State {}

@@ -7,12 +7,11 @@ import ../share/sheets { clean_pass }
 import ../share/sides { Pair }
 import ./account { signed_in }
 import ./fixes
-import ./history { tripped }
 import ./main { play_with }
 import ./pairings
 import ./rounds
 import ./scoreboard
-import ./yard { v1_c1, v1_with }
+import ./yard { tripped, v1_c1, v1_with }
 
 // It has V1 to V3 and C1 to C3. V2 has passed with C2, V1 has failed with C1 and is due a retest,
 // and V1's result with C2 is disputed.

@@ -9,7 +9,7 @@ import ./account { joined, signed_in }
 import ./crew
 import ./fixes
 import ./machines { Nameplate }
-import ./pairings { Act }
+import ./pairings { Act, Details }
 import ./people { id_of, invited }
 import ./rounds
 import ./teams
@@ -54,12 +54,30 @@ pub fn machine_of(person: TestClient) -> Text {
   listed.first_where(it => it.team_id == id)?.code else panic("their team has no machine")
 }
 
+// ## Sheets and pairs
+
+pub const no_signal = sheets.ended_at(:connected, "No pilot signal")
+pub const refused_contract = sheets.ended_at(:authorized, "No contract")
+pub const tripped = sheets.ended_at(:powered, "Tripped at 90 kW")
+pub const lock_stuck = sheets.ended_at(:released, "The lock stuck")
+
+pub fn on_builds(sheet: Sheet, vehicle: Int, charger: Int = 1) -> Sheet {
+  Sheet { ..sheet, builds: Builds { vehicle, charger } }
+}
+
 pub const v1_c1 = Pair { vehicle: "V1", charger: "C1" }
+
+pub fn v1_with(charger: Str) -> Pair { Pair { vehicle: "V1", charger } }
+
+// ## Signing
+
+pub fn details_for(person: TestClient, pair: Pair = v1_c1) -> Details {
+  person.send(Server.pairings.get(pair)).details else panic("they're an outsider")
+}
 
 // The call that this person's screen would make now.
 pub fn signing(person: TestClient, act: Act, pair: Pair = v1_c1) -> ExportCall<()> {
-  details = person.send(Server.pairings.get(pair)).details else panic("they're an outsider")
-  Server.pairings.sign(Seen.of(details.place), act)
+  Server.pairings.sign(Seen.of(details_for(person, pair).place), act)
 }
 
 pub fn sign(person: TestClient, act: Act, pair: Pair = v1_c1) {
@@ -70,13 +88,20 @@ pub fn outcome(person: TestClient) -> Outcome {
   person.send(Server.pairings.get(v1_c1)).progress.outcome
 }
 
-// Has a vehicle's engineer submit a result, and a charger's confirm it.
-pub fn agree(driver: TestClient, operator: TestClient, sheet: Sheet) {
-  pair = Pair { vehicle: machine_of(driver), charger: machine_of(operator) }
-  sign(driver, :submitted(sheet), pair: pair)
-  details = operator.send(Server.pairings.get(pair)).details else panic("they're an outsider")
-  sign(operator, :confirmed(details.lines.size - 1), pair: pair)
+// Confirms the latest entry, which has to be the other side's version.
+pub fn confirm(person: TestClient, pair: Pair) {
+  sign(person, :confirmed(details_for(person, pair).lines.size - 1), pair: pair)
 }
+
+// Has a vehicle's engineer submit a result, and a charger's confirm it. It's for their teams' first
+// machines, unless a pair is given.
+pub fn agree(driver: TestClient, operator: TestClient, sheet: Sheet, pair: Pair? = none) {
+  tested = pair else Pair { vehicle: machine_of(driver), charger: machine_of(operator) }
+  sign(driver, :submitted(sheet), pair: tested)
+  confirm(operator, tested)
+}
+
+// ## Fixes
 
 // The call that this person's form for a fix would make now, with the ticks as they're offered.
 pub fn fixing(
@@ -94,7 +119,6 @@ pub fn fixing(
 pub fn fix(person: TestClient, name: Str = "Firmware 2.4") { person.send(fixing(person, name)) }
 
 pub const fix_notes = "Added the roots that C1 and C2 use"
-pub const refused_contract = sheets.ended_at(:authorized, "No contract")
 
 // V1 to V3 and C1 to C3, each on its own team.
 pub data Field { cast: Cast, drivers: List<TestClient>, operators: List<TestClient> }
@@ -135,14 +159,8 @@ pub fn field_with_two_faults() -> Field {
   field = three_by_three()
   both = Sheet { ..clean_pass, powered: :failed, released: :failed, notes: "Dead, and locked in" }
   for charger in [1, 2] { field.settle(1, charger, both) }
-  field.settle(1, 3, sheets.ended_at(:connected, "No pilot signal"))
+  field.settle(1, 3, no_signal)
   field
-}
-
-pub fn v1_with(charger: Str) -> Pair { Pair { vehicle: "V1", charger } }
-
-pub fn on_builds(sheet: Sheet, vehicle: Int, charger: Int = 1) -> Sheet {
-  Sheet { ..sheet, builds: Builds { vehicle, charger } }
 }
 
 // Publishes the next round, whose pairs are given by their machines' numbers. It's a minute later
