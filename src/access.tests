@@ -14,7 +14,6 @@ import ./people { invited }
 import ./sample
 import ./teams
 import ./yard { lock_stuck, no_signal, tripped, v1_with }
-import ./rounds
 import ./bays
 
 // This fails if a user can see or change what's another's, or use what's only for staff. It finds
@@ -278,9 +277,8 @@ fn send_spare(admin: TestClient, name: Str) {
     admin.send(Server.machines.add(team_id, machines.Nameplate { name: "{name} spare" }))
   }) else never
 
-  number = admin.send(Server.rounds.list()).size + 1
-  plan = rounds.Plan { number, pairs: [Pair { vehicle: first, charger }] }
-  admin.send(Server.rounds.publish(calls.Seen.of(plan)))
+  number = yard.published(admin).size + 1
+  admin.send(yard.publishing(number, [Pair { vehicle: first, charger }]))
   bay = admin.send(Server.bays.offer(number, charger)).bay
   admin.send(Server.bays.send(calls.Seen.of(bay), spare))
 }

@@ -3,7 +3,7 @@ import server/scenarios { TestClient, wait }
 import ../share/sheets { clean_pass }
 import ./account { signed_in }
 import ./main { play }
-import ./yard { Field, publish, tripped, v1_c1 }
+import ./yard { Field, publish, published, publishing, tripped, v1_c1 }
 import ./scoreboard
 import ./teams
 import ./rounds
@@ -18,13 +18,6 @@ fn sending(
   round: Int = 1,
 ) -> calls.ExportCall<()> {
   Server.bays.send(Seen.of(Bay { round, charger, vehicle: shown }), vehicle)
-}
-
-// The newest comes first.
-fn published(person: TestClient) -> List<Text> {
-  person.send(Server.rounds.list()).map(round => {
-    round.bookings.map(it => "{it.pair.vehicle}-{it.pair.charger}").join(" ")
-  })
 }
 
 // Returns why the call was refused, having checked that it changed no round.
@@ -48,7 +41,7 @@ fn set_ready(office: TestClient, codes: [Str], is_ready: Bool) {
 
 test "the next round is planned as if the new pair had been published, and not the old" {
   play(() => {
-    office = yard.first_round().cast.organizer
+    office = yard.field_in_round_one().cast.organizer
     set_ready(office, ["V1"], false)
     office.send(sending("V3", "C1", shown: "V1"))
     set_ready(office, ["V1"], true)
@@ -88,7 +81,7 @@ test "a vehicle has to be ready, and untried or due a retest, and it keeps its p
 
 test "a pairing isn't sent while it's being signed, or once it has been settled in this round" {
   play(() => {
-    field = yard.first_round()
+    field = yard.field_in_round_one()
     (office, v3_c3) = (field.cast.organizer, Pair { vehicle: "V3", charger: "C3" })
     expect offered(office, "C3") == ["V3", "V4"]
     yard.sign(field.drivers[2], :submitted(tripped), pair: v3_c3)
@@ -109,24 +102,21 @@ test "publishing and sending each name their own first obstacle" {
   play(() => {
     field = yard.four_by_three()
     (office, v3_c3) = (field.cast.organizer, Pair { vehicle: "V3", charger: "C3" })
-    [next_with_v3, next_with_v1] = [v3_c3, v1_c1].map(
-      pair => Server.rounds.publish(Seen.of(rounds.Plan { number: 2, pairs: [pair] }))
-    ) else never
     publish(office, [(1, 1)])
     yard.sign(field.drivers[2], :submitted(clean_pass), pair: v3_c3)
     set_ready(office, ["V3"], false)
-    expect refusal(field, next_with_v3) == "V3 isn't ready."
+    expect refusal(field, publishing(2, [v3_c3])) == "V3 isn't ready."
     expect refusal(field, sending("V3", "C3")) == "A result of V3 with C3 is being signed."
 
     set_ready(office, ["V3"], true)
-    expect refusal(field, next_with_v3) == "V3 and C3 already have a result."
-    expect refusal(field, next_with_v1) == "V1 and C1 are in the current round."
+    expect refusal(field, publishing(2, [v3_c3])) == "V3 and C3 already have a result."
+    expect refusal(field, publishing(2, [v1_c1])) == "V1 and C1 are in the current round."
   })
 }
 
 test "a vehicle that has a bay in the round isn't sent to any, even once it has finished" {
   play(() => {
-    field = yard.first_round()
+    field = yard.field_in_round_one()
     if each(false, true) { field.settle(2, 2, clean_pass) }
     taken = "V2 is already paired with C2 in this round."
     expect refusal(field, sending("V2", "C3")) == taken
@@ -138,7 +128,7 @@ test "a vehicle that has a bay in the round isn't sent to any, even once it has 
 
 test "a bay isn't given away once its pair has a result, even if a retest is then due" {
   play(() => {
-    field = yard.first_round()
+    field = yard.field_in_round_one()
     (call, why) = (sending("V3", "C1", shown: "V1"), "V1 and C1 are no longer waiting to test")
     yard.sign(field.cast.ann, :submitted(tripped))
     expect refusal(field, call).starts_with(why)
@@ -152,7 +142,7 @@ test "a bay isn't given away once its pair has a result, even if a retest is the
 
 test "a change to the bay's own pair stops a save, and a change to another bay doesn't" {
   play(() => {
-    field = yard.first_round()
+    field = yard.field_in_round_one()
     office = field.cast.organizer
     office.send(sending("V3", "C2", shown: "V2"))
     expect refusal(field, sending("V4", "C2", shown: "V2")).starts_with("C2's pair has just been")
@@ -177,7 +167,7 @@ test "a pair that was replaced and then put back doesn't stop a save" {
 
 test "only an organizer sends a vehicle, in the current round of an open event" {
   play(() => {
-    field = yard.first_round()
+    field = yard.field_in_round_one()
     (office, call) = (field.cast.organizer, sending("V3", "C3"))
     for other in [field.cast.referee, field.drivers[2], field.operators[2], field.cast.observer] {
       expect other.send(call) fails e and e.kind is :forbidden
@@ -194,7 +184,7 @@ test "only an organizer sends a vehicle, in the current round of an open event" 
 
 test "the round, the charger and the vehicle have to exist, and the charger has to be ready" {
   play(() => {
-    field = yard.first_round()
+    field = yard.field_in_round_one()
     for round in [-1, 0, 2] {
       expect refusal(field, sending("V3", "C3", round: round)) == "That round isn't in the event."
     }
@@ -232,7 +222,7 @@ test "a pair that was replaced doesn't use up one of a fix check's three rounds"
 
 test "a vehicle that was sent can't be removed, and the one that it replaced can" {
   play(() => {
-    office = yard.first_round().cast.organizer
+    office = yard.field_in_round_one().cast.organizer
     office.send(sending("V3", "C1", shown: "V1"))
     removals = Map.of(office.send(Server.machines.list()), it => (it.code, Seen.of(it)))
     office.send(Server.machines.remove(removals.get("V1") else never))

@@ -1,10 +1,8 @@
-import calls
 import test_tabs { css }
 import server/scenarios { TestClient }
 import ../share/sheets { clean_pass }
 import ../share/sides { Pair }
 import ./main { play }
-import ./rounds { Plan }
 import ./yard { tripped }
 import ./event
 
@@ -19,8 +17,8 @@ test "each person's list has just what's theirs" with test_tabs {
   set_time_limit(2m)
   play(() => {
     cast = yard.set_up()
-    (v1_c2, v2_c2) = (Pair { vehicle: "V1", charger: "C2" }, Pair { vehicle: "V2", charger: "C2" })
-    cast.organizer.send(Server.rounds.publish(calls.Seen.of(Plan { number: 1, pairs: [v1_c2] })))
+    v2_c2 = Pair { vehicle: "V2", charger: "C2" }
+    yard.publish(cast.organizer, [(1, 2)])
     yard.sign(cast.ann, :submitted(clean_pass))
     yard.agree(cast.bo, cast.cy, tripped)
     yard.sign(cast.bo, :asked_for_retest("New fuse"), pair: Pair { vehicle: "V2", charger: "C1" })

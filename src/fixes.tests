@@ -194,9 +194,7 @@ test "a fix asks for no retest of another machine, even its own team's, and for 
 
 test "if both sides of a failure log a fix at once, one is saved whole and the other not at all" {
   play(() => {
-    office = signed_in("admin")
-    ann = yard.engineer(office, "ann", :vehicle, "Alder", "Arrow")
-    cy = yard.engineer(office, "cy", :charger, "Cobalt", "Cube")
+    (office, ann, cy) = yard.one_bay()
     yard.agree(ann, cy, yard.refused_contract)
     racing = [(ann, yard.fixing(ann), "V1"), (cy, yard.fixing(cy), "C1")]
     simulate(only: [], () => {

@@ -2,7 +2,6 @@
 import tasks
 import server/scenarios { TestClient, anonymous, kill, start }
 import ../share/sheets { clean_pass }
-import ./account { signed_in }
 import ./main { play }
 import ./people { id_of }
 import ./yard { lock_stuck, outcome, signing, tripped, v1_c1 }
@@ -122,17 +121,9 @@ test "a pairing is one vehicle and one charger, and neither is removed once it h
   })
 }
 
-// A shorter set-up leaves a simulation time to try more orders.
-fn one_bay() -> (TestClient, TestClient, TestClient) {
-  office = signed_in("admin")
-  ann = yard.engineer(office, "ann", :vehicle, "Alder", "Arrow")
-  cy = yard.engineer(office, "cy", :charger, "Cobalt", "Cube")
-  (office, ann, cy)
-}
-
 test "if one side withdraws as the other confirms, exactly one of them succeeds" {
   play(() => {
-    (office, ann, cy) = one_bay()
+    (office, ann, cy) = yard.one_bay()
     yard.sign(ann, :submitted(clean_pass))
     racing = [(ann, signing(ann, :withdrew)), (cy, signing(cy, :confirmed(0)))]
     simulate(only: [], () => {
@@ -145,7 +136,7 @@ test "if one side withdraws as the other confirms, exactly one of them succeeds"
 
 test "if both sides give way as the referee rules, just one of the three is saved and scores" {
   play(() => {
-    (office, ann, cy) = one_bay()
+    (office, ann, cy) = yard.one_bay()
     yard.sign(ann, :submitted(clean_pass))
     yard.sign(cy, :disputed(tripped))
     racing = [

@@ -1,5 +1,4 @@
 // What a proposal says when it has no pairs.
-import calls
 import random
 import test_tabs { BrowserTab, css }
 import server/scenarios
@@ -109,7 +108,7 @@ test "whatever has happened, an empty proposal accounts for each pairing that re
         1 => {
           plan = office.send(Server.rounds.propose([], [])).plan
           if plan.pairs.is_empty() { continue }
-          office.send(Server.rounds.publish(calls.Seen.of(plan)))
+          office.send(yard.publishing(plan.number, plan.pairs))
           for edit meeting in meetings { meeting.is_awaited = plan.pairs.has(meeting.pair) }
         }
         _ if stage is :being_signed => {

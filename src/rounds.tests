@@ -1,19 +1,15 @@
 import test_tabs { BrowserTab, css }
-import server/scenarios { TestClient, wait }
+import server/scenarios { TestClient }
 import ../share/sheets { Sheet, Step, clean_pass }
 import ./account { signed_in }
 import ./main { play }
-import ./yard { Field, refused_contract, tripped, v1_c1 }
+import ./yard { Field, publishing, refused_contract, tripped, v1_c1 }
 import ./sample
 
 with scenarios
 
 fn proposed(official: TestClient) -> List<Text> {
   official.send(Server.rounds.propose([], [])).plan.pairs.map(it => "{it.vehicle} {it.charger}")
-}
-
-fn publishing(number: Int, pairs: List<Pair>) -> calls.ExportCall<()> {
-  Server.rounds.publish(Seen.of(Plan { number, pairs }))
 }
 
 test "a proposal leaves out what's booked, being signed, settled or not ready" {
@@ -193,9 +189,10 @@ fn open_only(field: Field, ready: Str) {
   }
 }
 
-fn three_by_three(only_ready: Str) -> Field {
+// Only this one of its three chargers is ready.
+fn field_open_at(charger: Str) -> Field {
   field = yard.three_by_three()
-  open_only(field, only_ready)
+  open_only(field, charger)
   field
 }
 
@@ -220,7 +217,7 @@ fn round(field: Field) -> List<Text> {
 
 test "a round is the same whichever step a rival failed" {
   play(() => {
-    field = three_by_three("C2")
+    field = field_open_at("C2")
     field.settle(1, 1, sheets.ended_at(each(Step.all), "It gave up"))
     field.settle(2, 2, tripped)
     expect round(field) == ["V3 C2: untried"]
@@ -229,7 +226,7 @@ test "a round is the same whichever step a rival failed" {
 
 test "a lone failure is cross-checked against a partner that has passed" {
   play(() => {
-    field = three_by_three("C2")
+    field = field_open_at("C2")
     field.settle(1, 1, refused_contract)
     field.settle(2, 2, clean_pass)
     expect round(field) == ["V1 C2: V1 failed to authorize with C1"]
@@ -238,7 +235,7 @@ test "a lone failure is cross-checked against a partner that has passed" {
 
 test "a machine that has passed since its failure no longer comes first" {
   play(() => {
-    field = three_by_three("C3")
+    field = field_open_at("C3")
     field.settle(1, 1, refused_contract)
     field.settle(2, 3, clean_pass)
     field.settle(1, 2, clean_pass)
@@ -250,7 +247,7 @@ test "a machine that has passed since its failure no longer comes first" {
 
 test "a failure after a pass is cross-checked, until its partner has two recent failures" {
   play(() => {
-    field = three_by_three("C3")
+    field = field_open_at("C3")
     field.settle(1, 2, clean_pass)
     field.settle(2, 3, clean_pass)
     field.settle(1, 1, refused_contract)
@@ -262,7 +259,7 @@ test "a failure after a pass is cross-checked, until its partner has two recent 
 
 test "a cross-check goes by the result that scores now, and names its first failed step" {
   play(() => {
-    field = three_by_three("C3")
+    field = field_open_at("C3")
     field.settle(1, 1, refused_contract)
     field.settle(2, 3, clean_pass)
     field.settle(1, 2, clean_pass)
@@ -305,7 +302,7 @@ test "a fixed failure comes before untried pairs, and a retest of an outdated pa
 test "a fix check needs a later build and a request, whichever side each comes from"
     with test_tabs {
   play(() => {
-    field = three_by_three("C1")
+    field = field_open_at("C1")
     (ann, cy) = (field.cast.ann, field.cast.cy)
     yard.fix(ann, "Firmware 2.3")
     field.settle(1, 1, yard.on_builds(refused_contract, 2))
@@ -328,7 +325,7 @@ test "a fix check needs a later build and a request, whichever side each comes f
 
 test "a pair that has been in three rounds is no longer a fix check" {
   play(() => {
-    field = three_by_three("C1")
+    field = field_open_at("C1")
     (office, ann) = (field.cast.organizer, field.cast.ann)
     office.send(Server.machines.set_ready("V3", false))
     for number in 1..=3 {
@@ -336,8 +333,7 @@ test "a pair that has been in three rounds is no longer a fix check" {
         expect round(field) == ["V1 C1: fix check of V1 Build {number}: Firmware 2.4"]
       }
 
-      wait(1m)
-      office.send(publishing(number, [v1_c1]))
+      yard.publish(office, [(1, 1)])
       field.settle(1, 1, yard.on_builds(refused_contract, number))
       yard.fix(ann)
     }

@@ -7,7 +7,7 @@ import ./machines
 import ./main { play }
 import ./people { id_of }
 import ./rounds
-import ./yard { Field }
+import ./yard { published }
 import ../share/sides
 import ./account
 
@@ -25,11 +25,6 @@ const v4: Str = "V4 Glider · Gorse"
 
 fn codes_on(tab: BrowserTab) -> Text { tab.texts(css(".fixtures .code")).join(" ") }
 
-fn first_round(field: Field) -> Text {
-  round = field.cast.observer.send(Server.rounds.list()).last() else never
-  round.bookings.map(it => "{it.pair.vehicle} {it.pair.charger}").join(" ")
-}
-
 fn open_bays(tab: BrowserTab) -> List<Str> {
   ["C1", "C2", "C3"].filter(it => tab.is_visible("Send a vehicle to {it}"))
 }
@@ -37,7 +32,7 @@ fn open_bays(tab: BrowserTab) -> List<Str> {
 test "an organizer sends a vehicle from a phone, and everyone sees it, even after a restart" {
   set_time_limit(2m)
   play(() => {
-    field = yard.first_round()
+    field = yard.field_in_round_one()
     observer = field.cast.observer.open_tab("/rounds")
     footnote = observer.texts(css("main small.muted"))
     wait(20m)
@@ -75,7 +70,7 @@ test "an organizer sends a vehicle from a phone, and everyone sees it, even afte
 test "only an organizer is offered a bay, if it's empty or still waiting in the current round" {
   set_time_limit(2m)
   play(() => {
-    field = yard.first_round()
+    field = yard.field_in_round_one()
     for other in [field.cast.referee, field.cast.ann, field.cast.observer] {
       expect open_bays(other.open_tab("/rounds")).is_empty()
     }
@@ -104,13 +99,13 @@ test "only an organizer is offered a bay, if it's empty or still waiting in the 
 
 test "an empty bay takes a vehicle once one is picked, and a canceled pick is forgotten" {
   play(() => {
-    field = yard.first_round()
+    field = yard.field_in_round_one()
     tab = picked(field.cast.organizer, "C1", v3)
     tab.click("Cancel")
     tab.click("Send a vehicle to C3")
     expect tab.is_visible("This bay has no pair in round 1.") and tab.value("Vehicle to send") == ""
     tab.click("Send")
-    expect first_round(field) == "V1 C1 V2 C2"
+    expect published(field.cast.observer) == ["V1-C1 V2-C2"]
       and tab.is_focused("Vehicle to send")
       and tab.count(css(".form-error")) == 0
     tab.type("Vehicle to send", v4)
@@ -121,7 +116,7 @@ test "an empty bay takes a vehicle once one is picked, and a canceled pick is fo
 
 test "if there's nothing to pick, the form says so" {
   play(() => {
-    office = yard.first_round().cast.organizer
+    office = yard.field_in_round_one().cast.organizer
     for code in ["V3", "V4", "C3"] { office.send(Server.machines.set_ready(code, false)) }
     (charger, message) = each(
       ("C1", "No vehicle can be sent to C1."),
@@ -146,7 +141,7 @@ table Upset  | reason: Str {
 test "a form that has been overtaken is refused with the reason, and keeps its pick" {
   set_time_limit(2m)
   play(() => {
-    field = yard.first_round()
+    field = yard.field_in_round_one()
     (office, upset) = (field.cast.organizer, each(Upset.all))
     tab = picked(office, "C1", v3)
     has_heard = each(true, false)
@@ -164,13 +159,13 @@ test "a form that has been overtaken is refused with the reason, and keeps its p
     tab.click("Send")
     wait(15s)
     expect tab.has_text(css(".form-error"), upset.reason) and tab.value("Vehicle to send") == "V3"
-    expect office.send(Server.rounds.list()) == before and first_round(field) == "V1 C1 V2 C2"
+    expect office.send(Server.rounds.list()) == before and published(office).last() == "V1-C1 V2-C2"
   })
 }
 
 test "of two organizers who have one bay open, the second is refused and shown its new pair" {
   play(() => {
-    field = yard.first_round()
+    field = yard.field_in_round_one()
     office = field.cast.organizer
     office.send(Server.people.set_role(id_of(office, "rita"), :organizer))
     (first, second) = (picked(office, "C2", v3), picked(account.signed_in("rita"), "C2", v4))
@@ -182,9 +177,10 @@ test "of two organizers who have one bay open, the second is refused and shown i
 
     second.click("Send")
     wait(15s)
-    expect first_round(field) == "V1 C1 V3 C2" and second.has_text(css(".form-error"), "changed")
+    expect published(field.cast.observer) == ["V1-C1 V3-C2"]
+      and second.has_text(css(".form-error"), "changed")
     expect second.has_text(css("dialog"), "V3 has this bay")
     second.click("Send")
-    expect first_round(field) == "V1 C1 V4 C2"
+    expect published(field.cast.observer) == ["V1-C1 V4-C2"]
   })
 }

@@ -1,4 +1,4 @@
-// The small event that most scenes begin with.
+// The helpers that test files share, and the small events that scenes begin with.
 import calls { ExportCall, Seen }
 import server/scenarios { TestClient, wait }
 import ../share/builds { Builds }
@@ -13,6 +13,8 @@ import ./pairings { Act, Details }
 import ./people { id_of, invited }
 import ./rounds
 import ./teams
+
+// ## People
 
 pub data Cast {
   organizer: TestClient,
@@ -43,6 +45,15 @@ pub fn engineer(organizer: TestClient, name: Str, side: Side, team: Str, model: 
   _ = organizer.send(Server.machines.add(id, Nameplate { name: model }))
   organizer.send(Server.crew.assign(id_of(organizer, name), id))
   person
+}
+
+// The organizer, and the engineers of V1 and C1. A shorter set-up leaves a simulation time to
+// try more orders.
+pub fn one_bay() -> (TestClient, TestClient, TestClient) {
+  office = signed_in("admin")
+  ann = engineer(office, "ann", :vehicle, "Alder", "Arrow")
+  cy = engineer(office, "cy", :charger, "Cobalt", "Cube")
+  (office, ann, cy)
 }
 
 pub fn team_id(person: TestClient) -> Text {
@@ -120,6 +131,30 @@ pub fn fix(person: TestClient, name: Str = "Firmware 2.4") { person.send(fixing(
 
 pub const fix_notes = "Added the roots that C1 and C2 use"
 
+// ## Rounds
+
+// The call that a proposal's screen would make for this plan.
+pub fn publishing(number: Int, pairs: List<Pair>) -> ExportCall<()> {
+  Server.rounds.publish(Seen.of(rounds.Plan { number, pairs }))
+}
+
+// Publishes the next round, whose pairs are given by their machines' numbers. It's a minute later
+// than anything before it.
+pub fn publish(organizer: TestClient, numbers: [(Int, Int)]) {
+  wait(1m)
+  pairs = numbers.map(it => Pair { vehicle: "V{it.0}", charger: "C{it.1}" })
+  organizer.send(publishing(published(organizer).size + 1, pairs))
+}
+
+// Each round's pairs, as in "V1-C1 V2-C2". The newest comes first.
+pub fn published(person: TestClient) -> List<Text> {
+  person.send(Server.rounds.list()).map(round => {
+    round.bookings.map(it => "{it.pair.vehicle}-{it.pair.charger}").join(" ")
+  })
+}
+
+// ## Larger events
+
 // V1 to V3 and C1 to C3, each on its own team.
 pub data Field { cast: Cast, drivers: List<TestClient>, operators: List<TestClient> }
 
@@ -163,17 +198,8 @@ pub fn field_with_two_faults() -> Field {
   field
 }
 
-// Publishes the next round, whose pairs are given by their machines' numbers. It's a minute later
-// than anything before it.
-pub fn publish(organizer: TestClient, numbers: [(Int, Int)]) {
-  wait(1m)
-  number = organizer.send(Server.rounds.list()).size + 1
-  pairs = numbers.map(it => Pair { vehicle: "V{it.0}", charger: "C{it.1}" })
-  organizer.send(Server.rounds.publish(Seen.of(rounds.Plan { number, pairs })))
-}
-
 // Round 1 has been published as V1 with C1 and V2 with C2, and there are no results.
-pub fn first_round() -> Field {
+pub fn field_in_round_one() -> Field {
   field = four_by_three()
   publish(field.cast.organizer, [(1, 1), (2, 2)])
   field
