@@ -1,3 +1,4 @@
+// Sending a vehicle by calling the server directly. bays_page.tests uses the form.
 import tasks
 import server/scenarios { TestClient, wait }
 import ../share/sheets { clean_pass }

@@ -1,4 +1,4 @@
-// These call the server directly, as anyone could.
+// Logging a fix by calling the server directly, as anyone could. fixes_page.tests uses the form.
 import calls { ExportCall }
 import tasks
 import server/scenarios { TestClient, anonymous }

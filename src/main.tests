@@ -1,4 +1,5 @@
-// Scenes run the real main on a simulated network, disk and clock. items.tests has examples.
+// Scenes run the real main on a simulated network, disk and clock. yard.tests has the helpers that
+// they share.
 import server/scenarios
 import ./account { joined }  // so that stet eval has it
 

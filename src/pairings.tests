@@ -1,4 +1,4 @@
-// These call the server directly, as anyone could.
+// Signing by calling the server directly, as anyone could. pairings_page.tests uses the screen.
 import tasks
 import server/scenarios { TestClient, anonymous, kill, start }
 import ../share/sheets { clean_pass }
