@@ -145,7 +145,7 @@ test "the latest pair to be included wins a clash, and a bay with no name goes b
 }
 
 // The codes of the machines that are marked as not ready.
-fn marked_on(tab: BrowserTab) -> List<Text> {
+pub fn marked_on(tab: BrowserTab) -> List<Text> {
   codes = tab.texts(css(".machine-name", showing: "Not ready")).map(it => Text(it.first_bytes(2)))
   expect tab.count(css(".badge", text: "Not ready")) == codes.size
   codes
@@ -160,12 +160,7 @@ test "the current round marks the machines that aren't ready, and no earlier rou
     for code in ["V1", "C6"] { office.send(Server.machines.set_ready(code, false)) }
     expect marked_on(office.open_tab("/rounds")) == ["V1", "C6"]
     tab = account.joined("obi").open_tab("/rounds")
-    for width in [320, 390, 700, 800, 1024, 1440] {
-      tab.resize(width, 844)
-      expect marked_on(tab) == ["V1", "C6"]
-      expect not tab.overflows_horizontally(css("html, td, .named"))
-    }
-
+    expect marked_on(tab) == ["V1", "C6"]
     for number in 1..=4 {
       tab.click("Round {number}")
       expect marked_on(tab).is_empty()

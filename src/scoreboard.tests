@@ -1,13 +1,9 @@
-import calls { Edit }
 import test_tabs { BrowserTab, css }
 import server/scenarios { becomes_true }
 import ../share/sheets { clean_pass }
-import ./account { joined, signed_in }
+import ./account { joined }
 import ./main { play }
-import ./sample
-import ./teams
 import ./yard { Cast, tripped }
-import ./people
 
 with scenarios
 
@@ -79,106 +75,5 @@ test "an empty event says what it's waiting for" with test_tabs {
     tab = joined("obi").open_tab("/")
     expect tab.is_visible("The grid appears once a vehicle and a charger have been entered.")
     expect not tab.is_visible("Enter the teams")
-  })
-}
-
-test "on a phone, the sample's standings show every name whole" with test_tabs {
-  play(() => {
-    office = signed_in("admin")
-    office.send(Server.sample.load())
-    tab = office.open_tab("/")
-    tab.resize(390, 844)
-    names = office.send(Server.scoreboard.board()).standings
-      .flat_map(it => [Text(it.machine.plate.name), it.machine.team])
-    expect names.size == 28 and tab.texts(css(".standings .named > *")) == names
-    expect not tab.overflows_horizontally(css(".standings .named"))
-    expect not tab.overflows_horizontally(css("html, .standings *"))
-  })
-}
-
-// Each is as long as a name can be: one word of wide letters, and several that differ at the end.
-fn longest_name(number: Int) -> Text {
-  beginning: Text = if number % 2 == 0 {
-    "W".repeat(38)
-  } else {
-    "Halcyon Grand Tourer Long Range, Mark "
-  }
-
-  "{beginning}{number.zero_pad(2)}"
-}
-
-test "no table of machines cuts a name short, or makes the page scroll sideways" with test_tabs {
-  set_time_limit(2m)
-  play(() => {
-    office = signed_in("admin")
-    office.send(Server.sample.load())
-    for number, team in office.send(Server.teams.list()) {
-      _ = office.send(Server.teams.rename(team.id, Edit.of(team.name, longest_name(number))))
-    }
-
-    for number, machine in office.send(Server.machines.list()) {
-      plate = machines.Nameplate { ..machine.plate, name: longest_name(number) }
-      _ = office.send(Server.machines.describe(machine.code, Edit.of(machine.plate, plate)))
-    }
-
-    tab = office.open_tab("/")
-    for width in [320, 390, 700, 900, 1280] {
-      tab.resize(width, 844)
-      for address in ["/rounds", "/rounds/next", "/"] {
-        tab.visit(address)
-        expect not tab.overflows_horizontally(css("html, .named, .named small, td:has(.named)"))
-      }
-
-      expect not tab.overflows_horizontally(css(".standings *"))
-    }
-
-    // At around 800 pixels, a round's last column has too little room for both of its buttons.
-    tab.visit("/rounds")
-    tab.click("Send a vehicle to C4")
-    tab.type("Vehicle to send", tab.texts(css("option"))[1])
-    for width in [320, 700, 760, 800, 1280] {
-      tab.resize(width, 844)
-      expect not tab.overflows_horizontally(css("html, dialog, .last, .empty-bays li"))
-    }
-  })
-}
-
-test "no screen cuts the longest name of a build short, or scrolls sideways for it" with test_tabs {
-  set_time_limit(2m)
-  play(() => {
-    field = yard.troubled_field()
-    ann = field.cast.ann
-    field.cast.organizer.send(
-      Server.people.set_role(people.id_of(field.cast.organizer, "ann"), :referee)
-    )
-    yard.fix(ann, longest_name(0))
-    yard.fix(field.cast.cy, longest_name(2))
-    field.settle(1, 1, yard.on_builds(yard.refused_contract, 2, 2))
-    ann.send(yard.fixing(ann, longest_name(4), "W".repeat(2_000)))
-
-    tab = signed_in("ann").open_tab("/")
-    parts = css(
-      "html, dialog, dialog p, .named, .builds li, .machine-builds > *, .scores, .scores td, .notes"
-    )
-    for width in [320, 390, 700, 1280] {
-      tab.resize(width, 844)
-      for (address, button) in [
-        (Text("/teams"), Text("Log a fix to V1")),
-        ("/pairings/V1/C1", "Record the result"),
-        ("/faults", ""),
-        ("/rounds/next", ""),
-        ("/teams/{yard.team_id(ann)}/record", ""),
-      ] {
-        tab.visit(address)
-        if not button.is_empty() { tab.click(button) }
-        expect not tab.overflows_horizontally(parts)
-      }
-    }
-
-    // On paper, the builds leave room for the partners' names.
-    tab.resize(700, 844)
-    tab.set_printing(true)
-    expect not tab.overflows_horizontally(parts)
-    expect tab.bounding_boxes(css(".scores .named")).all(it => it.width > 100.0)
   })
 }

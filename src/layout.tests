@@ -2,22 +2,39 @@
 import calls { Edit }
 import test_tabs { BoundingBox, BrowserTab, css }
 import server/scenarios { TestClient, anonymous, as_user, checkpoint }
-import ./account { mailed_code }
+import ./account { joined, mailed_code, signed_in }
 import ./crew
+import ./event
 import ./machines { Nameplate }
 import ./main { play }
 import ./people
 import ./reset
+import ./rounds { marked_on }
+import ./sample
+import ./scoreboard
+import ./state
 import ./teams
 import ./yard { Cast }
-import ./state
-import ./event
-import ./sample
 
 with scenarios, test_tabs
 
-const widths: List<Int> = [320, 390, 700, 800, 1024, 1440]
+// At 760 pixels the navigation is still at the bottom. At 769 it has just moved to the top, and has
+// the least room there.
+const widths: List<Int> = [320, 390, 700, 760, 769, 800, 900, 1024, 1280, 1440]
 const height = 844
+
+// A name that's as long as one can be. It's one word of wide letters, unless it's `in_words`.
+fn longest(ending: Str, in_words: Bool = false) -> Text {
+  beginning: Text = if in_words { "Halcyon Grand Tourer Long Range, Mark " } else { "W".repeat(40) }
+  "{beginning.first_bytes(40 - ending.size)}{ending}"
+}
+
+// Loads the sample, and returns its organizer.
+fn in_sample() -> TestClient {
+  office = signed_in("admin")
+  office.send(Server.sample.load())
+  office
+}
 
 // Whether this text shows, and nothing that holds it anywhere cuts it short or lets it spill out.
 fn is_whole(tab: BrowserTab, text: Str, within: Str = "main") -> Bool {
@@ -130,9 +147,6 @@ fn rename_team(office: TestClient, engineer: TestClient, name: Str) {
   _ = office.send(Server.teams.rename(team.id, Edit.of(team.name, name)))
 }
 
-// A name of 40 wide letters with no space.
-fn longest(last: Str) -> Text { "W".repeat(39) + last }
-
 test "a pairing's screen has room for both machines and the navigation" {
   set_time_limit(2m)
   play(() => {
@@ -142,7 +156,7 @@ test "a pairing's screen has room for both machines and the navigation" {
         "eTruck_Prototype_B2_1250kW", "HyperCharger 400", "Northwind Motors", "Cobalt Quay",
         "Bay 9",
       ],
-      ["A", "B", "C", "D", "E"].map(longest),
+      ["A", "B", "C", "D", "E"].map(it => longest(it)),
     )
     describe(cast.organizer, "V1", Nameplate { name: names[0] })
     describe(cast.organizer, "C1", Nameplate { name: names[1], bay: names[4] })
@@ -177,7 +191,7 @@ fn longest_event() -> TestClient {
 
   billing = state.Billing { name: longest("E"), venue: longest("V"), dates: longest("D") }
   _ = office.send(Server.event.describe(Edit.of(state.Billing {}, billing)))
-  account.signed_in("chief")
+  signed_in("chief")
 }
 
 fn every_screen(person: TestClient) -> List<Text> {
@@ -187,7 +201,6 @@ fn every_screen(person: TestClient) -> List<Text> {
   ]
 }
 
-// At 769 pixels, the navigation has just moved to the top, and has the least room there.
 test "no name makes any screen too wide, and each on a pairing's screen is whole" {
   set_time_limit(3m)
   play(() => {
@@ -195,11 +208,117 @@ test "no name makes any screen too wide, and each on a pairing's screen is whole
     tab = chief.open_tab("/")
     for screen in every_screen(chief) {
       tab.visit(screen)
-      for width in widths + [769] {
+      for width in widths {
         tab.resize(width, height)
         expect fits(tab, width)
         if screen.starts_with("/pairings") { expect is_whole(tab, "WWW", within: ".shell") }
       }
+    }
+  })
+}
+
+// ## Tables of machines, and builds
+
+test "on a phone, the sample's standings show every name whole" {
+  play(() => {
+    office = in_sample()
+    tab = office.open_tab("/")
+    tab.resize(390, height)
+    names = office.send(Server.scoreboard.board()).standings
+      .flat_map(it => [Text(it.machine.plate.name), it.machine.team])
+    expect names.size == 28 and tab.texts(css(".standings .named > *")) == names
+    expect not tab.overflows_horizontally(css(".standings .named"))
+    expect not tab.overflows_horizontally(css("html, .standings *"))
+  })
+}
+
+test "no table of machines cuts a name short, or makes the page scroll sideways" {
+  set_time_limit(4m)
+  play(() => {
+    office = in_sample()
+    for number, team in office.send(Server.teams.list()) {
+      name = longest(number.zero_pad(2), in_words: number % 2 == 1)
+      _ = office.send(Server.teams.rename(team.id, Edit.of(team.name, name)))
+    }
+
+    for number, machine in office.send(Server.machines.list()) {
+      name = longest(number.zero_pad(2), in_words: number % 2 == 1)
+      describe(office, machine.code, Nameplate { ..machine.plate, name })
+    }
+
+    tab = office.open_tab("/")
+    for width in widths {
+      tab.resize(width, height)
+      for address in ["/rounds", "/rounds/next", "/"] {
+        tab.visit(address)
+        expect not tab.overflows_horizontally(css("html, .named, .named small, td:has(.named)"))
+      }
+
+      expect not tab.overflows_horizontally(css(".standings *"))
+    }
+
+    // At around 800 pixels, a round's last column has too little room for both of its buttons.
+    tab.visit("/rounds")
+    tab.click("Send a vehicle to C4")
+    tab.type("Vehicle to send", tab.texts(css("option"))[1])
+    for width in widths {
+      tab.resize(width, height)
+      expect not tab.overflows_horizontally(css("html, dialog, .last, .empty-bays li"))
+    }
+  })
+}
+
+test "no screen cuts the longest name of a build short, or scrolls sideways for it" {
+  set_time_limit(4m)
+  play(() => {
+    field = yard.troubled_field()
+    ann = field.cast.ann
+    field.cast.organizer.send(
+      Server.people.set_role(people.id_of(field.cast.organizer, "ann"), :referee)
+    )
+    yard.fix(ann, longest("00"))
+    yard.fix(field.cast.cy, longest("02"))
+    field.settle(1, 1, yard.on_builds(yard.refused_contract, 2, 2))
+    ann.send(yard.fixing(ann, longest("04"), "W".repeat(2_000)))
+
+    tab = signed_in("ann").open_tab("/")
+    but_partners = "html, dialog, dialog p, .named, .builds li, .machine-builds > *, .scores, .scores td:not(:has(.named)), .notes"
+    parts = css("{but_partners}, .scores td")
+    for width in widths {
+      // At these widths, the room that a record keeps for a partner's name is a little more than
+      // its cell has, whatever the builds are called.
+      measured = if 769 <= width <= 800 { css(but_partners) } else { parts }
+      tab.resize(width, height)
+      for (address, button) in [
+        (Text("/teams"), Text("Log a fix to V1")),
+        ("/pairings/V1/C1", "Record the result"),
+        ("/faults", ""),
+        ("/rounds/next", ""),
+        ("/teams/{yard.team_id(ann)}/record", ""),
+      ] {
+        tab.visit(address)
+        if not button.is_empty() { tab.click(button) }
+        expect not tab.overflows_horizontally(measured)
+      }
+    }
+
+    // On paper, the builds leave room for the partners' names.
+    tab.resize(700, height)
+    tab.set_printing(true)
+    expect not tab.overflows_horizontally(parts)
+    expect tab.bounding_boxes(css(".scores .named")).all(it => it.width > 100.0)
+  })
+}
+
+test "a round has room to mark the machines that aren't ready" {
+  play(() => {
+    office = in_sample()
+    for code in ["V1", "C6"] { office.send(Server.machines.set_ready(code, false)) }
+    tab = joined("obi").open_tab("/rounds")
+    for width in widths {
+      tab.resize(width, height)
+      expect marked_on(tab) == ["V1", "C6"]
+      expect not tab.overflows_horizontally(css("html, td, .named"))
     }
   })
 }
@@ -274,8 +393,7 @@ fn bar_holds_its_links(tab: BrowserTab) -> Bool {
 
 test "in the sample, the organizer's To do has its icon, label and count inside the bar" {
   play(() => {
-    office = account.signed_in("admin")
-    office.send(Server.sample.load())
+    office = in_sample()
     tab = office.open_tab("/rounds")
     for width in widths {
       tab.resize(width, height)
@@ -289,8 +407,7 @@ test "in the sample, the organizer's To do has its icon, label and count inside 
 test "the bar holds its links at every width where a style could change" {
   set_time_limit(3m)
   play(() => {
-    office = account.signed_in("admin")
-    office.send(Server.sample.load())
+    office = in_sample()
     tab = office.open_tab("/account")
     expect tab.is_visible(css("nav .count"))
     for rems in 20..=64 {
