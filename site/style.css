@@ -41,8 +41,10 @@
 .halves { --column-width: 24rem; align-items: start }
 .short-form { max-width: 32rem }
 
-/* Stet's lists and tables cut a long line short. This is for text that has to be read to its end. */
-.whole, .named, .signature, .history { white-space: normal; overflow-wrap: anywhere }
+/* Stet's lists and tables cut a long line short, and a long word can widen the page. Give the class
+   `whole` to text that has to be read to its end. A name with its caption is always whole. */
+.whole, .named { white-space: normal; overflow-wrap: anywhere }
+.named small { display: block; color: var(--muted-foreground); font-weight: 400 }
 
 /* A request to join a team. On a phone, its buttons go below it. */
 .application { flex-wrap: wrap }
@@ -61,29 +63,13 @@
   text-align: center;
   font-variant-numeric: tabular-nums;
 }
-.named small { display: block; color: var(--muted-foreground); font-weight: 400 }
-.team > header h3 { flex: 1 }
-.team > header { --gap: .25rem }
-.team > header { margin-bottom: 0 }
-.team > .list { margin-block: .25rem 0 }
-.machine > div { flex: 1 }
-.machine > label { flex: none }
-.machine { flex-wrap: wrap; row-gap: .25rem }
-.machine > .machine-builds { flex: 1 0 100%; align-items: baseline; font-size: .875rem }
-.machine-builds > :first-child {
-  flex: 1 1 8rem;
-  border: 0;
-  color: var(--muted-foreground);
-  overflow-wrap: anywhere;
-}
-.machine-builds summary { padding-block: 0 }
-.machine-builds summary::after { flex: none }
-
 .code.ours {
   border-color: var(--primary);
   background: var(--primary);
   color: var(--primary-foreground);
 }
+
+/* A machine's code beside its name and its team */
 .machine-name {
   display: flex;
   gap: .6rem;
@@ -92,6 +78,18 @@
   color: var(--foreground);
 }
 .machine-name b { font-weight: 600 }
+
+/* Teams */
+.team > header h3 { flex: 1 }
+.team > header { --gap: .25rem; margin-bottom: 0 }
+.team > .list { margin-block: .25rem 0 }
+.machine > div { flex: 1 }
+.machine > label { flex: none }
+.machine { flex-wrap: wrap; row-gap: .25rem }
+.machine > .machine-builds { flex: 1 0 100%; align-items: baseline; font-size: .875rem }
+.machine-builds > :first-child { flex: 1 1 8rem; border: 0; color: var(--muted-foreground) }
+.machine-builds summary { padding-block: 0 }
+.machine-builds summary::after { flex: none }
 
 /* The scoreboard */
 .masthead { padding-bottom: .75rem; border-bottom: 3px double var(--foreground) }
@@ -140,14 +138,14 @@
 /* Lists of pairings */
 .last { flex-wrap: nowrap; width: 100% }
 .last > :is(a, button) { flex: none }
-.why { flex: 1; line-height: 1.3; overflow-wrap: anywhere }
+.why { flex: 1; line-height: 1.3 }
 .holdups { margin: 0; text-align: start }
 
 /* Sending a vehicle to a bay */
 .last:has(> button.end) { flex-wrap: wrap; justify-content: end }
 .last > button.end + a { margin-inline-start: 0 }
 .empty-bays li { flex-wrap: wrap; row-gap: .25rem }
-.empty-bays li > b { flex: 0 0 7.5rem; overflow-wrap: anywhere }
+.empty-bays li > b { flex: 0 0 7.5rem }
 .empty-bays .machine-name { flex: 1 1 8rem }
 .send-form select { width: 100%; min-width: 0 }
 
@@ -180,7 +178,6 @@
 .fault-alert b { color: var(--primary-text); font-weight: 600 }
 
 /* The form for a fix */
-.fix-form { overflow-wrap: anywhere }
 .hint { margin-top: -.75rem; color: var(--muted-foreground) }
 .retests label { display: flex; align-items: start; width: 100% }
 .retests .named { flex: 1 }
@@ -234,14 +231,13 @@
   font-size: .85rem;
   list-style: none;
 }
-.builds li { margin: 0; overflow-wrap: anywhere }
+.builds li { margin: 0 }
 .builds .differs { padding-inline: .5rem; border-radius: 4px }
 :is(.marks, .builds) .differs { outline: 2px solid var(--foreground); outline-offset: -2px }
 .notes {
   padding-inline-start: .75rem;
   border-inline-start: 3px solid var(--border);
   white-space: pre-wrap;
-  overflow-wrap: anywhere;
 }
 .signatures { display: grid; grid-template-columns: 1fr 1fr; gap: 1.5rem }
 .signature b {
@@ -350,7 +346,6 @@
   break-inside: avoid;
 }
 .record > h3 { break-after: avoid }
-.scores td, .fix { overflow-wrap: anywhere }
 .scores .named { min-width: 7rem }
 .record .signature b { font-size: 1rem }
 

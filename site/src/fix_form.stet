@@ -48,7 +48,7 @@ view FixForm(code: Text, offer: Offer, on.close) {
   live decision = calls.deciding_on(Basis { code, build: offer.latest.number, ticked: @ticked })
 
   <form
-    class="fix-form"
+    class="whole"
     on.submit={
       await Server.fixes.log(@decision.seen, form)
       on.close()

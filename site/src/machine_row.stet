@@ -56,9 +56,9 @@ view BuildList(builds: List<Build>) {
   latest = builds.last() else return
 
   if builds.size == 1 {
-    <span>{latest.label()}</span>
+    <span class="whole">{latest.label()}</span>
   } else {
-    <details>
+    <details class="whole">
       <summary>{latest.label()}</summary>
       for build in builds[..builds.size - 1].reversed() { <p>{build.label()}</p> }
     </details>

@@ -114,7 +114,7 @@ view Scores(machine: ListedMachine, rows: List<ScoreRow>) {
   ]
   live table = data_table.table(rows, row => row.partner.code, @columns, is_paged: false)
 
-  <data_table.Table table={@table} label="{machine.code}'s scores" class="scores">
+  <data_table.Table table={@table} label="{machine.code}'s scores" class="scores whole">
     view cell(row, field) {
       match field {
         "partner" => <MachineName machine={row.partner}/>
@@ -137,7 +137,7 @@ table status(is_outdated: Bool, is_retest_due: Bool) -> Str {
 view Fixes(logged: List<LoggedFix>) {
   <h3>"Fixes"</h3>
   for fix in logged key fix.build.number {
-    <article class="stack fix">
+    <article class="stack fix whole">
       <div class="named">
         <b>{fix.build.label()}</b>
         <small>"Logged by {fix.logged_by}, {locale.date_time(fix.at)}"</small>

@@ -27,7 +27,7 @@ pub view EmptyBays(round: ListedRound, on.choose: Text) {
     <ul class="list">
       for charger in @chargers {
         <li>
-          <b>{fixture_table.bay_of(charger)}</b>
+          <b class="whole">{fixture_table.bay_of(charger)}</b>
           <MachineName machine={charger} marks_unready={true}/>
           <SendButton charger={charger.code} on.click={on.choose(charger.code)}/>
         </li>

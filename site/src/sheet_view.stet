@@ -20,11 +20,11 @@ pub view Marks(sheet: Sheet, catalog: Catalog, differs_from: Sheet? = none) {
       </li>
     }
   </ol>
-  if not sheet.notes.is_blank() { <p class="notes">{sheet.notes}</p> }
+  if not sheet.notes.is_blank() { <p class="notes whole">{sheet.notes}</p> }
 }
 
 pub view TestedBuilds(builds: Builds, catalog: Catalog, differs_from: Builds? = none) {
-  <ul class="builds">
+  <ul class="builds whole">
     for side in Side.all {
       <li class.differs={differs_from is some(other) and other.of(side) != builds.of(side)}>
         <b>{catalog.pair.machine(side)}</b>" {catalog.named(builds, side).label()}"
@@ -46,14 +46,14 @@ pub fn capacity(line: Line) -> Text {
 }
 
 pub view Signature(line: Line) {
-  <p class="signature">
+  <p class="signature whole">
     <b>{line.name}</b>
     <small>"{capacity(line)}, {locale.date_time(line.at)}"</small>
   </p>
 }
 
 pub view History(lines: List<Line>, catalog: Catalog) {
-  <ol class="history">
+  <ol class="history whole">
     for line in lines {
       <li>
         <b>{headline(line)}</b>
@@ -63,7 +63,7 @@ pub view History(lines: List<Line>, catalog: Catalog) {
             sheet={sheet}
             catalog={catalog}
           />
-          :asked_for_retest(text) | :voided(text) => <p class="notes">{text}</p>
+          :asked_for_retest(text) | :voided(text) => <p class="notes whole">{text}</p>
           else => {}
         }
       </li>
