@@ -239,8 +239,14 @@ test "a team is shown each step that one of its machines has failed with two par
 
         (passed_on, failed_on) = (builds_in(passes, machine), builds_in(failures, machine))
         is_build = not passes.is_empty() and not passed_on.any(it => failed_on.has(it))
-        expect fault.change_of_build.map(it => (it.passed_on, it.failed_on))
-          == if is_build { some((passed_on, failed_on)) } else { none }
+        works_elsewhere = failures.any(it => points(meetings, it.partner(machine)).0 > 0)
+        expect match fault.advice {
+          :change_of_build(change) =>
+            is_build and (change.passed_on, change.failed_on) == (passed_on, failed_on)
+          :partners => not passes.is_empty() and not is_build
+          :machine => passes.is_empty() and works_elsewhere
+          :either_side => passes.is_empty() and not works_elsewhere
+        }
       }
     }
 

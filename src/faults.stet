@@ -3,7 +3,7 @@ import server/backend { User }
 import ../share/sheets { Step }
 import ../share/sides { Pair }
 import ./access { Viewer }
-import ./diagnosis { ChangeOfBuild, Evidence, Finding }
+import ./diagnosis { Advice, Evidence, Finding }
 import ./fixtures { Fixture }
 import ./history
 import ./machines { ListedMachine }
@@ -25,8 +25,8 @@ pub data Fault {
   step: Step,
   witnesses: List<Witness>,
   passed_with: List<Text>,
-  change_of_build: ChangeOfBuild?,  // It has passed the step, but on no build that failed it.
-  awaits_retests: Bool,             // Each of its failures is outdated, and has a retest.
+  advice: Advice,
+  awaits_retests: Bool,  // Each of its failures is outdated, and has a retest.
 }
 
 // Those that await retests come last. Otherwise, those with the most witnesses come first.
@@ -56,8 +56,8 @@ fn faults_of(suspects: [ListedMachine], known: [Finding], grid: [Fixture]) -> Li
   var found = List<Fault>()
   for machine in suspects {
     for step in Step.all {
-      evidence = diagnosis.evidence(known, machine.code, step)
-      if evidence.follows_machine() { found.push(fault(known, grid, machine, evidence)) }
+      evidence = diagnosis.evidence(known, machine.side, machine.code, step)
+      if evidence.follows_machine() { found.push(fault(grid, machine, evidence)) }
     }
   }
 
@@ -81,27 +81,27 @@ pub fn finding(db: State, viewer: Viewer, pair: Pair) -> Finding? {
   Finding { pair, sheet: score.sheet }
 }
 
-fn fault(known: [Finding], grid: [Fixture], machine: ListedMachine, evidence: Evidence) -> Fault {
-  witnesses = evidence.failed_with.map(partner => {
-    failure = known.first_where(it => it.pair.has(machine.code) and it.pair.has(partner))
-      else panic("the evidence came from these findings")
-    fixture = grid.first_where(it => it.pair == failure.pair) else panic("the grid has every pair")
-    Witness {
-      pair: failure.pair,
-      partner: if machine.side is :vehicle { fixture.charger } else { fixture.vehicle },
-      notes: failure.sheet.notes,
-      passes_elsewhere: grid.any(it => it.pair.has(partner) and it.progress.outcome is :passed),
-      is_outdated: fixture.is_outdated(),
-      has_retest: fixture.progress.is_retest_due or fixture.progress.is_unsettled,
-    }
-  })
-
+fn fault(grid: [Fixture], machine: ListedMachine, evidence: Evidence) -> Fault {
+  witnesses = evidence.failures.map(failure => witness(grid, machine.code, failure))
   Fault {
     machine,
     step: evidence.step,
     witnesses,
-    passed_with: evidence.passed_with,
-    change_of_build: diagnosis.change_of_build(known, machine.side, machine.code, evidence.step),
+    passed_with: evidence.passes.map(it => it.pair.partner_of(machine.code)),
+    advice: evidence.advice(witnesses.any(it => it.passes_elsewhere)),
     awaits_retests: witnesses.all(it => it.is_outdated and it.has_retest),
+  }
+}
+
+fn witness(grid: [Fixture], code: Str, failure: Finding) -> Witness {
+  fixture = grid.first_where(it => it.pair == failure.pair) else panic("the grid has every pair")
+  partner = fixture.partner_of(code)
+  Witness {
+    pair: failure.pair,
+    partner,
+    notes: failure.sheet.notes,
+    passes_elsewhere: grid.any(it => it.pair.has(partner.code) and it.progress.outcome is :passed),
+    is_outdated: fixture.is_outdated(),
+    has_retest: fixture.progress.is_retest_due or fixture.progress.is_unsettled,
   }
 }

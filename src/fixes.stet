@@ -42,11 +42,11 @@ export query offer(user: User, db: State, code: Text) -> Offer {
 }
 
 pub fn choice(db: State, viewer: Viewer, code: Str, fixture: Fixture) -> Choice? {
-  Fixture { pair, vehicle, charger, progress } = fixture
+  Fixture { pair, progress, .. } = fixture
   entries = try access.history_of(db, viewer, pair)
   Choice {
     place: Place { pair, entry_count: entries.size },
-    partner: if pair.vehicle == code { charger } else { vehicle },
+    partner: fixture.partner_of(code),
     outcome: progress.outcome,
     obstacle: moves.move_refusal(entries, viewer.id, db.side_of(viewer.id, pair), :ask_for_retest),
   }

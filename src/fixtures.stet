@@ -15,6 +15,10 @@ pub fn Fixture.is_outdated(self) -> Bool {
   @progress.is_outdated(Builds { vehicle: @vehicle.latest_build, charger: @charger.latest_build })
 }
 
+pub fn Fixture.partner_of(self, code: Str) -> ListedMachine {
+  if @pair.vehicle == code { @charger } else { @vehicle }
+}
+
 pub fn of(db: State, pair: Pair) -> Fixture {
   Fixture {
     pair,

@@ -57,14 +57,12 @@ fn headline(fault: Fault) -> Text {
 // A fault has only the results that score now, and not those that a retest has replaced.
 fn reading(fault: Fault) -> Text {
   code = fault.machine.code
-  if fault.change_of_build is some(change) {
-    "{code} passed this step on {named_builds(change.passed_on)} and failed it on {named_builds(change.failed_on)}, so the change of build may be the cause."
-  } else if not fault.passed_with.is_empty() {
-    "{code} passed this step with {fault.passed_with.join(", ")}, so look at what the partners below have in common."
-  } else if fault.witnesses.any(it => it.passes_elsewhere) {
-    "In its latest results, {code} doesn't pass this step even with a partner that works elsewhere. The fault is probably its own."
-  } else {
-    "None of these partners has a pass on the board, so the fault could still be theirs."
+  match fault.advice {
+    :partners => "{code} passed this step with {fault.passed_with.join(", ")}, so look at what the partners below have in common."
+    :change_of_build(change) => "{code} passed this step on {named_builds(change.passed_on)} and failed it on {named_builds(change.failed_on)}, so the change of build may be the cause."
+    :machine => "In its latest results, {code} doesn't pass this step even with a partner that works elsewhere. The fault is probably its own."
+    :either_side =>
+      "None of these partners has a pass on the board, so the fault could still be theirs."
   }
 }
 
