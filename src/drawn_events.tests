@@ -276,9 +276,8 @@ test "a record has the team's own machines, and each pairing that it has signed 
         it => it.has(machine)
           and (not it.results.is_empty() or it.ending is not (:nothing | :retest_due))
       )
-      expect page.pairings.map(
-        it => (it.fixture.vehicle.code, it.fixture.charger.code, it.details?.settled?.sheet)
-      ) == begun.map(it => (it.vehicle.code, it.charger.code, it.results.last()))
+      expect page.pairings.map(it => (it.pair, it.partner.code, it.details?.settled?.sheet))
+        == begun.map(it => (it.pair(), it.partner(machine).code, it.results.last()))
     }
   }
 }

@@ -85,7 +85,8 @@ pub fn hidden_from_record(one: State, other: State, user: User, id: Text) -> Pro
 
   proof access_agrees(one, other, user)
   proof board_agrees(one, other, user)
-  proof team_pairings_agree(one, other, user, id)
+  proof grid_agrees(one, other, user)
+  proof recorded_pairings_agree(one, other, user)
   proof fixes_agree(one, other, user)
   agree(() => records.of_team(user, one, id), () => records.of_team(user, other, id))
 }
@@ -260,11 +261,15 @@ proof fn board_agrees(one: State, other: State, user: User) {
   claim identical(board(one, user), board(other, user))
 }
 
-proof fn team_pairings_agree(one: State, other: State, user: User, id: Text) {
+proof fn recorded_pairings_agree(one: State, other: State, user: User) {
   require look_alike(one, other, user)
-  claim identical(team_pairings(one, user, id), team_pairings(other, user, id))
+  claim every code: Text, shown: List<fixtures.Fixture> {
+    identical(
+      records.pairings_of(one, access.viewer(user), code, shown),
+      records.pairings_of(other, access.viewer(user), code, shown),
+    )
+  }
 
-  grid_agrees(one, other, user)
   prove every pair: Pair {
     identical(
       pairings.details_for(one, access.viewer(user), pair),
@@ -310,8 +315,4 @@ fn runnable(db: State) -> Outcome<List<planner.Candidate>> {
 
 fn column(db: State, charger: Text) -> Outcome<List<fixtures.Fixture>> {
   outcome(() => fixtures.at(db, charger))
-}
-
-fn team_pairings(db: State, user: User, id: Text) -> Outcome<List<records.Pairing>> {
-  outcome(() => records.pairings_of(db, access.viewer(user), id))
 }

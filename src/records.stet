@@ -2,10 +2,13 @@
 import calls
 import server/backend { User }
 import ../share/builds { Build }
+import ../share/progress { Progress }
+import ../share/sides { Pair }
 import ./access
 import ./account
 import ./fixes
 import ./fixtures { Fixture }
+import ./machines { ListedMachine }
 import ./pairings { Details }
 import ./roles
 import ./scoreboard { Standing }
@@ -14,11 +17,21 @@ import ./teams
 
 pub data LoggedFix { build: Build, notes: Text, logged_by: Text, at: Moment }
 
-pub data Pairing { fixture: Fixture, details: Details? }
+// One of a machine's pairings, as its record has it.
+pub data RecordedPairing {
+  pair: Pair,
+  partner: ListedMachine,
+  progress: Progress,
+  details: Details?,
+}
 
 // `pairings` has those in which anything was recorded, whether or not it scores, in the order of
 // the partners' codes. The oldest fix comes first.
-pub data MachineRecord { standing: Standing, pairings: List<Pairing>, fixes: List<LoggedFix> }
+pub data MachineRecord {
+  standing: Standing,
+  pairings: List<RecordedPairing>,
+  fixes: List<LoggedFix>,
+}
 
 // `builds` has every machine's, by its code, so that no pairing has to repeat them.
 pub data TeamRecord { team: Text, machines: List<MachineRecord>, builds: Map<Text, List<Build>> }
@@ -36,28 +49,33 @@ export query of_team(user: User, db: State, id: Text) -> TeamRecord {
   }
 
   own = scoreboard.board(user, db).standings.filter(it => it.machine.team_id == id)
-  shown = pairings_of(db, viewer, id)
+  grid = fixtures.all(db).filter(it => it.vehicle.team_id == id or it.charger.team_id == id)
   TeamRecord {
     team: team.name,
     machines: own.map(standing => MachineRecord {
       standing,
-      pairings: begun_by(standing.machine.code, shown),
+      pairings: pairings_of(db, viewer, standing.machine.code, grid),
       fixes: fixes_of(db, viewer, standing.machine.code),
     }),
     builds: fixes.builds(user, db),
   }
 }
 
-pub fn pairings_of(db: State, viewer: access.Viewer, team_id: Str) -> List<Pairing> {
-  fixtures.all(db)
-    .filter(it => it.vehicle.team_id == team_id or it.charger.team_id == team_id)
-    .map(fixture => Pairing { fixture, details: pairings.details_for(db, viewer, fixture.pair) })
-}
-
-fn begun_by(code: Str, shown: [Pairing]) -> List<Pairing> {
-  shown.filter(it => {
-    it.details is some(details) and details.place.pair.has(code) and not details.lines.is_empty()
-  })
+pub fn pairings_of(
+  db: State,
+  viewer: access.Viewer,
+  code: Str,
+  grid: [Fixture],
+) -> List<RecordedPairing> {
+  grid
+    .filter(it => it.pair.has(code))
+    .map(fixture => RecordedPairing {
+      pair: fixture.pair,
+      partner: fixture.partner_of(code),
+      progress: fixture.progress,
+      details: pairings.details_for(db, viewer, fixture.pair),
+    })
+    .filter(it => it.details is some(details) and not details.lines.is_empty())
 }
 
 pub fn fixes_of(db: State, viewer: access.Viewer, code: Str) -> List<LoggedFix> {

@@ -8,7 +8,7 @@ import ../../share/progress { Progress }
 import ../../share/sides { Side }
 import ../../src/event
 import ../../src/machines { ListedMachine }
-import ../../src/records { LoggedFix, MachineRecord, Pairing }
+import ../../src/records { LoggedFix, MachineRecord, RecordedPairing }
 import ./layout { Shell }
 import ./sheet_view { History, Marks, Signature }
 import ./status_view { MachineName, OutcomeBadge, ProgressBadges }
@@ -59,22 +59,13 @@ view MachineResults(entry: MachineRecord, builds: Map<Text, List<Build>>) {
     />
   }
   if not entry.fixes.is_empty() { <Fixes logged={entry.fixes}/> }
-  for pairing in entry.pairings
-      key "{pairing.fixture.vehicle.code} {pairing.fixture.charger.code}" {
-    <PartnerResult
-      pairing={pairing}
-      catalog={catalog_of(pairing, builds)}
-      partner={partner_in(pairing, @machine.side)}
-    />
+  for pairing in entry.pairings key pairing.partner.code {
+    <PartnerResult pairing={pairing} catalog={catalog_of(pairing, builds)}/>
   }
 }
 
-fn partner_in(pairing: Pairing, own_side: Side) -> ListedMachine {
-  if own_side is :vehicle { pairing.fixture.charger } else { pairing.fixture.vehicle }
-}
-
-fn catalog_of(pairing: Pairing, builds: Map<Text, List<Build>>) -> Catalog {
-  pair = pairing.fixture.pair
+fn catalog_of(pairing: RecordedPairing, builds: Map<Text, List<Build>>) -> Catalog {
+  pair = pairing.pair
   Catalog {
     pair,
     vehicle: builds.get(pair.vehicle) else never,
@@ -92,11 +83,11 @@ data ScoreRow {
 
 ScoreRow is fields.Fields
 
-fn score_row(pairing: Pairing, catalog: Catalog, own_side: Side) -> ScoreRow? {
-  progress = pairing.fixture.progress
+fn score_row(pairing: RecordedPairing, catalog: Catalog, own_side: Side) -> ScoreRow? {
+  progress = pairing.progress
   tested = try progress.builds
   ScoreRow {
-    partner: partner_in(pairing, own_side),
+    partner: pairing.partner,
     progress,
     ours: catalog.named(tested, own_side),
     theirs: catalog.named(tested, own_side.other()),
@@ -147,15 +138,16 @@ view Fixes(logged: List<LoggedFix>) {
   }
 }
 
-view PartnerResult(pairing: Pairing, catalog: Catalog, partner: ListedMachine) {
+view PartnerResult(pairing: RecordedPairing, catalog: Catalog) {
+  partner = pairing.partner
   details = pairing.details else return
 
   <article class="stack">
     <div class="row">
       <h3>"With {partner.code} {partner.plate.name}, {partner.team}"</h3>
       <ProgressBadges
-        progress={pairing.fixture.progress}
-        is_outdated={pairing.fixture.progress.is_outdated(catalog.latest())}
+        progress={pairing.progress}
+        is_outdated={pairing.progress.is_outdated(catalog.latest())}
       />
     </div>
     if details.settled is some(settled) {
