@@ -4,6 +4,7 @@ import ../share/chores { Chore }
 import ./access { Viewer }
 import ./fixtures { Fixture }
 import ./history
+import ./lists
 import ./moves
 import ./state { State }
 
@@ -12,11 +13,9 @@ pub data Job { chore: Chore, fixture: Fixture }
 export query jobs(user: User, db: State) -> List<Job> {
   if db.is_closed { return [] }
   viewer = access.viewer(user)
-
-  // privacy.stet's proof can follow `db` into a `map`, but not into a `filter_map`.
-  fixtures.all(db)
-    .map(fixture => chore_for(db, viewer, fixture).map(chore => Job { chore, fixture }))
-    .filter_map(job => job)
+  lists.present(fixtures.all(db).map(fixture => {
+    chore_for(db, viewer, fixture).map(chore => Job { chore, fixture })
+  }))
 }
 
 pub fn chore_for(db: State, viewer: Viewer, fixture: Fixture) -> Chore? {

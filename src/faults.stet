@@ -6,6 +6,7 @@ import ./access { Viewer }
 import ./diagnosis { Advice, Evidence, Finding }
 import ./fixtures { Fixture }
 import ./history
+import ./lists
 import ./machines { ListedMachine }
 import ./roles
 import ./state { State }
@@ -73,7 +74,7 @@ spec fn are_for(db: State, user: User, shown: [Fault]) -> Bool {
 // The settled results whose details this person may see. This goes through every pair, and not the
 // saved histories, so that privacy.stet can prove that it makes no difference which ones exist.
 fn findings(db: State, viewer: Viewer) -> List<Finding> {
-  fixtures.pairs(db).map(pair => finding(db, viewer, pair)).filter_map(it => it)
+  lists.present(fixtures.pairs(db).map(pair => finding(db, viewer, pair)))
 }
 
 pub fn finding(db: State, viewer: Viewer, pair: Pair) -> Finding? {

@@ -9,6 +9,7 @@ import ./access { Viewer, saved_history }
 import ./event
 import ./fixtures { Fixture }
 import ./history { Act, Entry }
+import ./lists
 import ./machines { ListedMachine }
 import ./moves
 import ./pairings { Place }
@@ -37,7 +38,7 @@ export query offer(user: User, db: State, code: Text) -> Offer {
   own = fixtures.all(db).filter(it => it.pair.has(code) and it.progress.outcome is not :untried)
   Offer {
     latest: db.builds_of(code).last() else never,
-    choices: own.map(fixture => choice(db, viewer, code, fixture)).filter_map(it => it),
+    choices: lists.present(own.map(fixture => choice(db, viewer, code, fixture))),
   }
 }
 

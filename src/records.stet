@@ -8,6 +8,7 @@ import ./access
 import ./account
 import ./fixes
 import ./fixtures { Fixture }
+import ./lists
 import ./machines { ListedMachine }
 import ./pairings { Details }
 import ./roles
@@ -79,7 +80,7 @@ pub fn pairings_of(
 }
 
 pub fn fixes_of(db: State, viewer: access.Viewer, code: Str) -> List<LoggedFix> {
-  db.builds_of(code).map(build => logged(db, viewer, code, build)).filter_map(it => it)
+  lists.present(db.builds_of(code).map(build => logged(db, viewer, code, build)))
 }
 
 fn logged(db: State, viewer: access.Viewer, code: Str, build: Build) -> LoggedFix? {
