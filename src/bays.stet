@@ -86,9 +86,8 @@ export mutation send(edit db: State, edit tx: Tx, seen: Seen<Bay>, vehicle: Text
     fail calls.invalid(reason)
   }
 
-  // Shorter codes come first, so that C10 follows C9.
   pairs = round.pairs.filter(it => it.charger != charger) + [pair]
-  in_order = pairs.sorted_by(it => (it.charger.size, it.charger[..]))
+  in_order = pairs.sorted_by(it => machines.code_order(it.charger))
   db.rounds.put(number, Round { published: round.published, pairs: in_order })
 }
 

@@ -38,7 +38,10 @@ pub fn listed(db: State, code: Str) -> ListedMachine {
   }
 }
 
-// Shorter codes come first, so that V10 follows V9.
+// The key to sort codes by. Shorter ones come first, so that V10 follows V9.
+pub fn code_order(code: Str) -> (Int, Str) { (code.size, code) }
+
+// In the order of their codes.
 pub fn all(db: State) -> List<ListedMachine> {
   claim if succeeds {
     every one in result { db.machines.row(one.code)?.team_id == one.team_id }
@@ -55,7 +58,7 @@ pub fn all(db: State) -> List<ListedMachine> {
     }
   }
 
-  db.machines.all().keys().sorted_by(code => code.size).map(code => listed(db, code))
+  db.machines.all().keys().sorted_by(code => code_order(code)).map(code => listed(db, code))
 }
 
 pub fn on_side(db: State, side: Side) -> List<ListedMachine> {
