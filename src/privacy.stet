@@ -169,17 +169,17 @@ pub fn hidden_from_vehicles_on_offer(
   )
 }
 
-type Outcome<T> = replied(T) | refused(CallError) | failed(error.Error)
+type Answer<T> = replied(T) | refused(CallError) | failed(error.Error)
 
 fn agree<T>(
   first: fn() -> T fails CallError | error.Error,
   second: fn() -> T fails CallError | error.Error,
 ) -> ProofOnly<Bool> fails nothing {
-  (before, after) = (outcome(first), outcome(second))
+  (before, after) = (answer(first), answer(second))
   proof_only(identical(before, after))
 }
 
-fn outcome<T>(query: fn() -> T fails CallError | error.Error) -> Outcome<T> {
+fn answer<T>(query: fn() -> T fails CallError | error.Error) -> Answer<T> {
   reply = query() catch e {
     return match e {
       CallError(refusal) => :refused(refusal)
@@ -299,20 +299,20 @@ proof fn column_agrees(one: State, other: State, charger: Text) {
 }
 
 // A claim can't catch a refusal, so these do.
-fn listed_round(db: State, number: Int, round: Round) -> Outcome<rounds.ListedRound> {
-  outcome(() => rounds.listed(db, number, round))
+fn listed_round(db: State, number: Int, round: Round) -> Answer<rounds.ListedRound> {
+  answer(() => rounds.listed(db, number, round))
 }
 
-fn board(db: State, user: User) -> Outcome<scoreboard.Board> {
-  outcome(() => scoreboard.board(user, db))
+fn board(db: State, user: User) -> Answer<scoreboard.Board> {
+  answer(() => scoreboard.board(user, db))
 }
 
-fn grid(db: State) -> Outcome<List<fixtures.Fixture>> { outcome(() => fixtures.all(db)) }
+fn grid(db: State) -> Answer<List<fixtures.Fixture>> { answer(() => fixtures.all(db)) }
 
-fn runnable(db: State) -> Outcome<List<planner.Candidate>> {
-  outcome(() => candidates.for_next_round(db))
+fn runnable(db: State) -> Answer<List<planner.Candidate>> {
+  answer(() => candidates.for_next_round(db))
 }
 
-fn column(db: State, charger: Text) -> Outcome<List<fixtures.Fixture>> {
-  outcome(() => fixtures.at(db, charger))
+fn column(db: State, charger: Text) -> Answer<List<fixtures.Fixture>> {
+  answer(() => fixtures.at(db, charger))
 }

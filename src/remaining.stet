@@ -5,11 +5,11 @@ import ./fixtures { Fixture }
 import ./obstacles { Holdup }
 import ./state { Round }
 
-pub data Tally { key holdup: Holdup, count: Int }
+pub data HoldupCount { key holdup: Holdup, count: Int }
 
 // Counts the pairings that remain, and omits zeros. This is only for a proposal that has no pairs,
 // since it takes any that could have been proposed to have been left out.
-pub fn tallies(grid: [Fixture], current: Round?) -> List<Tally> {
+pub fn tallies(grid: [Fixture], current: Round?) -> List<HoldupCount> {
   // An organizer could close the event on hearing that no test remains.
   claim result.is_empty() == every fixture in grid { not remains(fixture.progress) }
 
@@ -19,7 +19,8 @@ pub fn tallies(grid: [Fixture], current: Round?) -> List<Tally> {
   holdups = grid.filter_map(it => obstacles.holdup(it, current))
   prove holdups.size == grid.count(it => remains(it.progress))
   proof each_has_one_kind(holdups)
-  counted = Holdup.all.map(holdup => Tally { holdup, count: holdups.count(it => it == holdup) })
+  counted =
+    Holdup.all.map(holdup => HoldupCount { holdup, count: holdups.count(it => it == holdup) })
   prove counted.sum(it => it.count) == holdups.size
   counted.filter(it => it.count > 0)
 }

@@ -11,7 +11,7 @@ import ./machines
 import ./obstacles
 import ./pairings
 import ./planner
-import ./remaining { Tally }
+import ./remaining { HoldupCount }
 import ./roles
 import ./state { Round, State }
 
@@ -29,7 +29,7 @@ pub data Proposal {
   chosen: List<Suggestion>,
   others: List<Suggestion>,
   idle: List<Text>,
-  held_up: List<Tally>,
+  held_up: List<HoldupCount>,
 }
 
 // The newest comes first.

@@ -6,7 +6,7 @@ import extra/data_table
 import widgets/combobox
 import ../../share/sides { Pair }
 import ../../src/account
-import ../../src/remaining { Tally }
+import ../../src/remaining { HoldupCount }
 import ../../src/rounds { Plan, Proposal, Suggestion }
 import ./fixture_table { FixtureCell }
 import ./layout { Shell }
@@ -89,7 +89,7 @@ view Chosen(proposal: Proposal, on.leave_out: Pair) {
   }
 }
 
-view NothingToPair(held_up: List<Tally>) {
+view NothingToPair(held_up: List<HoldupCount>) {
   if held_up.is_empty() {
     <p class="empty">"There's nothing to pair, and no test remains."</p>
     return
@@ -102,8 +102,8 @@ view NothingToPair(held_up: List<Tally>) {
   </div>
 }
 
-fn why_it_remains(tally: Tally) -> Text {
-  Tally { holdup, count } = tally
+fn why_it_remains(tally: HoldupCount) -> Text {
+  HoldupCount { holdup, count } = tally
   have = count.with_noun("pairing has", "pairings have")
   match holdup {
     :being_signed => "{have} a result that's being signed."
