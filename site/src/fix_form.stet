@@ -6,7 +6,7 @@ import ../../share/builds { most_builds }
 import ../../share/sides { Pair }
 import ../../src/fixes { Basis, Choice, FixNotes, Name, Offer }
 import ../../src/machines { ListedMachine }
-import ./forms { Field, FormButtons, FormDialog }
+import ./forms { Field, FormButtons, OfferDialog }
 import ./status_view { OutcomeBadge }
 
 // Where the form would be refused, this gives the reason in place of a button.
@@ -25,16 +25,10 @@ pub view FixButton(machine: ListedMachine, is_closed: Bool, on.click) {
 // A screen draws this itself, so that it stays open if the card that opened it goes.
 pub view FixDialog(code: Text, on.close) {
   live latest = Server.fixes.offer(code)
-  live shown = calls.keep_previous(@latest)
 
-  <FormDialog title="Log a fix to {code}" on.close={on.close()}>
-    if @shown.value is some(offer) {
-      <FixForm code={code} offer={offer} on.close={on.close()}/>
-    } else {
-      <p class="muted">{@latest.failure?.message else "Loading…"}</p>
-      <footer><button type="button" on.click={on.close()}>"Cancel"</button></footer>
-    }
-  </FormDialog>
+  <OfferDialog title="Log a fix to {code}" latest={@latest} refusal={@latest.failure?.message} on.close={on.close()}>
+    view content(offer) { <FixForm code={code} offer={offer} on.close={on.close()}/> }
+  </OfferDialog>
 }
 
 view FixForm(code: Text, offer: Offer, on.close) {

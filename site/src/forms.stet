@@ -1,4 +1,5 @@
 // The pieces that forms share.
+import calls
 import widgets/dialog
 
 // An input and its label. If what's typed is refused, Stet puts the reason after the label, inside
@@ -13,6 +14,31 @@ pub view FormDialog(title: Str, on.close, children: view()) {
       children()
     </div>
   </dialog.AlertDialog>
+}
+
+// A dialog for a form that's drawn from a query's result, `latest`. Once that has come, the form
+// stays even if the query is then refused, so that it keeps its contents and its save can say why.
+pub view OfferDialog<T: Owned + Copy + Equal>(
+  title: Str,
+  latest: T?,
+  refusal: Text?,
+  content: view(T),
+  on.close,
+) {
+  live shown = calls.keep_previous(latest)
+
+  <FormDialog title={title} on.close={on.close()}>
+    if @shown.value is some(offer) {
+      content(offer)
+    } else {
+      <p class="muted">{refusal else "Loading…"}</p>
+      <CancelOnly on.cancel={on.close()}/>
+    }
+  </FormDialog>
+}
+
+pub view CancelOnly(on.cancel) {
+  <footer><button type="button" on.click={on.cancel()}>"Cancel"</button></footer>
 }
 
 pub view FormButtons(submit: Str, on.cancel) {

@@ -5,7 +5,7 @@ import ../../src/bays { Offer }
 import ../../src/machines { ListedMachine }
 import ../../src/rounds { ListedRound }
 import ./fixture_table
-import ./forms { FormButtons, FormDialog }
+import ./forms { CancelOnly, FormButtons, OfferDialog }
 import ./status_view { MachineName }
 
 pub view SendButton(charger: Str, on.click) {
@@ -40,16 +40,10 @@ pub view EmptyBays(round: ListedRound, on.choose: Text) {
 // overtaken is refused with the reason.
 pub view SendDialog(number: Int, charger: Text, on.close) {
   live latest = Server.bays.offer(number, charger)
-  live shown = calls.keep_previous(@latest)
 
-  <FormDialog title="Send a vehicle to {charger}" on.close={on.close()}>
-    if @shown.value is some(offer) {
-      <SendForm offer={offer} on.close={on.close()}/>
-    } else {
-      <p class="muted">{@latest.failure?.message else "Loading…"}</p>
-      <footer><button type="button" on.click={on.close()}>"Cancel"</button></footer>
-    }
-  </FormDialog>
+  <OfferDialog title="Send a vehicle to {charger}" latest={@latest} refusal={@latest.failure?.message} on.close={on.close()}>
+    view content(offer) { <SendForm offer={offer} on.close={on.close()}/> }
+  </OfferDialog>
 }
 
 view SendForm(offer: Offer, on.close) {
@@ -61,7 +55,7 @@ view SendForm(offer: Offer, on.close) {
     <p>
       "No vehicle can be sent to {@bay.charger}. It would have to be ready, have no bay in this round, and be untried or due a retest here, with nothing being signed or settled since the round was published."
     </p>
-    <footer><button type="button" on.click={on.close()}>"Cancel"</button></footer>
+    <CancelOnly on.cancel={on.close()}/>
     return
   }
   <form
