@@ -54,7 +54,7 @@ fn recent_count(verdicts: [Verdict], code: Str) -> Int {
   verdicts.count(it => is_recent_failure(verdicts, it, code))
 }
 
-// Every doubt that README.md says this pair would help to settle.
+// Every doubt that NOTES.md says this pair would help to settle.
 fn open_doubts(verdicts: [Verdict], pair: Pair) -> List<Doubt> {
   var doubts = List<Doubt>()
   for failure in verdicts {
