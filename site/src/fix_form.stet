@@ -26,8 +26,15 @@ pub view FixButton(machine: ListedMachine, is_closed: Bool, on.click) {
 pub view FixDialog(code: Text, on.close) {
   live latest = Server.fixes.offer(code)
 
-  <OfferDialog title="Log a fix to {code}" latest={@latest} refusal={@latest.failure?.message} on.close={on.close()}>
-    view content(offer) { <FixForm code={code} offer={offer} on.close={on.close()}/> }
+  <OfferDialog
+    title="Log a fix to {code}"
+    latest={@latest}
+    refusal={@latest.failure?.message}
+    on.close={on.close()}
+  >
+    view content(offer) {
+      <FixForm code={code} offer={offer} on.close={on.close()}/>
+    }
   </OfferDialog>
 }
 

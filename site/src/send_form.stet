@@ -41,7 +41,12 @@ pub view EmptyBays(round: ListedRound, on.choose: Text) {
 pub view SendDialog(number: Int, charger: Text, on.close) {
   live latest = Server.bays.offer(number, charger)
 
-  <OfferDialog title="Send a vehicle to {charger}" latest={@latest} refusal={@latest.failure?.message} on.close={on.close()}>
+  <OfferDialog
+    title="Send a vehicle to {charger}"
+    latest={@latest}
+    refusal={@latest.failure?.message}
+    on.close={on.close()}
+  >
     view content(offer) { <SendForm offer={offer} on.close={on.close()}/> }
   </OfferDialog>
 }
