@@ -63,5 +63,6 @@ pub fn at(db: State, charger: Str) -> List<Fixture> {
 
 // Whether the current round has this pair, and it has yet to report.
 pub fn is_booked(db: State, pair: Pair, progress: Progress) -> Bool {
-  db.current_round() is some(round) and round.awaits(pair, progress)
+  // This is asked for every square of the grid, and `current_round` would copy the round each time.
+  db.rounds.read(db.rounds.size(), round => round.awaits(pair, progress)) else false
 }

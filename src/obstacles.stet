@@ -63,10 +63,12 @@ pub type Holdup = being_signed | not_ready | awaited | left_out
 // Returns none if the pairing has no test to come, whatever else is in its way.
 pub fn holdup(fixture: Fixture, current: read Round?) -> Holdup? {
   if Obstacle.settled.stops(fixture, current) { return none }
-  holdups = Obstacle.all.filter(it => it.stops(fixture, current)).filter_map(counted_as)
+  first = Holdup.all.first_where(kind => {
+    Obstacle.all.any(it => counted_as(it) == kind and it.stops(fixture, current))
+  })
 
   // A pair that could run is only missing from an empty proposal if the organizer left it out.
-  holdups.min_by(it => Int(it)) else :left_out
+  first else :left_out
 }
 
 table counted_as(obstacle: Obstacle) -> Holdup? {
