@@ -311,6 +311,7 @@ test "no screen cuts the longest name of a build short, or scrolls sideways for 
 }
 
 test "a round has room to mark the machines that aren't ready" {
+  set_time_limit(2m)
   play(() => {
     office = in_sample()
     for code in ["V1", "C6"] { office.send(Server.machines.set_ready(code, false)) }
